@@ -1,0 +1,33 @@
+// What a pet eats decides the sum that it does that night.
+import json { Json }
+import ./form { Form, Number }
+
+// Cake never runs out. The others are listed in the order that a player comes to know them.
+pub table Meal | title: Str       | plural: Str        | effect: Str {
+  cake         | "Birthday cake"  | "Birthday cakes"   | "largest − smallest"
+  berry        | "Plus-one berry" | "Plus-one berries" | "add 1"
+  melon        | "Mirror melon"   | "Mirror melons"    | "read it backward"
+  cherry       | "Double cherry"  | "Double cherries"  | "times 2"
+  roll         | "Roly-poly"      | "Roly-polies"      | "first digit goes last"
+  cookie       | "Half cookie"    | "Half cookies"     | "divide by 2"
+  pepper       | "Nines pepper"   | "Nines peppers"    | "take it from 9999"
+  peas         | "Growing pod"    | "Growing pods"     | "add 1111"
+}
+
+pub Meal is Json
+
+// The form that a pet has the morning after a meal. A fifth digit doesn't fit, and nor does a
+// remainder, so those are left behind.
+pub fn Meal.change(self, form: Form) -> Form {
+  number = form.number()
+  match self {
+    :cake => form.after_birthday()
+    :berry => Form.of((number + 1) % 10_000)
+    :melon => form.reversed()
+    :cherry => Form.of(number * 2 % 10_000)
+    :roll => Form { head: form.body, body: form.legs, legs: form.tail, tail: form.head }
+    :cookie => Form.of(number / 2)
+    :pepper => Form.of(9999 - number)
+    :peas => Form.of((number + 1111) % 10_000)
+  }
+}

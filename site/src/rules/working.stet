@@ -1,0 +1,109 @@
+// The working is a change written out in full, as it would be on a blackboard.
+import ./form { Form }
+import ./meal { Meal }
+
+pub table Sign | symbol: Str {
+  plus         | "+"
+  minus        | "−"
+  times        | "×"
+  divided      | "÷"
+}
+
+pub type Amount = Int where 0 <= it <= 19_999
+
+pub type Sum {
+  pub readonly top: Amount,
+  pub readonly sign: Sign,
+  pub readonly bottom: Amount,
+  pub readonly answer: Amount,
+  pub readonly remainder: Amount = 0,
+}
+  // A sum that's wrong can't be made, so it can't be shown.
+  claim match @sign {
+    :plus => @top + @bottom == @answer and @remainder == 0
+    :minus => @top - @bottom == @answer and @remainder == 0
+    :times => @top * @bottom == @answer and @remainder == 0
+    :divided => @answer * @bottom + @remainder == @top and @remainder < @bottom
+  }
+
+// A line of working either moves digits about or does a sum. `how` is the move's name.
+pub type Line = shuffle(from: Form, how: Literal, to: Form) | sum(Sum)
+
+pub fn working(form: Form, meal: Meal) -> List<Line> {
+  // The working begins with the form that the pet had, and ends with the one that it gets.
+  claim result.size >= 1 and mentions(result[0], form)
+  claim answer_of(result[result.size - 1]) == meal.change(form).number()
+
+  number = form.number()
+  match meal {
+    :cake => birthday_working(form)
+    :berry => trimmed(Sum { top: number, sign: :plus, bottom: 1, answer: number + 1 })
+    :melon => [:shuffle(form, "backward", meal.change(form))]
+    :cherry => trimmed(Sum { top: number, sign: :times, bottom: 2, answer: number * 2 })
+    :roll => [:shuffle(form, "first digit last", meal.change(form))]
+    :cookie => [
+      :sum(Sum {
+        top: number,
+        sign: :divided,
+        bottom: 2,
+        answer: number / 2,
+        remainder: number % 2,
+      }),
+    ]
+    :pepper => [:sum(difference(9999, number))]
+    :peas => trimmed(Sum { top: number, sign: :plus, bottom: 1111, answer: number + 1111 })
+  }
+}
+
+fn birthday_working(form: Form) -> List<Line> {
+  (largest, smallest) = (form.largest(), form.smallest())
+  [
+    :shuffle(form, "largest first", largest),
+    :shuffle(form, "smallest first", smallest),
+    :sum(difference(largest.number(), smallest.number())),
+  ]
+}
+
+// If an answer has five digits, a second sum takes the fifth away in plain sight.
+fn trimmed(sum: Sum) -> List<Line> {
+  if sum.answer < 10_000 { [:sum(sum)] } else { [:sum(sum), :sum(difference(sum.answer, 10_000))] }
+}
+
+fn difference(top: Amount, bottom: Amount) -> Sum {
+  Sum { top, sign: :minus, bottom, answer: top - bottom }
+}
+
+// The 2 that doubles or halves isn't a creature's number, so it has no leading zeros.
+pub fn Sum.bottom_text(self) -> Text {
+  if @sign is :times | :divided { "{@bottom}" } else { @bottom.zero_pad(4) }
+}
+
+pub fn Line.written(self) -> Text {
+  match self {
+    :shuffle(from, how, to) => "{from} {how} is {to}"
+    :sum(sum) => {
+      left_over = if sum.remainder > 0 { " remainder {sum.remainder}" } else { "" }
+      "{sum.top.zero_pad(4)} {sum.sign.symbol} {sum.bottom_text()} = {sum.answer.zero_pad(4)}{left_over}"
+    }
+  }
+}
+
+// The lines that matter most, for where there's little room. A birthday's sum already shows both
+// of its shuffles.
+pub fn short_working(form: Form, meal: Meal) -> List<Text> {
+  working(form, meal).filter(line => meal != :cake or line is :sum(_)).map(line => line.written())
+}
+
+spec fn mentions(line: Line, form: Form) -> Bool {
+  match line {
+    :shuffle(from, _, _) => from == form
+    :sum(sum) => sum.top == form.number() or sum.bottom == form.number()
+  }
+}
+
+spec fn answer_of(line: Line) -> Int {
+  match line {
+    :shuffle(_, _, to) => to.number()
+    :sum(sum) => sum.answer
+  }
+}
