@@ -1,0 +1,42 @@
+// A baby gets two parts from each parent, and each part stays in its place.
+import json { Json }
+import ./form { Form, Part }
+
+// The two parts that come from the first parent.
+pub table Share | one: Part | other: Part {
+  head_and_body | :head     | :body
+  head_and_legs | :head     | :legs
+  head_and_tail | :head     | :tail
+  body_and_legs | :body     | :legs
+  body_and_tail | :body     | :tail
+  legs_and_tail | :legs     | :tail
+}
+
+pub Share is Json
+
+pub fn Share.has(self, part: Part) -> Bool { part == @one or part == @other }
+
+claim every share: Share { Part.all.count(part => share.has(part)) == 2 }
+
+pub fn baby_of(first: Form, second: Form, share: Share) -> Form {
+  claim every part: Part {
+    result.digit(part) == if share.has(part) { first.digit(part) } else { second.digit(part) }
+  }
+
+  Form {
+    head: if share.has(:head) { first.head } else { second.head },
+    body: if share.has(:body) { first.body } else { second.body },
+    legs: if share.has(:legs) { first.legs } else { second.legs },
+    tail: if share.has(:tail) { first.tail } else { second.tail },
+  }
+}
+
+// One share for each different baby that two parents can have.
+pub fn different_shares(first: Form, second: Form) -> List<Share> {
+  var babies = Map<Form, Share>()
+  for share in Share.all {
+    _ = babies.get_or_insert(baby_of(first, second, share), share)
+  }
+
+  babies.values()
+}

@@ -1,0 +1,9 @@
+fn babies(first: Form, second: Form) -> List<Text> {
+  different_shares(first, second).map(share => "{baby_of(first, second, share)}")
+}
+
+expect babies(Form.of(1234), Form.of(5678)) == ["1278", "1638", "1674", "5238", "5274", "5634"]
+
+// Parents who look alike have fewer different babies.
+expect babies(Form.of(6174), Form.of(6170)) == ["6170", "6174"]
+expect babies(Form.of(6174), Form.of(6174)) == ["6174"]

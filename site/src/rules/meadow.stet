@@ -1,0 +1,136 @@
+// The player's pets and food, and the things that can be done with them.
+import json { Json }
+import ./breeding { Share, baby_of }
+import ./form { Form }
+import ./meal { Meal }
+import ./pet { Origin, Pet }
+
+pub const max_pets = 6
+
+const names: List<Text> = [
+  "Pip", "Momo", "Bean", "Ziggy", "Tofu", "Nori", "Fig", "Otto", "Kiki", "Bobo", "Juno", "Mango",
+  "Dot", "Wren", "Pickle", "Suki", "Gus", "Lulu", "Taro", "Fizz", "Olive", "Remy", "Bix", "Noodle",
+]
+
+pub table Refusal | message: Str {
+  no_such_pet     | "That pet has left the meadow."
+  none_left       | "There's none of that food left."
+  full            | "The meadow is full. Say goodbye to a pet to make room."
+  one_parent      | "A baby needs two different parents."
+  last_pet        | "Your last pet wants to stay with you."
+}
+
+pub type Portions = Int where it >= 0
+
+// `shelf` has the food that isn't in a bowl. It has a place for each food that the player knows,
+// even one that has run out.
+pub type Meadow {
+  pub readonly pets: List<Pet>,
+  pub readonly shelf: Map<Meal, Portions>,
+  next_id: Portions,
+}
+  claim 1 <= @pets.size <= max_pets
+  claim every pet in @pets { pet.id < @next_id }
+  // allow(slow-guard): There are at most six pets.
+  claim every later in 0..@pets.size {
+    every earlier in 0..later { @pets[earlier].id < @pets[later].id }
+  }
+
+pub Meadow is Json
+
+pub fn Meadow.new(first_pet: Form) -> Meadow {
+  Meadow { pets: [Pet(0, names[0], :hatched(first_pet))], shelf: Map(), next_id: 1 }
+}
+
+pub fn Meadow.pet(self, id: Int) -> read Pet? { @pets.first_where(pet => pet.id == id) }
+
+pub fn Meadow.has_room(self) -> Bool { @pets.size < max_pets }
+
+pub fn Meadow.on_shelf(self, food: Meal) -> Portions { @shelf.get(food) else 0 }
+
+// All of a food that the player has, on the shelf or in a bowl.
+pub fn Meadow.owned(self, food: Meal) -> Int {
+  @on_shelf(food) + @pets.count(pet => pet.dinner == food)
+}
+
+pub fn Meadow.stock(edit self, food: Meal, portions: Portions) {
+  @shelf[food] = @on_shelf(food) + portions
+}
+
+// Puts a meal in a pet's bowl, and puts what was there back on the shelf.
+pub fn Meadow.serve(edit self, id: Int, meal: Meal) {
+  // Changing your mind never makes or loses food, and never changes a pet.
+  claim every food: Meal { food == :cake or @owned(food) == old @owned(food) }
+  claim @pets.size == old @pets.size
+  claim every at in 0..@pets.size { @pets[at].form == old @pets[at].form }
+  claim if fails { identical(self, old self) }
+
+  at = @position_of(id)
+  unwanted = @pets[at].dinner
+  if meal == unwanted { return }
+  if meal != :cake {
+    if @on_shelf(meal) == 0 { fail Refusal.none_left }
+    @shelf[meal] = @on_shelf(meal) - 1
+  }
+
+  if unwanted != :cake { @stock(unwanted, 1) }
+  @pets[at].dinner = meal
+}
+
+// Every pet eats what's in its bowl, and changes.
+pub fn Meadow.pass_night(edit self) {
+  claim @pets.size == old @pets.size and @shelf == old @shelf
+  claim every at in 0..@pets.size {
+    @pets[at].form == (old @pets[at].dinner).change(old @pets[at].form)
+      and @pets[at].dinner == :cake
+  }
+
+  for edit pet in @pets { pet.grow() }
+}
+
+pub fn Meadow.hatch(edit self, form: Form) { @welcome(:hatched(form)) }
+
+pub fn Meadow.breed(edit self, first_id: Int, second_id: Int, share: Share) {
+  claim if fails { identical(self, old self) }
+  claim if succeeds {
+    first_id != second_id
+      and @pets.size == old @pets.size + 1
+      and @pets[..@pets.size - 1] == old @pets
+      and (old self).pet(first_id) is some(first)
+      and (old self).pet(second_id) is some(second)
+      and @pets[@pets.size - 1].form == baby_of(first.form, second.form, share)
+  }
+
+  if first_id == second_id { fail Refusal.one_parent }
+  first = @pet(first_id) else fail Refusal.no_such_pet
+  second = @pet(second_id) else fail Refusal.no_such_pet
+  @welcome(:born(first.as_parent(), second.as_parent(), share))
+}
+
+pub fn Meadow.say_goodbye(edit self, id: Int) {
+  // Only that pet leaves, and it doesn't take its dinner with it.
+  claim every pet in old @pets { pet.id == id or @pets.has(pet) }
+  claim every food: Meal { food == :cake or @owned(food) == old @owned(food) }
+
+  at = @position_of(id)
+  if @pets.size == 1 { fail Refusal.last_pet }
+  leaver = @pets.remove(at)
+  if leaver.dinner != :cake { @stock(leaver.dinner, 1) }
+}
+
+fn Meadow.position_of(self, id: Int) -> Size {
+  @pets.find_where(pet => pet.id == id) else fail Refusal.no_such_pet
+}
+
+fn Meadow.welcome(edit self, origin: Origin) {
+  if not @has_room() { fail Refusal.full }
+  @pets.push(Pet(@next_id, @spare_name(), origin))
+  @next_id += 1
+}
+
+// Names are used in turn, but one that a pet still has is skipped.
+fn Meadow.spare_name(self) -> Text {
+  turn = @next_id % names.size
+  (names[turn..] + names[..turn]).first_where(name => not @pets.any(pet => pet.name == name))
+    else panic("there are more names than pets")
+}

@@ -1,0 +1,59 @@
+// A pet, with everything that has happened to it.
+import json { Json }
+import ./breeding { Share, baby_of }
+import ./form { Form }
+import ./meal { Meal }
+
+// A parent as it was on the day of the birth.
+pub data Parent { name: Text, form: Form }
+
+pub type Origin = hatched(Form) | born(first: Parent, second: Parent, share: Share)
+
+// A day that's over: the form that the pet had, and what it ate.
+pub data Day { form: Form, meal: Meal }
+
+pub type Pet {
+  pub readonly id: Int,
+  pub readonly name: Text,
+  pub readonly origin: Origin,
+  pub readonly past: List<Day>,
+  pub readonly form: Form,
+  pub dinner: Meal,
+}
+  // A life has no gaps. It begins with the egg or the parents, and each form after that is what
+  // the last meal made of the one before.
+  claim form_at(@past, @form, 0) == @origin.first_form()
+  claim every age in 0..@past.size {
+    form_at(@past, @form, age + 1) == @past[age].meal.change(@past[age].form)
+  }
+
+pub Pet is Json
+
+fn form_at(past: [Day], now: Form, age: Int) -> Form {
+  if past.get(age) is some(day) { day.form } else { now }
+}
+
+pub fn Origin.first_form(self) -> Form {
+  match self {
+    :hatched(form) => form
+    :born(first, second, share) => baby_of(first.form, second.form, share)
+  }
+}
+
+pub fn Pet.new(id: Int, name: Str, origin: Origin) -> Pet {
+  Pet { id, name, origin, past: [], form: origin.first_form(), dinner: :cake }
+}
+
+pub fn Pet.age(self) -> Size { @past.size }
+
+pub fn Pet.as_parent(self) -> Parent { Parent { name: @name, form: @form } }
+
+// The pet eats its dinner and changes. A food only lasts a day, so tomorrow it's cake again.
+pub fn Pet.grow(edit self) {
+  claim @form == (old @dinner).change(old @form)
+  claim @dinner == :cake and @id == old @id
+
+  @past.push(Day { form: @form, meal: @dinner })
+  @form = @dinner.change(@form)
+  @dinner = :cake
+}
