@@ -20,15 +20,9 @@ pub table Refusal | message: Str {
   last_pet        | "Your last pet wants to stay with you."
 }
 
-pub type Portions = Int where it >= 0
-
 // `shelf` has the food that isn't in a bowl. It has a place for each food that the player knows,
 // even one that has run out.
-pub type Meadow {
-  pub readonly pets: List<Pet>,
-  pub readonly shelf: Map<Meal, Portions>,
-  next_id: Portions,
-}
+pub type Meadow { pub readonly pets: List<Pet>, pub readonly shelf: Map<Meal, Size>, next_id: Size }
   claim 1 <= @pets.size <= max_pets
   claim every pet in @pets { pet.id < @next_id }
   // allow(slow-guard): There are at most six pets.
@@ -46,14 +40,14 @@ pub fn Meadow.pet(self, id: Int) -> read Pet? { @pets.first_where(pet => pet.id 
 
 pub fn Meadow.has_room(self) -> Bool { @pets.size < max_pets }
 
-pub fn Meadow.on_shelf(self, food: Meal) -> Portions { @shelf.get(food) else 0 }
+pub fn Meadow.on_shelf(self, food: Meal) -> Size { @shelf.get(food) else 0 }
 
 // All of a food that the player has, on the shelf or in a bowl.
 pub fn Meadow.owned(self, food: Meal) -> Int {
   @on_shelf(food) + @pets.count(pet => pet.dinner == food)
 }
 
-pub fn Meadow.stock(edit self, food: Meal, portions: Portions) {
+pub fn Meadow.stock(edit self, food: Meal, portions: Size) {
   @shelf[food] = @on_shelf(food) + portions
 }
 

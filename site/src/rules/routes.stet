@@ -1,0 +1,131 @@
+// The search for short routes: what a player could make in a few steps, with the pets and the food
+// that they have now.
+import json { Json }
+import ./breeding { Share, baby_of }
+import ./form { Form }
+import ./meadow { Meadow }
+import ./meal { Meal }
+
+// A step is a birth or a night.
+pub const max_steps = 3
+
+// A route follows one creature, who is either a pet already or a baby to be born first.
+pub type Start = pet(id: Int) | baby(first: Int, second: Int, share: Share)
+
+pub data Route { start: Start, meals: List<Meal> }
+pub Route is Json
+
+pub fn Route.has_baby(self) -> Bool { @start is :baby(..) }
+
+pub fn Route.steps(self) -> Int {
+  @meals.size + if @has_baby() { 1 } else { 0 }
+}
+
+// What it means for a route to lead to a form. It begins with the player's own pets, it needs no
+// food that the player doesn't have, and its sums come out at that form.
+pub spec fn leads_to(meadow: Meadow, route: Route, form: Form) -> Bool {
+  begins_as(meadow, route.start) is some(first)
+    and after_meals(first, route.meals) == form
+    and every food: Meal {
+      food == :cake or route.meals.count(meal => meal == food) <= meadow.owned(food)
+    }
+}
+
+spec fn begins_as(meadow: Meadow, start: Start) -> Form? {
+  match start {
+    :pet(id) => meadow.pet(id)?.form
+    :baby(first, second, share) => {
+      if first == second or not meadow.has_room() { return none }
+      baby_of(try meadow.pet(first)?.form, try meadow.pet(second)?.form, share)
+    }
+  }
+}
+
+spec fn after_meals(form: Form, meals: [Meal]) -> Form {
+  last = meals.last() else return form
+  last.change(after_meals(form, meals[..meals.size - 1]))
+}
+
+data Lead { route: Route, form: Form }
+
+spec fn are_sound(meadow: Meadow, leads: [Lead], steps: Int) -> Bool {
+  every lead in leads {
+    leads_to(meadow, lead.route, lead.form) and lead.route.steps() == steps
+  }
+}
+
+spec fn are_short_routes(meadow: Meadow, routes: Map<Form, Route>) -> Bool {
+  every form, route in routes { leads_to(meadow, route, form) and route.steps() <= max_steps }
+}
+
+// Each form that can be made within `max_steps`, with one of the shortest routes to it. A form that
+// a pet has now is there too, with a route of no steps.
+pub fn short_routes(meadow: Meadow) -> Map<Form, Route> {
+  claim are_short_routes(meadow, result)
+
+  var found = Map<Form, Route>()
+  var leads = pet_leads(meadow)
+  keep_new(edit found, leads)
+  for steps in 0..max_steps {
+    invariant are_sound(meadow, leads, steps) and are_short_routes(meadow, found)
+
+    // A lead is followed even if its form has been found, since it may have spared some food.
+    leads = one_night_on(meadow, leads, steps)
+    if steps == 0 { leads.append(baby_leads(meadow)) }
+    keep_new(edit found, leads)
+  }
+
+  found
+}
+
+fn keep_new(edit found: Map<Form, Route>, leads: [Lead]) {
+  claim every form, route in found {
+    (old found).get(form) == route or leads.has(Lead { route, form })
+  }
+
+  for lead in leads {
+    if not found.has(lead.form) { found[lead.form] = lead.route }
+  }
+}
+
+fn pet_leads(meadow: Meadow) -> List<Lead> {
+  claim are_sound(meadow, result, 0)
+
+  meadow.pets.map(pet => Lead { route: Route { start: :pet(pet.id), meals: [] }, form: pet.form })
+}
+
+fn baby_leads(meadow: Meadow) -> List<Lead> {
+  claim are_sound(meadow, result, 1)
+
+  var leads = List<Lead>()
+  if not meadow.has_room() { return leads }
+  for first in meadow.pets {
+    for second in meadow.pets {
+      if second.id <= first.id { continue }
+      for share in Share.all {
+        route = Route { start: :baby(first.id, second.id, share), meals: [] }
+        leads.push(Lead { route, form: baby_of(first.form, second.form, share) })
+      }
+    }
+  }
+
+  leads
+}
+
+// Every way to add one more meal to one of the leads.
+fn one_night_on(meadow: Meadow, leads: [Lead], steps: Size) -> List<Lead> {
+  proved require are_sound(meadow, leads, steps)
+  claim are_sound(meadow, result, steps + 1)
+
+  var longer = List<Lead>()
+  for lead in leads {
+    for meal in Meal.all {
+      eaten = lead.route.meals.count(it => it == meal)
+      if meal != :cake and eaten >= meadow.owned(meal) { continue }
+      route = Route { ..lead.route, meals: lead.route.meals + [meal] }
+      longer.push(Lead { route, form: meal.change(lead.form) })
+    }
+  }
+
+  longer
+}
