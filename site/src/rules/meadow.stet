@@ -18,6 +18,8 @@ pub table Refusal | message: Str {
   full            | "The meadow is full. Say goodbye to a pet to make room."
   one_parent      | "A baby needs two different parents."
   last_pet        | "Your last pet wants to stay with you."
+  no_egg          | "Today's egg has hatched. There will be another tomorrow."
+  no_gift         | "There's no gift to take just now."
 }
 
 // `shelf` has the food that isn't in a bowl. It has a place for each food that the player knows,

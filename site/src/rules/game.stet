@@ -1,0 +1,122 @@
+// The whole game. Everything that a player does is a move, and goes through `Game.play`.
+import json { Json }
+import ./breeding { Share }
+import ./form { Form }
+import ./journal { Journal }
+import ./meadow { Meadow, Refusal }
+import ./meal { Meal }
+import ./visitor { Visitor, choose_wish, is_fair }
+
+pub const gift_portions = 3
+
+// The garden only grows a food that the player has less of than this.
+const plenty = 3
+
+pub type Move =
+  | serve(id: Int, meal: Meal)
+  | next_day
+  | breed(first: Int, second: Int, share: Share)
+  | hatch_egg
+  | say_goodbye(id: Int)
+  | take_gift
+  | ask_for_another
+
+// `harvest` is what the garden grew last night, and `helped` counts the gifts that were taken.
+pub type Game {
+  pub readonly day: Size,
+  pub readonly meadow: Meadow,
+  pub readonly journal: Journal,
+  pub readonly visitor: Visitor? = none,
+  pub readonly helped: Size = 0,
+  pub readonly harvest: Meal? = none,
+  pub readonly has_egg: Bool = true,
+}
+
+pub Game is Json
+
+// Everyone starts alike, with a first wish that one berry will grant.
+pub fn Game.new() -> Game {
+  claim if result.visitor is some(visitor) { is_fair(result.meadow, visitor.wish) }
+
+  var meadow = Meadow(Form.of(1233))
+  for number in [9450, 768] {
+    meadow.hatch(Form.of(number)) catch _ { panic("a new meadow has room") }
+  }
+
+  meadow.stock(:berry, 3)
+  meadow.stock(:melon, 2)
+  meadow.stock(:cherry, 1)
+  var game = Game { day: 1, meadow, journal: Journal() }
+  game.note_pets()
+  game.welcome_visitor(none, 0)
+  game
+}
+
+// `luck` is a random number, which decides what hatches and what's wished for.
+pub fn Game.play(edit self, move: Move, luck: Size) {
+  // A visitor either has the wish that they had before, or one with a short route from the meadow
+  // as it is now.
+  claim if @visitor is some(visitor) {
+    visitor.wish == old @visitor?.wish or is_fair(@meadow, visitor.wish)
+  }
+
+  // Nothing that has been discovered is lost, and every pet's form is in the journal.
+  claim every form in old @journal.met { @journal.met.has(form) }
+  claim if succeeds {
+    every pet in @meadow.pets { @journal.met.has(pet.form) }
+  }
+
+  declined = if move == :ask_for_another { @visitor?.wish.form } else { none }
+  match move {
+    :serve(id, meal) => @meadow.serve(id, meal)
+    :next_day => @pass_night()
+    :breed(first, second, share) => @meadow.breed(first, second, share)
+    :hatch_egg => @hatch_egg(luck)
+    :say_goodbye(id) => @meadow.say_goodbye(id)
+    :take_gift => @take_gift()
+    :ask_for_another => if @visitor?.is_delighted == false { @visitor = none }
+  }
+
+  @note_pets()
+  if edit @visitor is some(visitor) {
+    if @meadow.pets.any(pet => pet.form == visitor.wish.form) { visitor.is_delighted = true }
+  } else {
+    @welcome_visitor(declined, luck)
+  }
+}
+
+fn Game.pass_night(edit self) {
+  @meadow.pass_night()
+  @day += 1
+  @has_egg = true
+  food = @scarcest_food()
+  @harvest = if @meadow.owned(food) < plenty { food } else { none }
+  if @harvest is not none { @meadow.stock(food, 1) }
+}
+
+fn Game.hatch_egg(edit self, luck: Size) {
+  if not @has_egg { fail Refusal.no_egg }
+  @meadow.hatch(Form.of(luck % 10_000))
+  @has_egg = false
+}
+
+fn Game.take_gift(edit self) {
+  some(Visitor { gift, is_delighted: true, .. }) = @visitor else fail Refusal.no_gift
+  @meadow.stock(gift, gift_portions)
+  @helped += 1
+  @visitor = none
+}
+
+fn Game.note_pets(edit self) {
+  for pet in @meadow.pets { @journal.note(pet) }
+}
+
+fn Game.welcome_visitor(edit self, declined: Form?, luck: Size) {
+  wish = choose_wish(@meadow, @journal, @helped, declined, luck) else return
+  new_food = Meal.all.first_where(meal => meal != :cake and not @meadow.shelf.has(meal))
+  @visitor = Visitor { wish, gift: new_food else @scarcest_food() }
+}
+
+fn Game.scarcest_food(self) -> Meal {
+  @meadow.shelf.keys().min_by(food => @meadow.owned(food)) else Meal.berry
+}

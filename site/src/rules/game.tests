@@ -1,0 +1,88 @@
+import ./routes { short_routes }
+
+fn forms(game: Game) -> List<Text> { game.meadow.pets.map(pet => "{pet.form}") }
+
+fn grant_first_wish(edit game: Game) {
+  game.play(:serve(0, :berry), 0)
+  game.play(:next_day, 0)
+}
+
+test "the first wish takes one berry, and its gift is a new food" {
+  var game = Game()
+  expect game.visitor?.wish.form == Form.of(1234)
+  expect game.play(:take_gift, 0) fails Refusal.no_gift
+  grant_first_wish(edit game)
+  expect forms(game) == ["1234", "9081", "8082"]
+  game.play(:take_gift, 0)
+  expect game.meadow.owned(:roll) == 3 and game.helped == 1
+  expect game.play(:take_gift, 0) fails Refusal.no_gift
+}
+
+test "a gift that has been earned waits, whatever happens next" {
+  var game = Game()
+  grant_first_wish(edit game)
+  for move in [Move.next_day, :ask_for_another, :say_goodbye(0), :take_gift] { game.play(move, 0) }
+  expect game.helped == 1
+}
+
+test "left alone, the pets settle down and the garden fills the shelf" {
+  var game = Game()
+  game.play(:next_day, 0)
+  expect game.harvest == Meal.cherry
+  for _ in 0..6 { game.play(:next_day, 0) }
+  expect forms(game) == ["6174", "6174", "6174"]
+  expect game.meadow.shelf.values() == [3, 3, 3] and game.harvest is none
+}
+
+test "there's one wild egg a day" {
+  var game = Game()
+  game.play(:hatch_egg, 120_042)
+  expect forms(game).last() == "0042"
+  expect game.play(:hatch_egg, 0) fails Refusal.no_egg
+  game.play(:next_day, 0)
+  game.play(:hatch_egg, 0)
+}
+
+// Takes the first step of the route that a hint would show, and gives how long that route was.
+fn follow_hint(edit game: Game, wanted: Form) -> Int {
+  route = short_routes(game.meadow).get(wanted) else panic("the route has gone")
+  match route.start {
+    :baby(first, second, share) => game.play(:breed(first, second, share), 0)
+    :pet(id) => {
+      game.play(:serve(id, route.meals[0]), 0)
+      game.play(:next_day, 0)
+    }
+  }
+
+  route.steps()
+}
+
+test "following the hints grants every wish in a long game" {
+  set_time_limit(120s)
+  var game = Game()
+  for round in 0..40 {
+    wish = game.visitor?.wish else panic("nobody came")
+    var steps_left = wish.route.steps()
+    while game.visitor?.is_delighted == false {
+      expect 1 <= follow_hint(edit game, wish.form) <= steps_left
+      steps_left -= 1
+    }
+
+    if not game.meadow.has_room() { game.play(:say_goodbye(game.meadow.pets[0].id), 0) }
+    game.play(:take_gift, round * 7919)
+  }
+
+  expect game.helped == 40 and game.meadow.shelf.size == 7
+}
+
+test "any moves leave a game that can be saved, and a refused move changes nothing" (
+  moves: List<(Move, Size)>,
+) {
+  var game = Game()
+  for (move, luck) in moves {
+    before = copy game
+    game.play(move, luck) catch _ { expect game == before }
+  }
+
+  expect json.try_decode<Game>(json.encode(game)) == game
+}

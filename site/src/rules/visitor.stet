@@ -1,0 +1,72 @@
+// A visitor wishes to meet one form, and brings a gift.
+import json { Json }
+import ./form { Form }
+import ./journal { Journal }
+import ./meadow { Meadow }
+import ./meal { Meal }
+import ./routes { Route, leads_to, max_steps, short_routes }
+import ./stickers { Sticker }
+
+// `route` is the one that was found before the wish was made.
+pub data Wish { form: Form, route: Route }
+
+pub data Visitor { wish: Wish, gift: Meal, is_delighted: Bool = false }
+pub Visitor is Json
+
+pub spec fn is_fair(meadow: Meadow, wish: Wish) -> Bool {
+  leads_to(meadow, wish.route, wish.form) and 1 <= wish.route.steps() <= max_steps
+}
+
+// Picks a wish from the forms that have a short route, or none if there aren't any. `helped` is how
+// many wishes have come true so far, and `declined` is a form that the player has just turned down.
+pub fn choose_wish(
+  meadow: Meadow,
+  journal: Journal,
+  helped: Size,
+  declined: Form?,
+  luck: Size,
+) -> Wish? {
+  claim if result is some(wish) { is_fair(meadow, wish) }
+
+  wishes = fair_wishes(meadow).filter(wish => wish.form != declined)
+  missing = Sticker.all.filter(sticker => journal.earner(sticker) is none)
+  best = try wishes.map(wish => appeal(wish, helped, missing)).max()
+  finalists = wishes.filter(wish => appeal(wish, helped, missing) == best)
+  finalists[luck % finalists.size]
+}
+
+fn fair_wishes(meadow: Meadow) -> List<Wish> {
+  claim every wish in result { is_fair(meadow, wish) }
+
+  var wishes = List<Wish>()
+  for form, route in short_routes(meadow) {
+    if route.steps() > 0 { wishes.push(Wish { form, route }) }
+  }
+
+  wishes
+}
+
+// Wishes start easy and get longer, and every third needs a baby. Each thing that's weighed here
+// counts for more than all of those after it.
+fn appeal(wish: Wish, helped: Size, missing: [Sticker]) -> Int {
+  route = wish.route
+  merits = [
+    route.has_baby() or route.meals.any(meal => meal != :cake),
+    route.steps() == usual_steps(helped),
+    route.has_baby() == (helped % 3 == 2),
+    missing.any(sticker => sticker.fits(wish.form)),
+  ]
+
+  var score = 0
+  for has_merit in merits {
+    score = score * 2 + if has_merit { 1 } else { 0 }
+  }
+
+  score
+}
+
+table usual_steps(helped: Size) -> Int {
+  0..=2 => 1
+  3..=7 => 2
+  else  => 2 + helped % 2
+}
