@@ -4,7 +4,35 @@
 
 :root {
   --ink: #38294f;
-  --paper: #fffaf0;
+  --paper: #fffdf7;
+  --sand: #f7eeda;
+  --sky: #cdeeff;
+  --sun: #ffd54a;
+  --outline: 2.5px solid var(--ink);
+  --radius: 0.9rem;
+  --font-sans: ui-rounded, "SF Pro Rounded", "Nunito", "Trebuchet MS", system-ui, sans-serif;
+  --font-heading: var(--font-sans);
+}
+
+body {
+  background: #fdf1d6 radial-gradient(#f3dfb2 1.5px, transparent 2px) 0 0 / 22px 22px;
+  color: var(--ink);
+  font-size: 1rem;
+}
+
+h1, h2, h3, p { margin: 0; }
+h1, h2, h3 { font-weight: 800; }
+h2 { font-size: 1.3rem; }
+
+/* A sheet of paper, which most things are set on. */
+.sheet {
+  display: grid;
+  align-content: start;
+  gap: 0.7rem;
+  padding: 1rem;
+  border: var(--outline);
+  border-radius: 1.4rem;
+  background: var(--paper);
 }
 
 /* Each digit has one color, which its tile and its parts share. */

@@ -26,6 +26,13 @@ pub view Creature(form: Form, is_shadow: Bool = false, ...svg) {
   </svg>
 }
 
+// One part by itself.
+pub view PartPicture(part: Part, digit: Digit, ...svg) {
+  <svg class="creature" viewBox={frame(part)} aria-hidden="true" ...>
+    <BodyPart part={part} digit={digit}/>
+  </svg>
+}
+
 view BodyPart(part: Part, digit: Digit) {
   <g class="part part-{part.name} digit-{digit}">
     match part {
@@ -42,6 +49,13 @@ table anchor(part: Part) -> Str {
   :body => "translate(114 120)"
   :legs => "translate(114 140)"
   :tail => "translate(158 118)"
+}
+
+table frame(part: Part) -> Str {
+  :head => "-56 -68 112 112"
+  :body => "-58 -66 116 116"
+  :legs => "-60 -36 120 120"
+  :tail => "-28 -74 112 112"
 }
 
 pub fn part_name(part: Part, digit: Digit) -> Text {

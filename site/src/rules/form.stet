@@ -52,6 +52,15 @@ pub fn Form.digit(self, part: Part) -> Digit {
   }
 }
 
+pub fn Form.with_digit(self, part: Part, digit: Digit) -> Form {
+  match part {
+    :head => Form { ..self, head: digit }
+    :body => Form { ..self, body: digit }
+    :legs => Form { ..self, legs: digit }
+    :tail => Form { ..self, tail: digit }
+  }
+}
+
 pub fn Form.reversed(self) -> Form { Form { head: @tail, body: @legs, legs: @body, tail: @head } }
 
 pub fn Form.is_all_one_digit(self) -> Bool { @head == @body == @legs == @tail }

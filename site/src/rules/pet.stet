@@ -57,3 +57,30 @@ pub fn Pet.grow(edit self) {
   @form = @dinner.change(@form)
   @dinner = :cake
 }
+
+// A run of days that were all alike, which happens once a pet has settled down.
+pub data Chapter { day: Day, length: Int }
+
+pub fn chapters(days: [Day]) -> List<Chapter> {
+  var all = List<Chapter>()
+  for day in days {
+    if all.last()?.day == day {
+      all[all.size - 1].length += 1
+    } else {
+      all.push(Chapter { day, length: 1 })
+    }
+  }
+
+  all
+}
+
+// The days that a form would live through on cake alone, until it settles.
+pub fn days_until_settled(first: Form) -> List<Day> {
+  var days = List<Day>(), form = first
+  while not form.is_settled() {
+    days.push(Day { form, meal: :cake })
+    form = form.after_birthday()
+  }
+
+  days
+}

@@ -1,0 +1,54 @@
+.guide {
+  display: grid;
+  grid-template-columns: 21rem minmax(0, 1fr);
+  gap: 1rem;
+}
+
+.specimen {
+  align-content: center;
+  justify-items: center;
+  background: linear-gradient(var(--sky), var(--paper) 70%);
+  text-align: center;
+}
+
+.specimen p { min-height: 4.5em; }
+.picture { width: min(100%, 18rem); }
+.number { font-size: 2.4rem; }
+.future { grid-column: 1 / -1; }
+
+.choices {
+  display: grid;
+  grid-template-columns: 3rem repeat(10, minmax(0, 1fr));
+  align-items: center;
+  gap: 0.3rem;
+}
+
+h3 {
+  font-size: 0.95rem;
+  text-transform: capitalize;
+}
+
+button {
+  display: grid;
+  justify-items: center;
+  padding: 0.2rem 0.25rem 0;
+  border: 2px solid transparent;
+  border-radius: 0.8rem;
+  background: var(--sand);
+  font-weight: 800;
+}
+
+button :global(svg) { width: 100%; max-width: 3.6rem; height: auto; }
+button:hover { border-color: var(--deep); }
+
+button[aria-pressed="true"] {
+  border-color: var(--ink);
+  background: color-mix(in srgb, var(--tint) 45%, white);
+}
+
+@media (max-width: 860px) {
+  .guide { grid-template-columns: minmax(0, 1fr); }
+  .picture { width: 11rem; }
+  .choices { grid-template-columns: repeat(5, minmax(0, 1fr)); }
+  h3 { grid-column: 1 / -1; }
+}

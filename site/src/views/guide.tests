@@ -1,0 +1,29 @@
+import test_tabs { css, open_tab }
+
+with test_tabs
+
+test "the guide draws any four digits, and shows their birthdays" {
+  tab = open_tab("/")
+  tab.click("0: a seal with no ears")
+  tab.click("3: three stripes")
+  tab.click("7: seven socks")
+  tab.click("8: eight beads")
+  expect tab.is_visible("It's a seal with no ears, three stripes, seven socks and eight beads.")
+  expect tab.is_visible("On cake alone, it's 6174 after 2 birthdays")
+  expect tab.texts(css(".story .sum")) == ["8730 − 0378 = 8352", "8532 − 2358 = 6174"]
+  expect tab.texts(css(".story .tiles")) == ["0378", "8352", "6174"]
+}
+
+test "each part has as many things to count as its digit" {
+  tab = open_tab("/")
+  for digit in 0..10 {
+    for part in Part.all {
+      tab.click("{digit}: {part_name(part, digit)}")
+      expect tab.count(css(".specimen .part-{part.name} .counted")) == digit
+    }
+
+    expect tab.texts(css(".specimen .tiles")) == ["{digit}".repeat(4)]
+  }
+
+  expect tab.is_visible("It escapes 6174, and falls asleep as 0000")
+}
