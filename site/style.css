@@ -3,11 +3,14 @@
 @palette { color: #6b46d9; gray: warm }
 
 :root {
+  color-scheme: light;
   --ink: #38294f;
   --paper: #fffdf7;
   --sand: #f7eeda;
   --sky: #cdeeff;
   --sun: #ffd54a;
+  --grass: #c4eba4;
+  --bounce: cubic-bezier(0.3, 1.5, 0.6, 1);
   --outline: 2.5px solid var(--ink);
   --radius: 0.9rem;
   --font-sans: ui-rounded, "SF Pro Rounded", "Nunito", "Trebuchet MS", system-ui, sans-serif;
@@ -46,3 +49,34 @@ h2 { font-size: 1.3rem; }
 .digit-7 { --tint: #86c8fb; --deep: #4f9bea; }
 .digit-8 { --tint: #ffb0d9; --deep: #f274b3; }
 .digit-9 { --tint: #d9ab7e; --deep: #ab7245; }
+
+/* A chunky button that sinks when it's pressed. */
+.toy {
+  gap: 0.4rem;
+  min-height: 2.75rem;
+  height: auto;
+  padding: 0.3rem 0.9rem;
+  border: var(--outline);
+  border-radius: 0.9rem;
+  background: white;
+  box-shadow: 0 3px 0 var(--ink);
+  color: var(--ink);
+  font-size: 0.95rem;
+  font-weight: 700;
+  transition: translate 0.08s, box-shadow 0.08s;
+}
+
+.toy.go { background: var(--sun); }
+.toy:hover:enabled { filter: brightness(0.97) saturate(1.2); }
+.toy:active:enabled { translate: 0 3px; box-shadow: none; }
+.toy:disabled { opacity: 0.45; box-shadow: none; }
+
+.toasts { --toasts-inset: auto auto 5.5rem 1.5rem; }
+.toast { border: var(--outline); color: var(--ink); font-weight: 700; }
+
+@keyframes pop { from { scale: 0; } }
+@keyframes rise { from { opacity: 0; translate: 0 0.6rem; } }
+
+@media (prefers-reduced-motion: reduce) {
+  *, ::before, ::after { animation: none !important; transition: none !important; }
+}

@@ -1,5 +1,48 @@
+// The Four-Digit Menagerie: the page's frame, and the tabs between its screens.
+import icons { Icon }
+import widgets/tabs
+import widgets/toasts
+import ./art/creature { Creature }
+import ./rules/form { contented }
 import ./views/guide { Guide }
+import ./views/pasture { Pasture }
+
+table Screen | title: Str {
+  meadow     | "Meadow"
+  guide      | "Guide"
+}
+
+var screen = Screen.meadow
 
 view Page() {
-  <main class="light"><Guide/></main>
+  <div class="app">
+    <header>
+      <h1>
+        <Creature form={contented} class="mascot" aria-hidden="true"/>"The Four-Digit Menagerie"
+      </h1>
+      <tabs.Tabs
+        id="screens"
+        aria-label="Screens"
+        items={Screen.all}
+        selected={@screen}
+        on.select={@screen = value}
+      >
+        view label(tab) { <Icon name={icon_for(tab)}/> {tab.title} }
+      </tabs.Tabs>
+    </header>
+    <main>
+      <tabs.Panel id="screens">
+        match @screen {
+          :meadow => <div class="meadow"><Pasture/></div>
+          :guide => <Guide/>
+        }
+      </tabs.Panel>
+    </main>
+    <toasts.ToastList/>
+  </div>
+}
+
+table icon_for(tab: Screen) -> icons.Drawing {
+  :meadow => icons.paw_print
+  :guide  => icons.book_open
 }

@@ -23,3 +23,16 @@
 .part :global(.tinted) { stroke: var(--tint); }
 .part :global(.thin) { stroke-width: 2; }
 .part :global(.bare) { stroke: none; }
+
+/* A lively creature breathes, blinks and wags, and its new parts pop in one after another. */
+.lively .part { animation: pop 0.55s var(--bounce) var(--delay) backwards, var(--idle); }
+.lively .part-head { --delay: 0s; --idle: nod 3.1s ease-in-out infinite alternate; }
+.lively .part-body { --delay: 0.1s; --idle: breathe 1.9s ease-in-out infinite alternate; }
+.lively .part-legs { --delay: 0.2s; --idle: none; }
+.lively .part-tail { --delay: 0.3s; --idle: wag 1.3s ease-in-out infinite alternate; }
+.lively :global(.eye) { animation: blink 4.7s infinite; }
+
+@keyframes nod { from { rotate: -4deg; } to { rotate: 4deg; } }
+@keyframes breathe { to { translate: 0 2px; } }
+@keyframes wag { from { rotate: -5deg; } to { rotate: 7deg; } }
+@keyframes blink { 0%, 94%, 100% { scale: 1 1; } 97% { scale: 1 0.1; } }

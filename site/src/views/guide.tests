@@ -4,6 +4,7 @@ with test_tabs
 
 test "the guide draws any four digits, and shows their birthdays" {
   tab = open_tab("/")
+  tab.click("Guide")
   tab.click("0: a seal with no ears")
   tab.click("3: three stripes")
   tab.click("7: seven socks")
@@ -16,6 +17,7 @@ test "the guide draws any four digits, and shows their birthdays" {
 
 test "each part has as many things to count as its digit" {
   tab = open_tab("/")
+  tab.click("Guide")
   for digit in 0..10 {
     for part in Part.all {
       tab.click("{digit}: {part_name(part, digit)}")

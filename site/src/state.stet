@@ -1,0 +1,44 @@
+// The game that's being played, which is saved in the browser after every move.
+import storage
+import extra/undo
+import widgets/toasts
+import ./rules/game { Game, Move }
+
+const most_undos = 100
+
+// Undoing past another tab's move would erase it, so the history ends there.
+live saved = storage.slot("menagerie", Game(), on.outside_change: @history.clear())
+
+var history = undo.History<Game>.new(max_steps: most_undos)
+var chosen_id = 0
+
+pub live game = @saved.value
+pub live meadow = @game.meadow
+pub live journal = @game.journal
+pub live can_undo = @history.can_undo()
+
+// There's always a pet to look at, even when the chosen one has just left.
+pub live chosen_pet = @meadow.pet(@chosen_id) else @meadow.pets[0]
+
+pub fn choose_pet(id: Int) { @chosen_id = id }
+
+// Makes a move, or else tells the player why it can't be made.
+pub fn play(move: Move) -> ignorable Bool {
+  luck = Random.below(1_000_000_000)
+  before = @saved.change(latest => {
+    earlier = copy latest
+    latest.play(move, luck)
+    earlier
+  }) catch refusal {
+    toasts.show(refusal.message, kind: :warning)
+    return false
+  }
+
+  if before != @game { @history.record(before) }
+  true
+}
+
+pub fn undo_move() {
+  var restored = copy @game
+  if @history.undo(edit restored) { @saved.set(restored) }
+}

@@ -1,0 +1,162 @@
+.pasture {
+  display: grid;
+  grid-template-rows: auto 1fr auto;
+  min-width: 0;
+  overflow: clip;
+  border: var(--outline);
+  border-radius: 1.4rem;
+  background: var(--grass) url(./tufts.svg) 0 0 / 15rem;
+}
+
+.sky {
+  position: relative;
+  display: flex;
+  align-items: flex-start;
+  justify-content: space-between;
+  gap: 1rem;
+  min-height: 12.5rem;
+  padding: 0.8rem 1rem 1.2rem;
+  background: linear-gradient(#a9defc, #e6f7ff);
+}
+
+.scenery {
+  position: absolute;
+  inset: 0 0 -1px;
+  width: 100%;
+  height: calc(100% + 1px);
+}
+
+.sun {
+  position: relative;
+  display: grid;
+  flex: none;
+  place-content: center;
+  width: 5.2rem;
+  aspect-ratio: 1;
+  margin-left: auto;
+  border-radius: 50%;
+  background: var(--sun);
+  box-shadow: 0 0 0 0.45rem #ffe58a99, 0 0 0 0.9rem #fff3c466;
+  font-weight: 700;
+  line-height: 1.1;
+  text-align: center;
+}
+
+.sun span { animation: rise 0.5s ease-out; }
+.sun b { display: block; font-size: 1.7rem; }
+
+.pets {
+  --picture: clamp(7rem, 50dvh - 17rem, 13rem);
+  display: flex;
+  flex-wrap: wrap;
+  place-content: center;
+  gap: 0.2rem 0;
+  margin: 0;
+  padding: 0 0.5rem;
+  list-style: none;
+}
+
+.few { --picture: 14rem; }
+
+li {
+  width: 33.3%;
+  margin: 0;
+  text-align: center;
+  animation: pop 0.5s var(--bounce);
+}
+
+.pet {
+  display: inline-grid;
+  justify-items: center;
+  max-width: 100%;
+  padding: 0;
+  border-radius: 1rem;
+  background: none;
+}
+
+.spot {
+  position: relative;
+  width: calc(var(--picture) * 1.1);
+  max-width: 100%;
+}
+
+/* The pet's shadow on the grass turns into a patch of light when it's chosen. */
+.spot::before {
+  content: "";
+  position: absolute;
+  inset: auto 8% -3% 10%;
+  height: 15%;
+  border-radius: 50%;
+  background: #2f7a2a26;
+}
+
+[aria-pressed="true"] .spot::before {
+  inset-inline: 0;
+  background: #fffbd9;
+  box-shadow: 0 0 1rem #fffbd9;
+}
+
+.picture {
+  position: relative;
+  display: block;
+  width: 100%;
+  transition: scale 0.2s var(--bounce);
+}
+
+.pet:hover .picture { scale: 1.05; }
+
+.bowl {
+  position: absolute;
+  bottom: 3%;
+  left: -2%;
+  width: 21%;
+  animation: pop 0.4s var(--bounce);
+}
+
+.bowl :global(svg) { display: block; width: 100%; height: auto; }
+
+.bowl::after {
+  content: "";
+  position: absolute;
+  inset: 76% -10% -14%;
+  border: 2px solid var(--ink);
+  border-radius: 0.15rem 0.15rem 2rem 2rem;
+  background: white;
+}
+
+.tag {
+  position: relative;
+  display: flex;
+  flex-wrap: wrap;
+  align-items: center;
+  justify-content: center;
+  gap: 0 0.4rem;
+  margin-top: 0.35rem;
+  padding: 0.2rem 0.6rem;
+  border: 2px solid transparent;
+  border-radius: 0.8rem;
+  background: #ffffffb0;
+  font-size: 1.05rem;
+}
+
+[aria-pressed="true"] .tag { border-color: var(--ink); background: white; }
+
+.last-night {
+  display: grid;
+  align-content: start;
+  min-height: 2.4em;
+  margin-top: 0.15rem;
+  font-size: 0.85rem;
+  font-weight: 600;
+  line-height: 1.2;
+  animation: rise 0.5s ease-out;
+}
+
+footer {
+  display: flex;
+  flex-wrap: wrap;
+  gap: 0.6rem;
+  padding: 0.2rem 1rem 1rem;
+}
+
+.next-day { margin-left: auto; padding-inline: 1.5rem; font-size: 1.2rem; }

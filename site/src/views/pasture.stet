@@ -1,0 +1,58 @@
+// The meadow's scene, with the pets in it and the button that moves time on.
+import icons { Icon }
+import ../art/creature { Creature }
+import ../art/food { Food }
+import ../art/scenery { Scenery }
+import ../rules/pet { Pet }
+import ../rules/working { short_working }
+import ../state
+import ./tiles { Tiles }
+
+pub view Pasture() {
+  <section class="pasture" aria-label="The meadow">
+    <div class="sky">
+      <Scenery class="scenery"/>
+      <p class="sun" role="status">
+        <span key={state.game.day}>"Day " <b>{state.game.day}</b></span>
+      </p>
+    </div>
+    <ul class="pets" class.few={state.meadow.pets.size <= 3}>
+      for pet in state.meadow.pets key pet.id { <li><Grazer pet={pet}/></li> }
+    </ul>
+    <footer>
+      <button class="toy" disabled={not state.can_undo} on.click={state.undo_move()}>
+        <Icon name={icons.undo_2}/>"Undo"
+      </button>
+      <button class="toy go next-day" on.click={state.play(:next_day)}>
+        "Next day"<Icon name={icons.sunrise}/>
+      </button>
+    </footer>
+  </section>
+}
+
+view Grazer(pet: Pet) {
+  <button
+    class="plain pet"
+    aria-label="{pet.name}, {pet.form}"
+    aria-pressed={pet.id == state.chosen_pet.id}
+    on.click={state.choose_pet(pet.id)}
+  >
+    <span class="spot">
+      <Creature form={pet.form} class="picture lively"/>
+      <span class="bowl" key={pet.dinner}><Food meal={pet.dinner}/></span>
+    </span>
+    <span class="tag"><strong>{pet.name}</strong><Tiles form={pet.form}/></span>
+  </button>
+  <p class="last-night" key={pet.age()}>
+    for line in last_change(pet) { <span>{line}</span> }
+  </p>
+}
+
+// How a pet came to have its form.
+fn last_change(pet: Pet) -> List<Text> {
+  if pet.past.last() is some(day) { return short_working(day.form, day.meal) }
+  match pet.origin {
+    :hatched(_) => ["Just hatched"]
+    :born(first, second, _) => ["Baby of {first.form} and {second.form}"]
+  }
+}
