@@ -4,6 +4,8 @@ import widgets/tabs
 import widgets/toasts
 import ./art/creature { Creature }
 import ./rules/form { contented }
+import ./state
+import ./views/care { Care }
 import ./views/guide { Guide }
 import ./views/pasture { Pasture }
 
@@ -33,7 +35,7 @@ view Page() {
     <main>
       <tabs.Panel id="screens">
         match @screen {
-          :meadow => <div class="meadow"><Pasture/></div>
+          :meadow => <div class="meadow"><Pasture/><Care pet={state.chosen_pet}/></div>
           :guide => <Guide/>
         }
       </tabs.Panel>

@@ -1,0 +1,65 @@
+.blackboard {
+  display: grid;
+  grid-template-columns: minmax(0, 1fr) auto;
+  align-items: center;
+  gap: 0.4rem;
+  min-height: 13.2rem;
+  padding: 0.6rem;
+  border: 5px solid #c99a64;
+  border-radius: 1rem;
+  background: #2c4a47;
+  color: #f6fbef;
+}
+
+.chalk {
+  display: flex;
+  flex-wrap: wrap;
+  justify-content: center;
+  gap: 0.25rem 0.9rem;
+}
+
+.chalk > * { animation: rise 0.3s ease-out backwards; }
+.chalk > :nth-child(2) { animation-delay: 0.12s; }
+.chalk > :nth-child(3) { animation-delay: 0.24s; }
+
+.shuffle {
+  display: flex;
+  align-items: center;
+  justify-content: space-between;
+  gap: 0.25rem;
+  width: 100%;
+  font-size: 0.85rem;
+}
+
+.shuffle > span {
+  flex: 1;
+  font-size: 0.7rem;
+  line-height: 1.1;
+  text-align: center;
+}
+
+.shuffle.alone { flex-direction: column; font-size: 1.6rem; }
+.shuffle.alone > span { font-size: 1rem; line-height: 1.6; }
+.shuffle.alone > span::before { content: "↓ " / ""; }
+
+.column {
+  font-family: var(--font-mono, ui-monospace, monospace);
+  font-size: 1.75rem;
+  font-weight: 700;
+  letter-spacing: 0.08em;
+  line-height: 1.2;
+  text-align: right;
+}
+
+.chalk:has(.note) .column { font-size: 1.25rem; letter-spacing: 0; }
+
+.bottom {
+  display: flex;
+  justify-content: space-between;
+  gap: 0.3em;
+  border-bottom: 2.5px solid;
+}
+
+.answer { color: var(--sun); }
+.column small { display: block; font-size: 0.9rem; letter-spacing: 0; }
+.note { width: 100%; margin-top: 0.3rem; font-size: 0.8rem; text-align: center; }

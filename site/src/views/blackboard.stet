@@ -1,0 +1,36 @@
+// The working for one change, chalked up in full.
+import ../rules/form { Form }
+import ../rules/meal { Meal }
+import ../rules/working { Sum, working }
+import ./tiles { Tiles }
+
+// The children go beside the sums.
+pub view Blackboard(form: Form, meal: Meal, children: view()) {
+  live lines = working(form, meal)
+
+  <div class="blackboard">
+    <div class="chalk" key="{form} {meal.name}">
+      for index, line in @lines key index {
+        match line {
+          :shuffle(from, how, to) => <p class="shuffle" class.alone={@lines.size == 1}>
+            <Tiles form={from}/><span>{how}</span><Tiles form={to}/>
+          </p>
+          :sum(sum) => <Column sum={sum} label={line.written()}/>
+        }
+      }
+      if @lines.size == 2 {
+        <p class="note">"Five digits won't fit, so 10000 floats away."</p>
+      }
+    </div>
+    children()
+  </div>
+}
+
+view Column(sum: Sum, label: Str) {
+  <div class="column" role="img" aria-label={label}>
+    <div>{sum.top.zero_pad(4)}</div>
+    <div class="bottom"><span>{sum.sign.symbol}</span>{sum.bottom_text()}</div>
+    <div class="answer">{sum.answer.zero_pad(4)}</div>
+    if sum.remainder > 0 { <small>"remainder {sum.remainder}"</small> }
+  </div>
+}

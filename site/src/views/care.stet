@@ -1,0 +1,75 @@
+// The panel for looking after the chosen pet.
+import icons { Icon }
+import ../art/creature { Creature }
+import ../art/food { Food }
+import ../rules/form { contented }
+import ../rules/meal { Meal }
+import ../rules/pet { Pet }
+import ../state
+import ./blackboard { Blackboard }
+import ./tiles { Tiles }
+
+pub view Care(pet: Pet) {
+  <section class="sheet care" aria-label="Looking after {pet.name}">
+    <header>
+      <hgroup>
+        <h2>{pet.name}</h2>
+        <p>{mood(pet)}</p>
+      </hgroup>
+      <Tiles form={pet.form} class="number"/>
+    </header>
+    <div class="menu" role="group" aria-label="Dinner for {pet.name}">
+      for meal in Meal.all {
+        if meal == :cake or state.meadow.shelf.has(meal) {
+          <Dish pet={pet} meal={meal}/>
+        } else {
+          <div class="mystery"><Icon name={icons.gift}/>"A visitor will bring it"</div>
+        }
+      }
+    </div>
+    <h3>"Tonight: " <span>{pet.dinner.effect}</span></h3>
+    <Blackboard form={pet.form} meal={pet.dinner}><Tomorrow pet={pet}/></Blackboard>
+    if state.game.harvest is some(food) {
+      <p class="harvest">
+        <Food meal={food} width="22"/>"The garden grew a {food.title} last night."
+      </p>
+    }
+  </section>
+}
+
+view Dish(pet: Pet, meal: Meal) {
+  live left = state.meadow.on_shelf(meal)
+  live is_served = pet.dinner == meal
+
+  <button
+    class="plain dish"
+    aria-label={meal.title}
+    aria-description={if meal == :cake { meal.effect } else { "{meal.effect}, {@left} left" }}
+    aria-pressed={@is_served}
+    disabled={meal != :cake and @left == 0 and not @is_served}
+    on.click={state.play(:serve(pet.id, meal))}
+  >
+    <Food meal={meal} width="34"/>
+    <span><strong>{meal.title}</strong><small>{meal.effect}</small></span>
+    if meal != :cake { <span class="left">{@left}</span> }
+  </button>
+}
+
+view Tomorrow(pet: Pet) {
+  live form = pet.dinner.change(pet.form)
+  live is_new = not state.journal.met.has(@form)
+
+  <figure class="tomorrow">
+    <figcaption>
+      if @is_new { "Someone new!" } else { "Tomorrow" }
+    </figcaption>
+    <Creature form={@form} is_shadow={@is_new}/>
+    <Tiles form={@form}/>
+  </figure>
+}
+
+fn mood(pet: Pet) -> Text {
+  age = if pet.age() == 0 { "New today" } else { "{pet.age().with_noun("day", "days")} old" }
+  if pet.form == contented { return "{age}, and contented" }
+  if pet.form.is_settled() { "{age}, and fast asleep" } else { age }
+}
