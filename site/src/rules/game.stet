@@ -39,7 +39,7 @@ pub fn Game.new() -> Game {
   claim if result.visitor is some(visitor) { is_fair(result.meadow, visitor.wish) }
 
   var meadow = Meadow(Form.of(1233))
-  for number in [9450, 768] {
+  for number in [9457, 748] {
     meadow.hatch(Form.of(number)) catch _ { panic("a new meadow has room") }
   }
 

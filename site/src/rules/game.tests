@@ -12,7 +12,7 @@ test "the first wish takes one berry, and its gift is a new food" {
   expect game.visitor?.wish.form == Form.of(1234)
   expect game.play(:take_gift, 0) fails Refusal.no_gift
   grant_first_wish(edit game)
-  expect forms(game) == ["1234", "9081", "8082"]
+  expect forms(game) == ["1234", "5175", "8262"]
   game.play(:take_gift, 0)
   expect game.meadow.owned(:roll) == 3 and game.helped == 1
   expect game.play(:take_gift, 0) fails Refusal.no_gift

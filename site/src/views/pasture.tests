@@ -4,13 +4,13 @@ with test_tabs
 
 test "each day, every pet has a birthday, until they're all 6174" {
   tab = open_tab("/")
-  expect tab.texts(css(".pet .tiles")) == ["1233", "9450", "0768"]
+  expect tab.texts(css(".pet .tiles")) == ["1233", "9457", "0748"]
   tab.click("Next day")
   expect tab.texts(css(".sun")) == ["Day 2"]
-  expect tab.texts(css(".pet .tiles")) == ["2088", "9081", "8082"]
+  expect tab.texts(css(".pet .tiles")) == ["2088", "5175", "8262"]
   expect tab.texts(css(".last-night"))
-    == ["3321 − 1233 = 2088", "9540 − 0459 = 9081", "8760 − 0678 = 8082"]
-  for _ in 0..4 { tab.click("Next day") }
+    == ["3321 − 1233 = 2088", "9754 − 4579 = 5175", "8740 − 0478 = 8262"]
+  for _ in 0..6 { tab.click("Next day") }
   expect tab.texts(css(".pet .tiles")) == ["6174", "6174", "6174"]
   expect tab.count(css(".pet .part-head.digit-6")) == 3
 }
@@ -23,7 +23,7 @@ test "undo takes back a day, and the game outlasts a reload" {
   tab.click("Undo")
   tab.reload()
   expect tab.texts(css(".sun")) == ["Day 2"]
-  expect tab.texts(css(".pet .tiles")) == ["2088", "9081", "8082"]
+  expect tab.texts(css(".pet .tiles")) == ["2088", "5175", "8262"]
 }
 
 test "two tabs play one game, and neither can undo the other's move" {
