@@ -67,6 +67,7 @@ h2 { font-size: 1.3rem; }
 }
 
 .toy.go { background: var(--sun); }
+.toy.slim { min-height: 2.2rem; padding: 0 0.6rem; font-size: 0.85rem; }
 .toy:hover:enabled { filter: brightness(0.97) saturate(1.2); }
 .toy:active:enabled { translate: 0 3px; box-shadow: none; }
 .toy:disabled { opacity: 0.45; box-shadow: none; }

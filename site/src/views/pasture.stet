@@ -6,12 +6,14 @@ import ../art/scenery { Scenery }
 import ../rules/pet { Pet }
 import ../rules/working { short_working }
 import ../state
+import ./gate { Gate }
 import ./tiles { Tiles }
 
 pub view Pasture() {
   <section class="pasture" aria-label="The meadow">
     <div class="sky">
       <Scenery class="scenery"/>
+      <Gate/>
       <p class="sun" role="status">
         <span key={state.game.day}>"Day " <b>{state.game.day}</b></span>
       </p>
