@@ -72,6 +72,13 @@ h2 { font-size: 1.3rem; }
 .toy:active:enabled { translate: 0 3px; box-shadow: none; }
 .toy:disabled { opacity: 0.45; box-shadow: none; }
 
+dialog {
+  border: var(--outline);
+  border-radius: 1.4rem;
+  background: var(--paper);
+  color: var(--ink);
+}
+
 .toasts { --toasts-inset: auto auto 5.5rem 1.5rem; }
 .toast { border: var(--outline); color: var(--ink); font-weight: 700; }
 

@@ -38,6 +38,13 @@ pub fn play(move: Move) -> ignorable Bool {
   true
 }
 
+// Makes a move that brings a new pet, and turns to look at it.
+pub fn add_pet(move: Move) -> ignorable Bool {
+  if not play(move) { return false }
+  @chosen_id = @meadow.pets[@meadow.pets.size - 1].id
+  true
+}
+
 pub fn undo_move() {
   var restored = copy @game
   if @history.undo(edit restored) { @saved.set(restored) }

@@ -40,3 +40,10 @@ pub fn different_shares(first: Form, second: Form) -> List<Share> {
 
   babies.values()
 }
+
+// Says where each part came from, as in "Head and tail from Pip, body and legs from Momo".
+pub fn Share.explained(self, first: Str, second: Str) -> Text {
+  from_first = "{@one.name} and {@other.name}"
+  from_second = Part.all.filter(part => not @has(part)).map(part => part.name).join(" and ")
+  "{from_first[..1].upper_ascii()}{from_first[1..]} from {first}, {from_second} from {second}"
+}

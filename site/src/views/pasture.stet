@@ -7,6 +7,7 @@ import ../rules/pet { Pet }
 import ../rules/working { short_working }
 import ../state
 import ./gate { Gate }
+import ./nursery { Nursery }
 import ./tiles { Tiles }
 
 pub view Pasture() {
@@ -21,15 +22,28 @@ pub view Pasture() {
     <ul class="pets" class.few={state.meadow.pets.size <= 3}>
       for pet in state.meadow.pets key pet.id { <li><Grazer pet={pet}/></li> }
     </ul>
-    <footer>
-      <button class="toy" disabled={not state.can_undo} on.click={state.undo_move()}>
-        <Icon name={icons.undo_2}/>"Undo"
-      </button>
-      <button class="toy go next-day" on.click={state.play(:next_day)}>
-        "Next day"<Icon name={icons.sunrise}/>
-      </button>
-    </footer>
+    <Toolbar/>
   </section>
+}
+
+view Toolbar() {
+  var is_breeding = false
+
+  <footer>
+    <button class="toy" disabled={not state.can_undo} on.click={state.undo_move()}>
+      <Icon name={icons.undo_2}/>"Undo"
+    </button>
+    <button class="toy" on.click={@is_breeding = true}>
+      <Icon name={icons.heart}/>"Make a baby"
+    </button>
+    <button class="toy" on.click={state.add_pet(:hatch_egg)}>
+      <Icon name={icons.egg}/>"Hatch an egg"
+    </button>
+    <button class="toy go next-day" on.click={state.play(:next_day)}>
+      "Next day"<Icon name={icons.sunrise}/>
+    </button>
+  </footer>
+  if @is_breeding { <Nursery on.close={@is_breeding = false}/> }
 }
 
 view Grazer(pet: Pet) {

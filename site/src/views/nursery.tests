@@ -1,0 +1,51 @@
+import test_tabs { css, open_tab }
+
+with test_tabs
+
+test "a baby takes two digits from each parent, as its card says" {
+  tab = open_tab("/")
+  tab.click("Make a baby")
+  expect tab.count(css(".babies button")) == 0
+  tab.click("Parent Bean")
+  expect tab.texts(css(".babies .tiles")) == ["1248", "1738", "1743", "0238", "0243", "0733"]
+  expect tab.has_text("Baby 0238", "Body and legs from Pip, head and tail from Bean")
+  tab.click("Baby 0238")
+  expect tab.count(css("dialog")) == 0
+  expect tab.texts(css(".pet .tiles")) == ["1233", "9457", "0748", "0238"]
+  expect tab.texts(css(".last-night")).last() == "Baby of 1233 and 0748"
+  expect tab.texts(css(".care h2")) == ["Ziggy"]
+}
+
+test "picking a third parent lets go of the first, and closing makes no baby" {
+  tab = open_tab("/")
+  for step in ["Make a baby", "Parent Bean", "Parent Momo"] { tab.click(step) }
+  expect tab.texts(css(".parents [aria-pressed=true] strong")) == ["Momo", "Bean"]
+  tab.click("Parent Momo")
+  expect tab.count(css(".babies button")) == 0
+  tab.press("escape")
+  expect tab.count(css("dialog")) == 0 and tab.count(css(".pet")) == 3
+}
+
+test "two contented parents are told how to get a different baby" {
+  tab = open_tab("/")
+  for _ in 0..7 { tab.click("Next day") }
+  for step in ["Make a baby", "Parent Bean"] { tab.click(step) }
+  expect tab.texts(css(".babies .tiles")) == ["6174"]
+  expect tab.has_text(css(".cradle"), "Feed one of them something different first!")
+}
+
+test "there's one egg a day, and no more pets once the meadow is full" {
+  tab = open_tab("/")
+  tab.double_click("Hatch an egg")
+  expect tab.count(css(".pet")) == 4
+  expect tab.is_visible("Today's egg has hatched. There will be another tomorrow.")
+  for _ in 0..3 {
+    tab.click("Next day")
+    tab.click("Hatch an egg")
+  }
+
+  expect tab.count(css(".pet")) == 6
+  expect tab.has_text(css(".toasts"), "The meadow is full.")
+  for step in ["Make a baby", "Parent Bean"] { tab.click(step) }
+  expect tab.texts(css(".cradle")) == ["The meadow is full. Say goodbye to a pet to make room."]
+}
