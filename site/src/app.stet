@@ -1,5 +1,6 @@
 // The Four-Digit Menagerie: the page's frame, and the tabs between its screens.
 import icons { Icon }
+import widgets/dialog
 import widgets/tabs
 import widgets/toasts
 import ./art/creature { Creature }
@@ -40,6 +41,7 @@ view Page() {
         }
       </tabs.Panel>
     </main>
+    <dialog.ConfirmDialog/>
     <toasts.ToastList/>
   </div>
 }

@@ -1,4 +1,6 @@
-.care { gap: 0.6rem; }
+.care { display: flex; flex-direction: column; gap: 0.6rem; }
+footer { display: flex; gap: 0.6rem; margin-top: auto; }
+footer .toy { flex: 1; }
 
 header {
   display: flex;

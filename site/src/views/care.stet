@@ -1,5 +1,6 @@
 // The panel for looking after the chosen pet.
 import icons { Icon }
+import widgets/dialog
 import ../art/creature { Creature }
 import ../art/food { Food }
 import ../rules/form { contented }
@@ -7,6 +8,7 @@ import ../rules/meal { Meal }
 import ../rules/pet { Pet }
 import ../state
 import ./blackboard { Blackboard }
+import ./life { LifeStory }
 import ./tiles { Tiles }
 
 pub view Care(pet: Pet) {
@@ -34,7 +36,38 @@ pub view Care(pet: Pet) {
         <Food meal={food} width="22"/>"The garden grew a {food.title} last night."
       </p>
     }
+    <Keepsakes pet={pet}/>
   </section>
+}
+
+view Keepsakes(pet: Pet) {
+  var is_reading = false
+
+  <footer>
+    <button class="toy" on.click={@is_reading = true}>
+      <Icon name={icons.scroll_text}/>"Life story"
+    </button>
+    <button
+      class="toy"
+      disabled={state.meadow.pets.size == 1}
+      on.click={await say_goodbye(pet.id, pet.name)}
+    >
+      <Icon name={icons.hand}/>"Say goodbye"
+    </button>
+  </footer>
+  if @is_reading { <LifeStory pet={pet} on.close={@is_reading = false}/> }
+}
+
+fn say_goodbye(id: Int, name: Text) {
+  detail = "{name} will go off to explore, which makes room for someone new. You keep your stickers and your map."
+  if await dialog.confirm(
+    "Say goodbye to {name}?",
+    detail: detail,
+    accept: "Wave goodbye",
+    decline: "Stay here",
+  ) {
+    state.play(:say_goodbye(id))
+  }
 }
 
 view Dish(pet: Pet, meal: Meal) {

@@ -1,0 +1,50 @@
+import test_tabs { css, open_tab }
+
+with test_tabs
+
+test "a life story has every change, and folds up the days that were alike" {
+  tab = open_tab("/")
+  for step in ["Make a baby", "Parent Bean", "Baby 0238", "Double cherry"] { tab.click(step) }
+  for _ in 0..12 { tab.click("Next day") }
+  tab.click("Life story")
+  expect tab.is_visible("Body and legs from Pip (1233), head and tail from Bean (0748)")
+  expect tab.texts(css(".story .tiles"))
+    == ["0238", "0476", "7173", "6354", "3087", "8352", "6174", "6174"]
+  expect tab.texts(css(".story .sum")) == [
+    "0238 × 2 = 0476",
+    "7640 − 0467 = 7173",
+    "7731 − 1377 = 6354",
+    "6543 − 3456 = 3087",
+    "8730 − 0378 = 8352",
+    "8532 − 2358 = 6174",
+    "7641 − 1467 = 6174",
+  ]
+  expect tab.texts(css(".story strong")).last() == "6 Birthday cakes"
+}
+
+test "a goodbye is asked about first, returns the pet's dinner, and can be undone" {
+  tab = open_tab("/")
+  for step in ["Momo, 9457", "Double cherry", "Say goodbye", "Stay here"] { tab.click(step) }
+  expect tab.texts(css(".pet strong")) == ["Pip", "Momo", "Bean"]
+  for step in ["Say goodbye", "Wave goodbye"] { tab.click(step) }
+  expect tab.texts(css(".pet strong")) == ["Pip", "Bean"]
+  expect tab.texts(css(".left")) == ["3", "2", "1"]
+  tab.click("Undo")
+  expect tab.texts(css(".pet strong")) == ["Pip", "Momo", "Bean"]
+}
+
+test "the last pet stays" {
+  tab = open_tab("/")
+  for step in ["Say goodbye", "Wave goodbye", "Say goodbye", "Wave goodbye"] { tab.click(step) }
+  expect tab.is_disabled("Say goodbye")
+  tab.click("Make a baby")
+  expect tab.is_visible("A baby needs two parents. Hatch an egg to find another.")
+}
+
+test "a goodbye to a pet that left in another tab takes nobody else" {
+  (first, second) = (open_tab("/"), open_tab("/"))
+  for tab in [first, second] { tab.click("Say goodbye") }
+  for tab in [first, second] { tab.click("Wave goodbye") }
+  expect second.is_visible("That pet has left the meadow.")
+  expect second.texts(css(".pet strong")) == ["Momo", "Bean"]
+}
