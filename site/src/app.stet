@@ -6,12 +6,14 @@ import widgets/toasts
 import ./art/creature { Creature }
 import ./rules/form { contented }
 import ./state
+import ./views/album { Album }
 import ./views/care { Care }
 import ./views/guide { Guide }
 import ./views/pasture { Pasture }
 
 table Screen | title: Str {
   meadow     | "Meadow"
+  album      | "Album"
   guide      | "Guide"
 }
 
@@ -37,6 +39,7 @@ view Page() {
       <tabs.Panel id="screens">
         match @screen {
           :meadow => <div class="meadow"><Pasture/><Care pet={state.chosen_pet}/></div>
+          :album => <Album/>
           :guide => <Guide/>
         }
       </tabs.Panel>
@@ -48,5 +51,6 @@ view Page() {
 
 table icon_for(tab: Screen) -> icons.Drawing {
   :meadow => icons.paw_print
+  :album  => icons.sticker
   :guide  => icons.book_open
 }

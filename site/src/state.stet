@@ -3,6 +3,7 @@ import storage
 import extra/undo
 import widgets/toasts
 import ./rules/game { Game, Move }
+import ./rules/stickers { Sticker }
 
 const most_undos = 100
 
@@ -15,6 +16,7 @@ var chosen_id = 0
 pub live game = @saved.value
 pub live meadow = @game.meadow
 pub live journal = @game.journal
+pub live stickers = @journal.stickers()
 pub live can_undo = @history.can_undo()
 
 // There's always a pet to look at, even when the chosen one has just left.
@@ -35,7 +37,15 @@ pub fn play(move: Move) -> ignorable Bool {
   }
 
   if before != @game { @history.record(before) }
+  announce_stickers(before.journal.stickers())
   true
+}
+
+fn announce_stickers(had: [Sticker]) {
+  titles = @stickers.filter(sticker => not had.has(sticker)).map(sticker => Text(sticker.title))
+  if titles.is_empty() { return }
+  noun = if titles.size == 1 { "sticker" } else { "stickers" }
+  toasts.show("New {noun}: {titles.join(", ")}!", kind: :success)
 }
 
 // Makes a move that brings a new pet, and turns to look at it.

@@ -4,7 +4,7 @@ import ./form { Form, Number, asleep, contented, every_form }
 pub table Leaf | title: Str         | blurb: Str {
   patterns     | "Patterns"         | "Look at the shape that the digits make."
   famous       | "Famous numbers"   | "Mathematicians collect these too."
-  escapes      | "The great escape" | "Four of a kind is the only way to never grow into 6174."
+  escapes      | "The great escape" | "On cake alone, everyone grows into 6174, except for these ten."
 }
 
 pub table Sticker | leaf: Leaf | title: Str        | clue: Str {
@@ -21,11 +21,11 @@ pub table Sticker | leaf: Leaf | title: Str        | clue: Str {
   kaprekar        | :famous    | "Contented"       | "6174, where Mr. Kaprekar found that birthdays end"
   disguise        | :famous    | "In disguise"     | "The digits of 6174, in any other order"
   square          | :famous    | "Square"          | "A number times itself: 0001, 0004, 0009…"
-  cube            | :famous    | "Cube"            | "1 × 1 × 1, 2 × 2 × 2, 3 × 3 × 3…"
+  cube            | :famous    | "Cube"            | "Like 2 × 2 × 2, which makes 0008"
   triangle        | :famous    | "Triangle"        | "1, 1 + 2, 1 + 2 + 3, and so on"
   doubling        | :famous    | "Doubler"         | "Start at 0001, and keep doubling"
   fibonacci       | :famous    | "Fibonacci"       | "1, 2, 3, 5, 8… Add the last two each time"
-  magic           | :famous    | "Magic trick"     | "1089, which is backward if you times it by 9"
+  magic           | :famous    | "Magic trick"     | "1089, which turns backward when multiplied by 9"
   taxi            | :famous    | "Taxicab"         | "1729, which is two cubes added in two ways"
   pi              | :famous    | "Slice of pi"     | "3141, the first four digits of π"
   zeros           | :escapes   | "Fast asleep"     | "0000"
@@ -87,6 +87,14 @@ const rarities: List<Int> =
 
 // How many of the 10,000 forms earn this sticker.
 pub fn Sticker.rarity(self) -> Int { rarities[Int(self)] }
+
+const first_fits: List<Form?> =
+  Sticker.all.map(sticker => every_form().first_where(form => sticker.fits(form)))
+
+// The form that earns this sticker, if there's just one.
+pub fn Sticker.only_form(self) -> Form? {
+  if @rarity() == 1 { first_fits[Int(self)] } else { none }
+}
 
 pub fn stickers_for(form: Form) -> List<Sticker> {
   Sticker.all.filter(sticker => sticker.fits(form))

@@ -11,10 +11,33 @@
   text-align: center;
 }
 
-.specimen p { min-height: 4.5em; }
+.specimen p { min-height: 3em; }
 .picture { width: min(100%, 18rem); }
 .number { font-size: 2.4rem; }
 .future { grid-column: 1 / -1; }
+
+.earns {
+  display: flex;
+  flex-wrap: wrap;
+  align-items: start;
+  justify-content: center;
+  gap: 0.3rem;
+  min-height: 1.7rem;
+  margin: 0;
+  padding: 0;
+}
+
+.earns li {
+  display: flex;
+  align-items: center;
+  gap: 0.2rem;
+  margin: 0;
+  padding: 0.15rem 0.6rem;
+  border-radius: 1rem;
+  background: var(--sun);
+  font-size: 0.85rem;
+  font-weight: 700;
+}
 
 .choices {
   display: grid;

@@ -1,7 +1,9 @@
 // The field guide, where any four digits can be tried. Nothing here changes the game.
+import icons { Icon }
 import ../art/creature { Creature, PartPicture, describe, part_name }
 import ../rules/form { Digit, Form, Part, contented }
 import ../rules/pet { days_until_settled }
+import ../rules/stickers { stickers_for }
 import ./story { Story }
 import ./tiles { Tiles }
 
@@ -13,6 +15,9 @@ pub view Guide() {
       <Creature form={@form} class="picture"/>
       <Tiles form={@form} class="number"/>
       <p>"It's {describe(@form)}."</p>
+      <ul class="earns" aria-label="Stickers that it would earn">
+        for sticker in stickers_for(@form) { <li><Icon name={icons.sticker}/>{sticker.title}</li> }
+      </ul>
     </section>
     <section class="sheet">
       <h2>"Try any four digits"</h2>

@@ -28,4 +28,5 @@ test "each part has as many things to count as its digit" {
   }
 
   expect tab.is_visible("It escapes 6174, and falls asleep as 0000")
+  expect tab.texts(css(".earns li")) == ["Odd squad", "All nines"]
 }

@@ -1,0 +1,44 @@
+import test_tabs { css, open_tab }
+
+with test_tabs
+
+test "a new album is empty, and has clues" {
+  tab = open_tab("/")
+  tab.click("Album")
+  expect tab.texts(css(".tally dd")) == ["0 of 30", "3 of 10,000", "0"]
+  expect tab.count(css(".earned")) == 0
+  expect tab.texts(css("#sticker-mirror small")) == ["90 in 10,000"]
+  expect tab.attribute(css("#sticker-taxi svg"), "aria-label") == "The shadow of 1729"
+}
+
+test "a rare form earns its sticker, which stays when the pet changes or leaves" {
+  tab = open_tab("/")
+  for step in ["Plus-one berry", "Next day"] { tab.click(step) }
+
+  // Pip is 1234, Momo is 5175 and Bean is 8262.
+  expect tab.is_visible("New stickers: Upstairs, Odd squad, Even Stevens!")
+  for step in ["Take 3 Roly-polies", "Mirror melon", "Next day"] { tab.click(step) }
+  expect tab.is_visible("New sticker: Downstairs!")
+  for step in ["Say goodbye", "Wave goodbye", "Album"] { tab.click(step) }
+  expect tab.texts(css(".earned h3")) == ["Upstairs", "Downstairs", "Odd squad", "Even Stevens"]
+  expect tab.texts(css(".earned .tiles")) == ["1234", "4321", "5175", "8262"]
+  expect tab.texts(css(".tally dd")) == ["4 of 30", "9 of 10,000", "1"]
+  expect tab.texts(css(".leaf header strong")) == ["4 of 10", "0 of 10", "0 of 10"]
+}
+
+test "breeding four of a kind escapes 6174" {
+  tab = open_tab("/")
+
+  // Doubled, 9433 is 8866, and Pip's birthday makes 2088.
+  for step in ["Make a baby", "Parent Momo", "Baby 9433", "Double cherry", "Next day"] {
+    tab.click(step)
+  }
+
+  for step in ["Make a baby", "Parent Pip", "Baby 8888"] { tab.click(step) }
+  expect tab.is_visible("New sticker: All eights!")
+  for _ in 0..8 { tab.click("Next day") }
+  expect tab.texts(css(".pet .tiles")) == ["6174", "6174", "6174", "6174", "0000"]
+  expect tab.is_visible("8 days old, and fast asleep")
+  tab.click("Album")
+  expect tab.texts(css(".leaf-escapes .earned h3")) == ["Fast asleep", "All eights"]
+}
