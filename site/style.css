@@ -18,6 +18,7 @@
 }
 
 body {
+  min-height: 100dvh;
   background: #fdf1d6 radial-gradient(#f3dfb2 1.5px, transparent 2px) 0 0 / 22px 22px;
   color: var(--ink);
   font-size: 1rem;

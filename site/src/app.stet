@@ -9,11 +9,13 @@ import ./state
 import ./views/album { Album }
 import ./views/care { Care }
 import ./views/guide { Guide }
+import ./views/map { PathMap }
 import ./views/pasture { Pasture }
 
 table Screen | title: Str {
   meadow     | "Meadow"
   album      | "Album"
+  map        | "Map"
   guide      | "Guide"
 }
 
@@ -40,6 +42,7 @@ view Page() {
         match @screen {
           :meadow => <div class="meadow"><Pasture/><Care pet={state.chosen_pet}/></div>
           :album => <Album/>
+          :map => <PathMap/>
           :guide => <Guide/>
         }
       </tabs.Panel>
@@ -52,5 +55,6 @@ view Page() {
 table icon_for(tab: Screen) -> icons.Drawing {
   :meadow => icons.paw_print
   :album  => icons.sticker
+  :map    => icons.map
   :guide  => icons.book_open
 }

@@ -1,0 +1,44 @@
+.map {
+  display: grid;
+  grid-template-columns: minmax(0, 1fr) 19rem;
+  align-items: start;
+  gap: 1rem;
+}
+
+.frame {
+  container-type: inline-size;
+  overflow: hidden;
+  border: var(--outline);
+  border-radius: 1.4rem;
+}
+
+.about { font-size: 0.88rem; line-height: 1.35; }
+h3 { font-size: 1rem; }
+
+.chosen {
+  display: flex;
+  align-items: center;
+  gap: 0.6rem;
+  padding: 0.5rem;
+  border-radius: 1rem;
+  background: #ffeaa0;
+  font-size: 0.85rem;
+}
+
+.chosen > :global(svg) { flex: none; width: 6rem; }
+.number { margin-bottom: 0.3rem; font-size: 1.5rem; }
+
+ul {
+  max-height: 15rem;
+  margin: 0;
+  padding: 0;
+  overflow-y: auto;
+  font-size: 0.9rem;
+}
+
+li { display: flex; align-items: center; gap: 0.7rem; margin: 0; }
+li > :global(svg) { flex: none; width: 4rem; }
+
+@media (max-width: 860px) {
+  .map { grid-template-columns: minmax(0, 1fr); }
+}

@@ -1,0 +1,50 @@
+import test_tabs { css, open_tab }
+
+with test_tabs
+
+test "a new map has nothing on it yet" {
+  tab = open_tab("/")
+  tab.click("Map")
+  expect tab.is_visible("0 of 55 stones found")
+  expect tab.count(css(".unknown")) == 55 and tab.count(css(".trail")) == 0
+}
+
+test "the map has the stones that pets have stood on, and the paths that they took" {
+  tab = open_tab("/")
+  for step in ["Next day", "Next day", "Next day", "Map"] { tab.click(step) }
+
+  // Pip went 2088, 8532, 6174. Momo went 5175, 5994, 5355. Bean went 8262, 6354, 3087.
+  expect tab.is_visible("9 of 55 stones found")
+  expect tab.texts(css(".stone b"))
+    == ["6174", "8532", "3087", "2088", "6354", "8262", "5355", "5994", "5175"]
+  expect tab.count(css(".trail")) == 6
+  expect tab.texts(css(".place:has([aria-label='Stone 5355']) .flag")) == ["Momo"]
+  tab.click("Stone 8262")
+  expect tab.is_visible("4 birthdays from 6174")
+  expect tab.texts(css(".onward .sum")) == ["8622 − 2268 = 6354"]
+  expect tab.texts(css(".arrivals li")) == ["0748 8740 − 0478 = 8262"]
+  expect tab.count(css(".lit")) == 2 and tab.count(css("#trail-8262.lit, #trail-6354.lit")) == 2
+  tab.click("Stone 3087")
+  expect tab.is_visible("No pet has had a birthday here yet.")
+}
+
+test "a night with another food draws no path" {
+  tab = open_tab("/")
+  for step in ["Next day", "Plus-one berry", "Next day", "Map"] { tab.click(step) }
+  expect tab.count(css("#trail-2088")) == 0 and tab.count(css("#trail-5175")) == 1
+}
+
+test "a path is drawn from its stone down to the next one" {
+  tab = open_tab("/")
+  for step in ["Next day", "Next day", "Map"] { tab.click(step) }
+  tab.click("Stone 8262")
+  (from, to, trail) = (
+    tab.bounding_box("Stone 2088"),
+    tab.bounding_box("Stone 8532"),
+    tab.bounding_box(css("#trail-2088")),
+  )
+  expect from.y < trail.y < from.y + from.height
+  expect to.y < trail.y + trail.height < to.y + to.height
+  expect ((from.x + to.x + from.width) - (2.0 * trail.x + trail.width)).abs() < 4.0
+  expect tab.is_visible("4 birthdays from 6174")
+}
