@@ -80,8 +80,9 @@ dialog {
   color: var(--ink);
 }
 
-.toasts { --toasts-inset: auto auto 5.5rem 1.5rem; }
+.toasts { --toasts-inset: 0.5rem auto auto 0.5rem; }
 .toast { border: var(--outline); color: var(--ink); font-weight: 700; }
+.toast[data-kind="success"] { background: var(--sun); }
 
 @keyframes pop { from { scale: 0; } }
 @keyframes rise { from { opacity: 0; translate: 0 0.6rem; } }

@@ -8,8 +8,7 @@ header {
   display: flex;
   flex-wrap: wrap;
   align-items: center;
-  justify-content: space-between;
-  gap: 0.4rem 1rem;
+  gap: 0.4rem 0.6rem;
   min-height: 4.2rem;
   padding-block: 0.4rem;
 }
@@ -18,9 +17,11 @@ h1 {
   display: flex;
   align-items: center;
   gap: 0.5rem;
+  margin-right: auto;
   font-size: clamp(1.15rem, 2.4vw, 1.6rem);
 }
 
+.help { width: 2.75rem; padding: 0; border-radius: 50%; font-size: 1.3rem; }
 .mascot { flex: none; width: 2.2em; }
 
 header :global([role="tablist"]) {
@@ -52,4 +53,17 @@ main :global([role="tabpanel"]) { margin: 0; padding: 0; }
   grid-template-columns: minmax(0, 1fr) 25rem;
   gap: 1rem;
   min-height: min(100dvh - 5.3rem, 58rem);
+}
+
+@media (max-width: 1100px) {
+  .meadow { grid-template-columns: minmax(0, 1fr) 24rem; }
+}
+
+@media (max-width: 860px) {
+  .app { padding-inline: 0.5rem; }
+  .meadow { grid-template-columns: minmax(0, 1fr); gap: 0.6rem; min-height: 0; padding-bottom: 4rem; }
+  h1 { font-size: 1.1rem; }
+  header :global([role="tablist"]) { order: 1; width: 100%; }
+  header :global([role="tab"]) { flex: auto; gap: 0.25rem; padding: 0 0.3rem; font-size: 0.9rem; }
+  .help { width: 2.3rem; min-height: 2.3rem; font-size: 1.1rem; }
 }

@@ -9,6 +9,7 @@ import ./state
 import ./views/album { Album }
 import ./views/care { Care }
 import ./views/guide { Guide }
+import ./views/help { Help }
 import ./views/map { PathMap }
 import ./views/pasture { Pasture }
 
@@ -20,6 +21,7 @@ table Screen | title: Str {
 }
 
 var screen = Screen.meadow
+var is_helping = false
 
 view Page() {
   <div class="app">
@@ -36,6 +38,7 @@ view Page() {
       >
         view label(tab) { <Icon name={icon_for(tab)}/> {tab.title} }
       </tabs.Tabs>
+      <button class="toy help" aria-label="How to play" on.click={@is_helping = true}>"?"</button>
     </header>
     <main>
       <tabs.Panel id="screens">
@@ -47,6 +50,7 @@ view Page() {
         }
       </tabs.Panel>
     </main>
+    if @is_helping { <Help on.close={@is_helping = false}/> }
     <dialog.ConfirmDialog/>
     <toasts.ToastList/>
   </div>

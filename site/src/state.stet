@@ -59,3 +59,9 @@ pub fn undo_move() {
   var restored = copy @game
   if @history.undo(edit restored) { @saved.set(restored) }
 }
+
+// This can be undone like any move, in case it was a mistake.
+pub fn start_again() {
+  @history.record(@game)
+  @saved.set(Game())
+}

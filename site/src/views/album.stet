@@ -10,7 +10,7 @@ pub view Album() {
     <dl class="sheet tally">
       <div><dt>"Stickers"</dt><dd>"{state.stickers.size} of {Sticker.all.size}"</dd></div>
       <div><dt>"Creatures met"</dt><dd>"{state.journal.met.size.with_commas()} of 10,000"</dd></div>
-      <div><dt>"Gifts from visitors"</dt><dd>{state.game.helped}</dd></div>
+      <div><dt>"Visitors helped"</dt><dd>{state.game.helped}</dd></div>
     </dl>
     if state.stickers.size == Sticker.all.size {
       <p class="sheet finished">"You've filled the whole album. Mr. Kaprekar would be proud!"</p>

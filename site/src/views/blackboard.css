@@ -3,7 +3,9 @@
   grid-template-columns: minmax(0, 1fr) auto;
   align-items: center;
   gap: 0.4rem;
-  min-height: 13.2rem;
+  flex: 1;
+  min-height: 12rem;
+  max-height: 19rem;
   padding: 0.6rem;
   border: 5px solid #c99a64;
   border-radius: 1rem;
@@ -28,7 +30,7 @@
   justify-content: space-between;
   gap: 0.25rem;
   width: 100%;
-  font-size: 0.85rem;
+  font-size: 0.8rem;
 }
 
 .shuffle > span {

@@ -77,11 +77,17 @@ h3 span { font-weight: 500; }
 }
 
 .tomorrow > :global(svg) { width: 100%; }
-figcaption { margin: 0; color: inherit; font-size: 0.76rem; font-weight: 700; }
+figcaption { margin: 0; color: inherit; font-size: 0.76rem; font-weight: 700; text-align: center; }
 
 .harvest {
   display: flex;
   align-items: center;
   gap: 0.4rem;
   font-size: 0.8rem;
+}
+
+@media (max-width: 1100px) {
+  .care { padding: 0.7rem; }
+  .tomorrow { width: 5.8rem; font-size: 0.9rem; }
+  figcaption { font-size: 0.66rem; }
 }

@@ -78,3 +78,20 @@ h2 { font-size: 1.1rem; }
 
 @keyframes arrive { from { translate: -8rem 0; } }
 @keyframes hop { to { translate: 0 -0.6rem; rotate: 3deg; } }
+
+@media (max-width: 1100px) {
+  .portrait { width: 4.6rem; }
+  .wanted { width: 5.4rem; }
+}
+
+@media (max-width: 600px) {
+  .gate { gap: 0.6rem; }
+  .portrait { width: 3rem; }
+  .bubble { display: flow-root; min-height: 0; padding: 0.5rem 0.6rem; }
+  .wanted { float: right; width: 4.6rem; }
+  .words { display: block; }
+  .buttons { clear: both; padding-top: 0.4rem; }
+  h2 { font-size: 0.95rem; }
+  .words p { margin-top: 0.2rem; font-size: 0.82rem; }
+  .nobody { margin-left: 3.2rem; }
+}

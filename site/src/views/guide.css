@@ -71,7 +71,20 @@ button[aria-pressed="true"] {
 
 @media (max-width: 860px) {
   .guide { grid-template-columns: minmax(0, 1fr); }
-  .picture { width: 11rem; }
+
+  /* The creature stays in sight while its parts are scrolled through. */
+  .specimen {
+    position: sticky;
+    top: 0.3rem;
+    z-index: 1;
+    grid-template-columns: auto 1fr;
+    gap: 0.2rem 0.6rem;
+    padding: 0.5rem;
+  }
+
+  .specimen p { font-size: 0.8rem; line-height: 1.25; }
+  .picture { grid-row: span 3; align-self: center; width: 8rem; }
+  .number { font-size: 1.6rem; }
   .choices { grid-template-columns: repeat(5, minmax(0, 1fr)); }
   h3 { grid-column: 1 / -1; }
 }

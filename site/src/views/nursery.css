@@ -1,3 +1,5 @@
+header { display: flex; flex-wrap: wrap; align-items: center; justify-content: space-between; }
+.reminder { font-size: 0.9rem; }
 h3 { font-size: 1.05rem; }
 
 .cards {

@@ -36,7 +36,12 @@ pub view Nursery(on.close) {
         </button>
       }
     </div>
-    <h3>"Then pick their baby"</h3>
+    <header>
+      <h3>"Then pick their baby"</h3>
+      if state.game.visitor is some(visitor) and not visitor.is_delighted {
+        <p class="reminder">"The visitor's wish is " <Tiles form={visitor.wish.form}/></p>
+      }
+    </header>
     <div class="cradle">
       if not state.meadow.has_room() {
         <p>{Refusal.full.message}</p>

@@ -6,6 +6,7 @@ test "a baby takes two digits from each parent, as its card says" {
   tab = open_tab("/")
   tab.click("Make a baby")
   expect tab.count(css(".babies button")) == 0
+  expect tab.texts(css(".reminder")) == ["The visitor's wish is 1234"]
   tab.click("Parent Bean")
   expect tab.texts(css(".babies .tiles")) == ["1248", "1738", "1743", "0238", "0243", "0733"]
   expect tab.has_text("Baby 0238", "Body and legs from Pip, head and tail from Bean")

@@ -1,6 +1,7 @@
 .pasture {
-  display: grid;
-  grid-template-rows: auto 1fr auto;
+  position: relative;
+  display: flex;
+  flex-direction: column;
   min-width: 0;
   overflow: clip;
   border: var(--outline);
@@ -45,9 +46,21 @@
 .sun span { animation: rise 0.5s ease-out; }
 .sun b { display: block; font-size: 1.7rem; }
 
+.welcome {
+  align-self: center;
+  max-width: 36rem;
+  margin: 0.7rem 0.7rem 0;
+  padding: 0.5rem 1rem;
+  border-radius: 1rem;
+  background: #fffdf7d8;
+  line-height: 1.35;
+  text-align: center;
+}
+
 .pets {
   --picture: clamp(7rem, 50dvh - 17rem, 13rem);
   display: flex;
+  flex: 1;
   flex-wrap: wrap;
   place-content: center;
   gap: 0.2rem 0;
@@ -67,6 +80,7 @@ li {
 
 .pet {
   display: inline-grid;
+  grid-template-columns: minmax(0, 1fr);
   justify-items: center;
   max-width: 100%;
   padding: 0;
@@ -152,7 +166,23 @@ li {
   animation: rise 0.5s ease-out;
 }
 
+.last-night span { justify-self: center; padding-inline: 0.3rem; background: var(--grass); }
+
+/* Night lifts from the meadow as each day begins. */
+.night {
+  position: absolute;
+  inset: 0;
+  background: linear-gradient(#241a5e, #241a5e40 70%, transparent);
+  opacity: 0;
+  pointer-events: none;
+  animation: dawn 0.8s ease-out;
+}
+
+@keyframes dawn { from { opacity: 0.45; } }
+
 footer {
+  position: sticky;
+  bottom: 0;
   display: flex;
   flex-wrap: wrap;
   gap: 0.6rem;
@@ -160,3 +190,39 @@ footer {
 }
 
 .next-day { margin-left: auto; padding-inline: 1.5rem; font-size: 1.2rem; }
+
+@media (max-width: 1100px) {
+  .sky { padding-right: 0.7rem; }
+  .sun { width: 4rem; font-size: 0.8rem; }
+  .sun b { font-size: 1.3rem; }
+  footer { gap: 0.4rem; padding-inline: 0.6rem; }
+  footer .toy { padding-inline: 0.55rem; font-size: 0.85rem; }
+}
+
+/* The dinners are below the meadow here, so the buttons stay at the foot of the window. */
+@media (max-width: 860px) {
+  .pets { --picture: 9rem; padding: 0.4rem 0.3rem; }
+
+  footer {
+    position: fixed;
+    inset: auto 0 0;
+    z-index: 1;
+    flex-wrap: nowrap;
+    padding: 0.5rem 0.6rem 0.7rem;
+    border-top: var(--outline);
+    background: var(--paper);
+  }
+}
+
+@media (max-width: 600px) {
+  .sky { min-height: 0; padding: 0.5rem 0.5rem 1rem; }
+  .sun { position: absolute; top: 0.4rem; left: 0.4rem; width: 3rem; box-shadow: none; font-size: 0.65rem; }
+  .sun b { font-size: 1rem; }
+  .welcome { font-size: 0.85rem; }
+  .tag { flex-direction: column; padding-inline: 0.4rem; font-size: 0.95rem; line-height: 1.25; }
+  .last-night { gap: 0.3rem; font-size: 0.74rem; }
+  .last-night span { max-width: 7rem; padding: 0; }
+  footer .toy { flex: auto; padding-inline: 0.3rem; font-size: 0.78rem; line-height: 1.1; white-space: normal; }
+  footer .toy :global(svg) { display: none; }
+  footer .next-day { margin: 0; font-size: 1rem; }
+}

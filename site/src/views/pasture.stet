@@ -19,10 +19,16 @@ pub view Pasture() {
         <span key={state.game.day}>"Day " <b>{state.game.day}</b></span>
       </p>
     </div>
+    if state.game.day == 1 {
+      <p class="welcome">
+        "Each pet is made of four digits: its head, body, legs and tail. Every night it does a sum, and wakes up as the answer!"
+      </p>
+    }
     <ul class="pets" class.few={state.meadow.pets.size <= 3}>
       for pet in state.meadow.pets key pet.id { <li><Grazer pet={pet}/></li> }
     </ul>
     <Toolbar/>
+    if state.game.day > 1 { <div class="night" key={state.game.day}></div> }
   </section>
 }
 

@@ -1,0 +1,25 @@
+import test_tabs { css, open_tab }
+
+with test_tabs
+
+test "starting again is asked about first, and clears everything" {
+  tab = open_tab("/")
+  for step in ["Plus-one berry", "Next day", "How to play", "Start again", "Cancel", "Let's play"] {
+    tab.click(step)
+  }
+
+  expect tab.texts(css(".sun")) == ["Day 2"]
+  for step in ["How to play", "Start again", "Clear it all"] { tab.click(step) }
+  expect tab.count(css("dialog")) == 0
+  tab.reload()
+  expect tab.texts(css(".pet .tiles")) == ["1233", "9457", "0748"]
+  tab.click("Album")
+  expect tab.texts(css(".tally dd")) == ["0 of 30", "3 of 10,000", "0"]
+}
+
+test "the welcome is only there on the first day" {
+  tab = open_tab("/")
+  expect tab.count(css(".welcome")) == 1
+  tab.click("Next day")
+  expect tab.count(css(".welcome")) == 0
+}
