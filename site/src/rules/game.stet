@@ -60,6 +60,15 @@ pub fn Game.play(edit self, move: Move, luck: Size) {
     visitor.wish == old @visitor?.wish or is_fair(@meadow, visitor.wish)
   }
 
+  // A wish that has come true is never missed, and a visitor isn't delighted for nothing.
+  claim if succeeds and @visitor is some(visitor) {
+    if @meadow.has_form(visitor.wish.form) {
+      visitor.is_delighted
+    } else {
+      not visitor.is_delighted or old @visitor == visitor
+    }
+  }
+
   // Nothing that has been discovered is lost, and every pet's form is in the journal.
   claim every form in old @journal.met { @journal.met.has(form) }
   claim if succeeds {
@@ -79,7 +88,7 @@ pub fn Game.play(edit self, move: Move, luck: Size) {
 
   @note_pets()
   if edit @visitor is some(visitor) {
-    if @meadow.pets.any(pet => pet.form == visitor.wish.form) { visitor.is_delighted = true }
+    if @meadow.has_form(visitor.wish.form) { visitor.is_delighted = true }
   } else {
     @welcome_visitor(declined, luck)
   }

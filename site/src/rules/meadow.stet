@@ -40,6 +40,8 @@ pub fn Meadow.new(first_pet: Form) -> Meadow {
 
 pub fn Meadow.pet(self, id: Int) -> read Pet? { @pets.first_where(pet => pet.id == id) }
 
+pub fn Meadow.has_form(self, form: Form) -> Bool { @pets.any(pet => pet.form == form) }
+
 pub fn Meadow.has_room(self) -> Bool { @pets.size < max_pets }
 
 pub fn Meadow.on_shelf(self, food: Meal) -> Size { @shelf.get(food) else 0 }

@@ -13,8 +13,11 @@ pub data Wish { form: Form, route: Route }
 pub data Visitor { wish: Wish, gift: Meal, is_delighted: Bool = false }
 pub Visitor is Json
 
+// A fair wish is for a form that no pet has yet, and has a short route.
 pub spec fn is_fair(meadow: Meadow, wish: Wish) -> Bool {
-  leads_to(meadow, wish.route, wish.form) and 1 <= wish.route.steps() <= max_steps
+  leads_to(meadow, wish.route, wish.form)
+    and 1 <= wish.route.steps() <= max_steps
+    and not meadow.has_form(wish.form)
 }
 
 // Picks a wish from the forms that have a short route, or none if there aren't any. `helped` is how
@@ -40,7 +43,7 @@ fn fair_wishes(meadow: Meadow) -> List<Wish> {
 
   var wishes = List<Wish>()
   for form, route in short_routes(meadow) {
-    if route.steps() > 0 { wishes.push(Wish { form, route }) }
+    if not meadow.has_form(form) { wishes.push(Wish { form, route }) }
   }
 
   wishes

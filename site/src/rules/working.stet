@@ -31,8 +31,11 @@ pub type Line = shuffle(from: Form, how: Literal, to: Form) | sum(Sum)
 
 pub fn working(form: Form, meal: Meal) -> List<Line> {
   // The working begins with the form that the pet had, and ends with the one that it gets.
-  claim result.size >= 1 and mentions(result[0], form)
+  claim result.size >= 1 and works_on(result[0], form.number())
   claim answer_of(result[result.size - 1]) == meal.change(form).number()
+
+  // No line is idle: the last one uses what each of the others came to.
+  claim every at in 0..result.size - 1 { works_on(result[result.size - 1], answer_of(result[at])) }
 
   number = form.number()
   match meal {
@@ -94,10 +97,10 @@ pub fn short_working(form: Form, meal: Meal) -> List<Text> {
   working(form, meal).filter(line => meal != :cake or line is :sum(_)).map(line => line.written())
 }
 
-spec fn mentions(line: Line, form: Form) -> Bool {
+spec fn works_on(line: Line, number: Int) -> Bool {
   match line {
-    :shuffle(from, _, _) => from == form
-    :sum(sum) => sum.top == form.number() or sum.bottom == form.number()
+    :shuffle(from, _, _) => from.number() == number
+    :sum(sum) => sum.top == number or sum.bottom == number
   }
 }
 
