@@ -2,7 +2,7 @@
 import ../rules/meal { Meal }
 
 pub view Food(meal: Meal, ...svg) {
-  <svg viewBox="0 0 48 48" aria-hidden="true" ...>
+  <svg class="food-{meal.name}" viewBox="0 0 48 48" aria-hidden="true" ...>
     match meal {
       :cake => {
         <path class="digit-2" d="M7 25h34v14q0 4-4 4H11q-4 0-4-4z"/>

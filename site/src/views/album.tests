@@ -1,4 +1,5 @@
 import test_tabs { css, open_tab }
+import ./helpers { drawn_in }
 
 with test_tabs
 
@@ -22,6 +23,7 @@ test "a rare form earns its sticker, which stays when the pet changes or leaves"
   for step in ["Say goodbye", "Wave goodbye", "Album"] { tab.click(step) }
   expect tab.texts(css(".earned h3")) == ["Upstairs", "Downstairs", "Odd squad", "Even Stevens"]
   expect tab.texts(css(".earned .tiles")) == ["1234", "4321", "5175", "8262"]
+  expect drawn_in(tab, "#sticker-upstairs") == "1234"
   expect tab.texts(css(".tally dd")) == ["4 of 30", "9 of 10,000", "1"]
   expect tab.texts(css(".leaf header strong")) == ["4 of 10", "0 of 10", "0 of 10"]
 }

@@ -1,4 +1,5 @@
 import test_tabs { css, open_tab }
+import ./helpers { drawn_in }
 
 with test_tabs
 
@@ -8,6 +9,7 @@ test "the blackboard shows tonight's birthday in full" {
   expect tab.texts(css(".shuffle .tiles")) == ["0748", "8740", "0748", "0478"]
   expect tab.texts(css(".column > div")) == ["8740", "− 0478", "8262"]
   expect tab.texts(css(".tomorrow .tiles")) == ["8262"]
+  expect drawn_in(tab, ".tomorrow") == "8262"
 }
 
 test "a food changes just the chosen pet, for just one day" {
@@ -15,6 +17,8 @@ test "a food changes just the chosen pet, for just one day" {
   tab.click("Momo, 9457")
   tab.click("Mirror melon")
   expect tab.texts(css(".shuffle .tiles")) == ["9457", "7549"]
+  expect tab.count(css("[aria-label^=Momo] .bowl .food-melon")) == 1
+  expect tab.count(css(".bowl .food-cake")) == 2
   tab.click("Next day")
   expect tab.texts(css(".pet .tiles")) == ["2088", "7549", "8262"]
   expect tab.attribute("Birthday cake", "aria-pressed") == "true"
@@ -27,6 +31,15 @@ test "a fifth digit is taken away in plain sight" {
   tab.click("Double cherry")
   expect tab.texts(css(".column > div")) == ["9457", "× 2", "18914", "18914", "− 10000", "8914"]
   expect tab.is_visible("Five digits won't fit, so 10000 floats away.")
+}
+
+test "halving an odd number shows its remainder" {
+  tab = open_tab("/")
+  tab.click("Next day")
+  saved = tab.stored(:local, "menagerie") else panic("a move is saved")
+  tab.store(:local, "menagerie", saved.replace(`["cherry",`, `["cookie",`))
+  for step in ["Momo, 5175", "Half cookie"] { tab.click(step) }
+  expect tab.texts(css(".column > *")) == ["5175", "÷ 2", "2587", "remainder 1"]
 }
 
 test "food is counted as it's served, taken back, eaten and grown" {

@@ -1,10 +1,12 @@
-import test_tabs { css, open_tab }
+import test_tabs { BrowserTab, css, open_tab }
+import ./helpers { drawn_in }
 
 with test_tabs
 
 test "the first visitor says how to grant their wish, and pays with a new food" {
   tab = open_tab("/")
   expect tab.texts(css(".gate h2")) == ["Ada would love to meet 1234"]
+  expect drawn_in(tab, ".gate") == "1234"
   expect tab.is_visible("Give Pip a Plus-one berry, and then press Next day.")
   tab.click("Plus-one berry")
   expect tab.is_visible("Pip has the right dinner. Now press Next day.")
@@ -35,4 +37,38 @@ test "a visitor says so when the player has wandered too far" {
   // Every pet is 6174 by now, so these are what a berry, a melon and a cherry can make.
   expect tab.texts(css(".gate .tiles"))[0] is "6175" | "4716" | "2348"
   expect tab.has_text(css(".advice"), "Give Pip a")
+}
+
+// Does what a hint's words say, and nothing else.
+fn obey(tab: BrowserTab, words: Str) {
+  match words.replace(",", "").replace(".", "").split(' ').list() {
+    [first, "and", second, "can", "have", "a", "baby", "who", "is", baby] => {
+      tab.click(css(".pet strong", text: first))
+      for step in ["Make a baby", "Parent {second}", "Baby {baby}"] { tab.click(step) }
+    }
+    ["Give", name, "a", ..] => {
+      tab.click(css(".pet strong", text: name))
+      tab.click(words.cut_text(" a ").1?.cut(',').0 else panic("no food is named"))
+      tab.click("Next day")
+    }
+    [_, "has", "the", "right", "dinner", ..] => tab.click("Next day")
+    else => panic("this hint wasn't expected: {words}")
+  }
+}
+
+test "a child who asks for each hint and obeys it grants wish after wish" {
+  set_time_limit(120s)
+  tab = open_tab("/")
+  for step in ["Plus-one berry", "Next day", "Take 3 Roly-polies"] { tab.click(step) }
+  for promised in [1, 1, 2, 2, 2] {
+    for steps_left in reverse 1..=promised {
+      expect tab.has_text(css(".advice"), "It can be done in {steps_left} step")
+      tab.click("Hint")
+      obey(tab, tab.texts(css(".advice"))[0])
+    }
+
+    tab.click(css(".delighted button"))
+  }
+
+  expect tab.count(css(".dish")) == 8
 }

@@ -1,4 +1,5 @@
 import test_tabs { css, open_tab }
+import ./helpers { drawn_in }
 
 with test_tabs
 
@@ -19,6 +20,7 @@ test "a life story has every change, and folds up the days that were alike" {
     "8532 − 2358 = 6174",
     "7641 − 1467 = 6174",
   ]
+  expect drawn_in(tab, ".story li:nth-child(2)") == "0476"
   expect tab.texts(css(".story strong")).last() == "6 Birthday cakes"
 }
 

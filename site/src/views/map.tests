@@ -1,4 +1,5 @@
 import test_tabs { css, open_tab }
+import ./helpers { drawn_in }
 
 with test_tabs
 
@@ -17,6 +18,7 @@ test "the map has the stones that pets have stood on, and the paths that they to
   expect tab.is_visible("9 of 55 stones found")
   expect tab.texts(css(".stone b"))
     == ["6174", "8532", "3087", "2088", "6354", "8262", "5355", "5994", "5175"]
+  expect drawn_in(tab, "[aria-label='Stone 3087']") == "3087"
   expect tab.count(css(".trail")) == 6
   expect tab.texts(css(".place:has([aria-label='Stone 5355']) .flag")) == ["Momo"]
   tab.click("Stone 8262")

@@ -1,4 +1,5 @@
 import test_tabs { css, open_tab }
+import ./helpers { drawn_in }
 
 with test_tabs
 
@@ -10,6 +11,7 @@ test "a baby takes two digits from each parent, as its card says" {
   tab.click("Parent Bean")
   expect tab.texts(css(".babies .tiles")) == ["1248", "1738", "1743", "0238", "0243", "0733"]
   expect tab.has_text("Baby 0238", "Body and legs from Pip, head and tail from Bean")
+  expect drawn_in(tab, "[aria-label='Baby 0238']") == "0238"
   tab.click("Baby 0238")
   expect tab.count(css("dialog")) == 0
   expect tab.texts(css(".pet .tiles")) == ["1233", "9457", "0748", "0238"]
