@@ -58,7 +58,7 @@ view Seal() {
   <path class="line" d="M-19-4q6 6 12 0M7-4q6 6 12 0"/>
   <Cheeks/>
   <Snout/>
-  <path class="line thin snore" d="M22-40h7l-7 8h7M33-54h9l-9 10h9"/>
+  <path class="line thin" d="M22-40h7l-7 8h7M33-54h9l-9 10h9"/>
 }
 
 view Unicorn() {

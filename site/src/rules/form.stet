@@ -1,11 +1,9 @@
 // A form is the four digits that make a creature, and a birthday is how it changes by itself.
-import json { Json }
 
 pub type Digit = Int where 0 <= it <= 9
 pub type Number = Int where 0 <= it <= 9999
 
 pub type Part = head | body | legs | tail
-pub Part is Json
 
 // The digits are kept apart, and not as one number, so that a leading zero can't get lost.
 pub data Form { head: Digit, body: Digit, legs: Digit, tail: Digit }

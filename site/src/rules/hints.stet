@@ -1,10 +1,17 @@
-// Puts the next step of a route into words.
+// Puts a route into words.
 import ./breeding { baby_of }
 import ./meadow { Meadow }
 import ./pet { Pet }
 import ./routes { Route }
 
-// The route has to be one that was found from this meadow.
+// Says how long a route is, without giving it away.
+pub fn promise(route: Route) -> Text {
+  steps = route.steps().with_noun("step", "steps")
+  opening = if route.has_baby() { ", starting with a baby" } else { "" }
+  "It can be done in {steps}{opening}."
+}
+
+// Gives away the next step. The route has to be one that was found from this meadow.
 pub fn hint(meadow: Meadow, route: Route) -> Text {
   match route.start {
     :baby(first_id, second_id, share) => {

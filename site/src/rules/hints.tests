@@ -22,3 +22,10 @@ test "a hint stops another pet from eating what the route needs, but not what's 
   meadow.serve(0, :berry)
   expect hint_for(meadow, 1235) == "Pip has the right dinner. Now press Next day."
 }
+
+test "a promise counts a baby as a step" {
+  routes = short_routes(meadow_with([1234, 5678], foods: [:berry]))
+  expect routes.get(Form.of(1235)).map(promise) == "It can be done in 1 step."
+  expect routes.get(Form.of(1279)).map(promise)
+    == "It can be done in 2 steps, starting with a baby."
+}

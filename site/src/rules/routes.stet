@@ -67,6 +67,7 @@ pub fn short_routes(meadow: Meadow) -> Map<Form, Route> {
   var leads = pet_leads(meadow)
   keep_new(edit found, leads)
   for steps in 0..max_steps {
+    // The search goes a step at a time, so the first route to a form is one of its shortest.
     invariant are_sound(meadow, leads, steps) and are_short_routes(meadow, found)
 
     // A lead is followed even if its form has been found, since it may have spared some food.

@@ -4,7 +4,7 @@ import ../art/creature { Creature }
 import ../art/food { Food }
 import ../art/guest { Guest, Portrait }
 import ../rules/game { gift_portions }
-import ../rules/hints { hint }
+import ../rules/hints { hint, promise }
 import ../rules/routes { short_routes }
 import ../rules/visitor { Visitor }
 import ../state
@@ -62,9 +62,7 @@ view Request(guest: Guest, visitor: Visitor) {
       match @route {
         none => "I can't see a short way there any more. You could undo, or ask for another wish."
         some(found) if @shows_hint => "{hint(state.meadow, found)}"
-        some(
-          found
-        ) => "It can be done in {found.steps().with_noun("step", "steps")}{if found.has_baby() { ", starting with a baby" } else { "" }}."
+        some(found) => "{promise(found)}"
       }
     </p>
     <div class="buttons">
