@@ -22,7 +22,7 @@ The game is saved in the browser. It's written in Stet, whose pages are experime
 - Only tested: that each of the other foods does what its label says, that the numbers in a sum are padded with zeros, and that the screens show the right working.
 
 **The same four digits always make the same creature.**
-- One view draws every creature, and its shapes and colors come from the digits alone. Nothing about drawing is proved. Tests count the features of all forty parts, and read the digits back from a picture on each screen.
+- One view draws every creature, and its shapes and colors come from the digits alone, though one that hasn't been met may be shown as its shadow. Nothing about drawing is proved. Tests count the features of all forty parts, and read the digits back from a picture on each screen.
 
 **A visitor requests a form only after a short route to it has been found.**
 - Proved: whenever a move brings a new wish, it's for a form that no pet has, and it comes with a route of one to three steps. A step is a night or a birth. The route starts from the player's own pets, needs no more food than they own, only has a baby if there's room, and works out at the wished-for form. When a pet takes that form, the visitor notices.
@@ -31,7 +31,7 @@ The game is saved in the browser. It's written in Stet, whose pages are experime
 
 **Other things that it tells its players.**
 - Proved, by trying all 10,000 forms as the page is built: four of a kind becomes 0000, and everything else is 6174 within seven birthdays.
-- Proved: changing a dinner or saying goodbye never makes or loses food. No move loses a form that has been met, though Undo and Start again do go back. A sticker is shown for a form that was met and that fits it.
+- Proved: changing a dinner or saying goodbye never makes or loses food. No move loses a form that has been met, though Undo and Start again do go back. A sticker is earned just when a form that fits it has been met.
 - Only tested: which forms fit each sticker and how rare it is, the map, the garden, gifts, saving, Undo, playing in two tabs, and fitting a phone.
 
 ## Choices where the brief is silent

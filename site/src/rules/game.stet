@@ -69,6 +69,11 @@ pub fn Game.play(edit self, move: Move, luck: Size) {
     }
   }
 
+  // Next day changes every pet by its own dinner.
+  claim if move == :next_day {
+    @meadow.pets.map(pet => pet.form) == (old @meadow).pets.map(pet => pet.dinner.change(pet.form))
+  }
+
   // Nothing that has been discovered is lost, and every pet's form is in the journal.
   claim every form in old @journal.met { @journal.met.has(form) }
   claim if succeeds {
