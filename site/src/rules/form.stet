@@ -42,6 +42,8 @@ pub fn Form.written(self) -> Text {
 pub fn Form.digits(self) -> [Digit; 4] { [@head, @body, @legs, @tail] }
 
 pub fn Form.digit(self, part: Part) -> Digit {
+  claim result == @digits()[Int(part)]
+
   match part {
     :head => @head
     :body => @body
@@ -51,6 +53,10 @@ pub fn Form.digit(self, part: Part) -> Digit {
 }
 
 pub fn Form.with_digit(self, part: Part, digit: Digit) -> Form {
+  claim every other: Part {
+    result.digit(other) == if other == part { digit } else { @digit(other) }
+  }
+
   match part {
     :head => Form { ..self, head: digit }
     :body => Form { ..self, body: digit }
@@ -61,7 +67,11 @@ pub fn Form.with_digit(self, part: Part, digit: Digit) -> Form {
 
 pub fn Form.reversed(self) -> Form { Form { head: @tail, body: @legs, legs: @body, tail: @head } }
 
-pub fn Form.is_all_one_digit(self) -> Bool { @head == @body == @legs == @tail }
+pub fn Form.is_all_one_digit(self) -> Bool {
+  claim result == (@number() % 1111 == 0)
+
+  @head == @body == @legs == @tail
+}
 
 pub fn Form.smallest(self) -> Form {
   claim has_same_digits(result, self)
@@ -105,7 +115,12 @@ spec fn has_same_digits(a: Form, b: Form) -> Bool {
   }
 }
 
-pub fn every_form() -> List<Form> { List.filled_by(10_000, number => Form.of(number)) }
+pub fn every_form() -> List<Form> {
+  claim result.size == 10_000
+  claim every form: Form { result[form.number()] == form }
+
+  List.filled_by(10_000, number => Form.of(number))
+}
 
 fn settles_as_promised(form: Form) -> Bool {
   if form.is_all_one_digit() { return form.after_birthday() == asleep }
@@ -118,4 +133,7 @@ const all_settle_as_promised: Bool = every_form().all(settles_as_promised)
 
 // This is Kaprekar's discovery, which the page tells its players as a fact. The build tries all
 // 10,000 forms.
-pub proof fn seven_birthdays_settle_everyone() { claim all_settle_as_promised }
+pub proof fn seven_birthdays_settle_everyone() {
+  claim all_settle_as_promised
+  claim contented.number() == 6174 and asleep.number() == 0
+}

@@ -19,6 +19,8 @@ pub Meal is Json
 // The form that a pet has the morning after a meal. A fifth digit doesn't fit, and nor does a
 // remainder, so those are left behind.
 pub fn Meal.change(self, form: Form) -> Form {
+  claim does_as_labeled(@effect, form, result)
+
   number = form.number()
   match self {
     :cake => form.after_birthday()
@@ -30,4 +32,26 @@ pub fn Meal.change(self, form: Form) -> Form {
     :pepper => Form.of(9999 - number)
     :peas => Form.of((number + 1111) % 10_000)
   }
+}
+
+// What the words on each label mean. This goes by the words, so a label can't be changed or given
+// to another food unless the arithmetic goes with it.
+spec fn does_as_labeled(label: Str, before: Form, after: Form) -> Bool {
+  (was, now) = (before.number(), after.number())
+  match label {
+    "largest − smallest" => now == before.largest().number() - before.smallest().number()
+    "add 1" => now == without_fifth_digit(was + 1)
+    "read it backward" => after.digits() == [before.tail, before.legs, before.body, before.head]
+    "times 2" => now == without_fifth_digit(was + was)
+    "first digit goes last" =>
+      after.digits() == [before.body, before.legs, before.tail, before.head]
+    "divide by 2" => now + now == was or now + now + 1 == was
+    "take it from 9999" => was + now == 9999
+    "add 1111" => now == without_fifth_digit(was + 1111)
+    else => false
+  }
+}
+
+spec fn without_fifth_digit(answer: Int) -> Int {
+  if answer >= 10_000 { answer - 10_000 } else { answer }
 }
