@@ -109,7 +109,7 @@ fn in_order(a: Digit, b: Digit) -> (Digit, Digit) {
   if a <= b { (a, b) } else { (b, a) }
 }
 
-spec fn has_same_digits(a: Form, b: Form) -> Bool {
+pub spec fn has_same_digits(a: Form, b: Form) -> Bool {
   every digit in 0..10 {
     a.digits().count(it => it == digit) == b.digits().count(it => it == digit)
   }

@@ -1,5 +1,5 @@
 // The working is a change written out in full, as it would be on a blackboard.
-import ./form { Form }
+import ./form { Form, has_same_digits }
 import ./meal { Meal }
 
 pub table Sign | symbol: Str {
@@ -36,6 +36,12 @@ pub fn working(form: Form, meal: Meal) -> List<Line> {
 
   // No line is idle: the last one uses what each of the others came to.
   claim every at in 0..result.size - 1 { works_on(result[result.size - 1], answer_of(result[at])) }
+
+  // The lines are the ones that the food's label asks for, and each shuffle is what its name says.
+  claim follows_label(meal.effect, form, result)
+  claim every line in result {
+    if line is :shuffle(from, how, to) { from == form and is_as_named(from, how, to) }
+  }
 
   number = form.number()
   match meal {
@@ -108,5 +114,49 @@ spec fn answer_of(line: Line) -> Int {
   match line {
     :shuffle(_, _, to) => to.number()
     :sum(sum) => sum.answer
+  }
+}
+
+// These go by the words and symbols that the player reads, and not by the code's own names.
+spec fn follows_label(label: Str, form: Form, lines: [Line]) -> Bool {
+  number = form.number()
+  match label {
+    "largest − smallest" => lines is [
+      :shuffle(_, "largest first", largest),
+      :shuffle(_, "smallest first", smallest),
+      :sum(sum),
+    ] and is_sum(sum, largest.number(), "−", smallest.number())
+    "add 1" => works_out(lines, number, "+", 1)
+    "read it backward" => lines is [:shuffle(_, "backward", _)]
+    "times 2" => works_out(lines, number, "×", 2)
+    "first digit goes last" => lines is [:shuffle(_, "first digit last", _)]
+    "divide by 2" => works_out(lines, number, "÷", 2)
+    "take it from 9999" => works_out(lines, 9999, "−", number)
+    "add 1111" => works_out(lines, number, "+", 1111)
+    else => false
+  }
+}
+
+// The lines are this sum, and then one that takes away 10000 just if its answer has five digits.
+spec fn works_out(lines: [Line], top: Int, symbol: Str, bottom: Int) -> Bool {
+  match lines {
+    [:sum(sum)] => is_sum(sum, top, symbol, bottom) and sum.answer <= 9999
+    [:sum(sum), :sum(trim)] =>
+      is_sum(sum, top, symbol, bottom) and is_sum(trim, sum.answer, "−", 10_000)
+    else => false
+  }
+}
+
+spec fn is_sum(sum: Sum, top: Int, symbol: Str, bottom: Int) -> Bool {
+  sum.top == top and sum.sign.symbol == symbol and sum.bottom == bottom
+}
+
+spec fn is_as_named(from: Form, how: Str, to: Form) -> Bool {
+  match how {
+    "largest first" => has_same_digits(to, from) and to.head >= to.body >= to.legs >= to.tail
+    "smallest first" => has_same_digits(to, from) and to.head <= to.body <= to.legs <= to.tail
+    "backward" => to.digits() == [from.tail, from.legs, from.body, from.head]
+    "first digit last" => to.digits() == [from.body, from.legs, from.tail, from.head]
+    else => false
   }
 }
