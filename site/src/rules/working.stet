@@ -82,17 +82,39 @@ fn difference(top: Amount, bottom: Amount) -> Sum {
   Sum { top, sign: :minus, bottom, answer: top - bottom }
 }
 
+pub fn Sum.top_text(self) -> Text {
+  claim result == in_full(@top)
+
+  @top.zero_pad(4)
+}
+
 // The 2 that doubles or halves isn't a creature's number, so it has no leading zeros.
 pub fn Sum.bottom_text(self) -> Text {
+  claim if @sign is :plus | :minus { result == in_full(@bottom) } else { result == "{@bottom}" }
+
   if @sign is :times | :divided { "{@bottom}" } else { @bottom.zero_pad(4) }
 }
 
+pub fn Sum.answer_text(self) -> Text {
+  claim result == in_full(@answer)
+
+  @answer.zero_pad(4)
+}
+
 pub fn Line.written(self) -> Text {
+  claim match self {
+    :shuffle(from, how, to) => result == "{from.written()} {how} is {to.written()}"
+    :sum(sum) => {
+      whole = "{sum.top_text()} {sum.sign.symbol} {sum.bottom_text()} = {sum.answer_text()}"
+      result == if sum.remainder == 0 { whole } else { "{whole} remainder {sum.remainder}" }
+    }
+  }
+
   match self {
     :shuffle(from, how, to) => "{from} {how} is {to}"
     :sum(sum) => {
       left_over = if sum.remainder > 0 { " remainder {sum.remainder}" } else { "" }
-      "{sum.top.zero_pad(4)} {sum.sign.symbol} {sum.bottom_text()} = {sum.answer.zero_pad(4)}{left_over}"
+      "{sum.top_text()} {sum.sign.symbol} {sum.bottom_text()} = {sum.answer_text()}{left_over}"
     }
   }
 }
@@ -100,7 +122,20 @@ pub fn Line.written(self) -> Text {
 // The lines that matter most, for where there's little room. A birthday's sum already shows both
 // of its shuffles.
 pub fn short_working(form: Form, meal: Meal) -> List<Text> {
+  // Those two shuffles are all that's ever left out.
+  spec lines = working(form, meal)
+  spec left_out = if meal == :cake { 2 } else { 0 }
+  claim result.size == lines.size - left_out
+  claim every at in 0..result.size { result[at] == lines[left_out + at].written() }
+
   working(form, meal).filter(line => meal != :cake or line is :sum(_)).map(line => line.written())
+}
+
+// An amount's last four digits, even those that are leading zeros, after its fifth if it has one.
+spec fn in_full(amount: Amount) -> [u8] {
+  four = [amount / 1000 % 10, amount / 100 % 10, amount / 10 % 10, amount % 10]
+  digits = if amount >= 10_000 { [amount / 10_000] + four } else { four }
+  digits.map(digit => u8('0' + digit))
 }
 
 spec fn works_on(line: Line, number: Int) -> Bool {

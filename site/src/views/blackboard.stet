@@ -28,9 +28,9 @@ pub view Blackboard(form: Form, meal: Meal, children: view()) {
 
 view Column(sum: Sum, label: Str) {
   <div class="column" role="img" aria-label={label}>
-    <div>{sum.top.zero_pad(4)}</div>
+    <div>{sum.top_text()}</div>
     <div class="bottom"><span>{sum.sign.symbol}</span>{sum.bottom_text()}</div>
-    <div class="answer">{sum.answer.zero_pad(4)}</div>
+    <div class="answer">{sum.answer_text()}</div>
     if sum.remainder > 0 { <small>"remainder {sum.remainder}"</small> }
   </div>
 }
