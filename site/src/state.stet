@@ -56,12 +56,15 @@ pub fn add_pet(move: Move) -> ignorable Bool {
 }
 
 pub fn undo_move() {
+  // A tab that was frozen hasn't heard of the moves made meanwhile, and `set` would erase them.
+  @saved.read_again()
   var restored = copy @game
   if @history.undo(edit restored) { @saved.set(restored) }
 }
 
 // This can be undone like any move, in case it was a mistake.
 pub fn start_again() {
+  @saved.read_again()
   @history.record(@game)
   @saved.set(Game())
 }
