@@ -1,4 +1,5 @@
 import test_tabs { css, open_tab, wait }
+import ./views/helpers { drawn_in }
 
 with test_tabs
 
@@ -27,3 +28,5 @@ test "no run of clicks breaks the page" {
   set_time_limit(120s)
   open_tab("/").run_random_steps(80)
 }
+
+test "the mascot is 6174" { expect drawn_in(open_tab("/"), "h1") == "6174" }

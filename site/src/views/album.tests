@@ -10,6 +10,7 @@ test "a new album is empty, and has clues" {
   expect tab.count(css(".earned")) == 0
   expect tab.texts(css("#sticker-mirror small")) == ["90 in 10,000"]
   expect tab.attribute(css("#sticker-taxi svg"), "aria-label") == "The shadow of 1729"
+  expect drawn_in(tab, "#sticker-taxi") == "1729"
 }
 
 test "a rare form earns its sticker, which stays when the pet changes or leaves" {

@@ -1,4 +1,5 @@
 import test_tabs { css, open_tab }
+import ./helpers { drawn_in, drawn_in_each }
 
 with test_tabs
 
@@ -13,6 +14,8 @@ test "the guide draws any four digits, and shows their birthdays" {
   expect tab.is_visible("On cake alone, it's 6174 after 2 birthdays")
   expect tab.texts(css(".story .sum")) == ["8730 − 0378 = 8352", "8532 − 2358 = 6174"]
   expect tab.texts(css(".story .tiles")) == ["0378", "8352", "6174"]
+  expect drawn_in(tab, ".specimen") == "0378"
+  expect drawn_in_each(tab, ".story > li") == ["0378", "8352", "6174"]
 }
 
 test "each part has as many things to count as its digit" {
@@ -22,6 +25,9 @@ test "each part has as many things to count as its digit" {
     for part in Part.all {
       tab.click("{digit}: {part_name(part, digit)}")
       expect tab.count(css(".specimen .part-{part.name} .counted")) == digit
+      choice = ".choices[aria-label={part.name}] [aria-pressed=true]"
+      expect tab.count(css("{choice} .part-{part.name}.digit-{digit}")) == 1
+      expect tab.count(css("{choice} .counted")) == digit
     }
 
     expect tab.texts(css(".specimen .tiles")) == ["{digit}".repeat(4)]

@@ -1,5 +1,5 @@
 import test_tabs { css, open_tab }
-import ./helpers { drawn_in }
+import ./helpers { drawn_in_each }
 
 with test_tabs
 
@@ -20,7 +20,7 @@ test "a life story has every change, and folds up the days that were alike" {
     "8532 − 2358 = 6174",
     "7641 − 1467 = 6174",
   ]
-  expect drawn_in(tab, ".story li:nth-child(2)") == "0476"
+  expect drawn_in_each(tab, ".story > li") == tab.texts(css(".story .tiles"))
   expect tab.texts(css(".story strong")).last() == "6 Birthday cakes"
 }
 

@@ -25,8 +25,12 @@ test "the map has the stones that pets have stood on, and the paths that they to
   expect tab.is_visible("4 birthdays from 6174")
   expect tab.texts(css(".onward .sum")) == ["8622 − 2268 = 6354"]
   expect tab.texts(css(".arrivals li")) == ["0748 8740 − 0478 = 8262"]
+  expect tab.texts(css(".chosen .tiles, .onward .tiles")) == ["8262", "6354"]
+  expect [".chosen", ".onward", ".arrivals"].map(place => drawn_in(tab, place))
+    == ["8262", "6354", "0748"]
   expect tab.count(css(".lit")) == 2 and tab.count(css("#trail-8262.lit, #trail-6354.lit")) == 2
   tab.click("Stone 3087")
+  expect drawn_in(tab, ".chosen") == "3087"
   expect tab.is_visible("No pet has had a birthday here yet.")
 }
 

@@ -1,5 +1,5 @@
 import test_tabs { css, open_tab }
-import ./helpers { drawn_in }
+import ./helpers { drawn_in_each }
 
 with test_tabs
 
@@ -11,7 +11,9 @@ test "a baby takes two digits from each parent, as its card says" {
   tab.click("Parent Bean")
   expect tab.texts(css(".babies .tiles")) == ["1248", "1738", "1743", "0238", "0243", "0733"]
   expect tab.has_text("Baby 0238", "Body and legs from Pip, head and tail from Bean")
-  expect drawn_in(tab, "[aria-label='Baby 0238']") == "0238"
+  expect drawn_in_each(tab, ".babies > button") == tab.texts(css(".babies .tiles"))
+  expect tab.texts(css(".parents .tiles")) == ["1233", "9457", "0748"]
+  expect drawn_in_each(tab, ".parents > button") == ["1233", "9457", "0748"]
   tab.click("Baby 0238")
   expect tab.count(css("dialog")) == 0
   expect tab.texts(css(".pet .tiles")) == ["1233", "9457", "0748", "0238"]

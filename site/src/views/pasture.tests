@@ -1,4 +1,5 @@
 import test_tabs { css, open_tab }
+import ./helpers { drawn_in_each }
 
 with test_tabs
 
@@ -13,6 +14,26 @@ test "each day, every pet has a birthday, until they're all 6174" {
   for _ in 0..6 { tab.click("Next day") }
   expect tab.texts(css(".pet .tiles")) == ["6174", "6174", "6174"]
   expect tab.count(css(".pet .part-head.digit-6")) == 3
+}
+
+test "each pet is drawn from its own digits, and redrawn when they change" {
+  tab = open_tab("/")
+  expect drawn_in_each(tab, ".pets > li") == ["1233", "9457", "0748"]
+  for step in ["Momo, 9457", "Mirror melon"] { tab.click(step) }
+  expect drawn_in_each(tab, ".pets > li") == ["1233", "9457", "0748"]
+  tab.click("Next day")
+  expect drawn_in_each(tab, ".pets > li") == ["2088", "7549", "8262"]
+  tab.click("Undo")
+  expect drawn_in_each(tab, ".pets > li") == ["1233", "9457", "0748"]
+}
+
+test "a tile has its digit's color, and the tiles are read out with their zeros" {
+  tab = open_tab("/")
+  tiles = ".pets > li:nth-child(3) .tiles"
+  expect tab.attribute(css(tiles), "aria-label") == "0748"
+  for digit in [0, 7, 4, 8] {
+    expect tab.texts(css("{tiles} .digit-{digit}")) == ["{digit}"]
+  }
 }
 
 test "undo takes back a day, and the game outlasts a reload" {
