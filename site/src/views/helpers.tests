@@ -1,4 +1,5 @@
-import test_tabs { BrowserTab, css }
+import json
+import test_tabs { BrowserTab, css, open_blank_tab }
 import ../rules/form { Part }
 
 // Reads back the one creature inside an element, by counting the features of each part as a child
@@ -20,4 +21,30 @@ pub fn drawn_in(tab: BrowserTab, selector: Str) -> Text {
 // The same for each of some elements, which have to be all of their parent's children.
 pub fn drawn_in_each(tab: BrowserTab, selector: Str) -> List<Text> {
   List.filled_by(tab.count(css(selector)), at => drawn_in(tab, "{selector}:nth-child({at + 1})"))
+}
+
+// Opens a game on its first day, with these pets, and more of every food than a test can eat.
+pub fn open_with_pets(forms: [Text]) -> BrowserTab {
+  pets = List.filled_by(forms.size, id => {
+    form = forms[id]
+    `{"id":ID,"name":"PetID","origin":{"hatched":"FORM"},"past":[],"form":"FORM","dinner":"cake"}`
+      .replace("ID", "{id}")
+      .replace("FORM", form)
+  })
+
+  shelf = ["berry", "melon", "cherry", "roll", "cookie", "pepper", "peas"].map(
+    food => `["FOOD",99]`.replace("FOOD", food)
+  )
+  saved = `{"day":1,"meadow":{"pets":[PETS],"shelf":[SHELF],"next_id":6},"journal":{"met":MET}}`
+    .replace("PETS", pets.join(","))
+    .replace("SHELF", shelf.join(","))
+    .replace("MET", json.encode(forms))
+  open_saved(saved)
+}
+
+pub fn open_saved(saved: Str) -> BrowserTab {
+  tab = open_blank_tab()
+  tab.store(:local, "menagerie", saved)
+  tab.visit("/")
+  tab
 }

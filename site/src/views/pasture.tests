@@ -16,6 +16,20 @@ test "each day, every pet has a birthday, until they're all 6174" {
   expect tab.count(css(".pet .part-head.digit-6")) == 3
 }
 
+test "the sum under each pet is the one that it did last night, whatever is in its bowl now" {
+  tab = open_tab("/")
+  expect tab.texts(css(".last-night")) == ["Just hatched", "Just hatched", "Just hatched"]
+  for step in ["Plus-one berry", "Momo, 9457", "Mirror melon", "Next day", "Double cherry"] {
+    tab.click(step)
+  }
+
+  expect tab.texts(css(".last-night"))
+    == ["1233 + 0001 = 1234", "9457 backward is 7549", "8740 − 0478 = 8262"]
+  tab.click("Next day")
+  expect tab.texts(css(".last-night span"))
+    == ["4321 − 1234 = 3087", "7549 × 2 = 15098", "15098 − 10000 = 5098", "8622 − 2268 = 6354"]
+}
+
 test "each pet is drawn from its own digits, and redrawn when they change" {
   tab = open_tab("/")
   expect drawn_in_each(tab, ".pets > li") == ["1233", "9457", "0748"]
