@@ -5,6 +5,7 @@ import ./form { Form }
 import ./journal { Journal }
 import ./meadow { Meadow, Refusal }
 import ./meal { Meal }
+import ./pet { Origin, Parent, Pet, has_grown, has_only_new_dinner }
 import ./visitor { Visitor, choose_wish, is_fair }
 
 pub const gift_portions = 3
@@ -54,6 +55,18 @@ pub fn Game.new() -> Game {
 
 // `luck` is a random number, which decides what hatches and what's wished for.
 pub fn Game.play(edit self, move: Move, luck: Size) {
+  // A move is refused just when the rules forbid it, and then nothing changes.
+  claim succeeds == is_allowed(old self, move)
+  claim if fails { identical(self, old self) }
+
+  claim if succeeds { pets_follow(old @meadow, @meadow.pets, move, luck) }
+
+  // Only a night moves the day on, and each day has one egg.
+  claim @day == old @day + if move == :next_day { 1 } else { 0 }
+  claim if succeeds {
+    @has_egg == (move == :next_day or (old @has_egg and move != :hatch_egg))
+  }
+
   // A visitor either has the wish that they had before, or one with a short route from the meadow
   // as it is now.
   claim if @visitor is some(visitor) {
@@ -100,6 +113,9 @@ pub fn Game.play(edit self, move: Move, luck: Size) {
 }
 
 fn Game.pass_night(edit self) {
+  claim @meadow.pets.size == old @meadow.pets.size
+  claim every at, pet in old @meadow.pets { has_grown(pet, @meadow.pets[at]) }
+
   @meadow.pass_night()
   @day += 1
   @has_egg = true
@@ -133,4 +149,55 @@ fn Game.welcome_visitor(edit self, declined: Form?, luck: Size) {
 
 fn Game.scarcest_food(self) -> Meal {
   @meadow.shelf.keys().min_by(food => @meadow.owned(food)) else Meal.berry
+}
+
+// The rest of this file says what each move has to do. Its numbers are written out, so that they
+// don't follow a slip in the code's constants.
+spec fn is_allowed(game: Game, move: Move) -> Bool {
+  meadow = game.meadow
+  match move {
+    :serve(id, meal) => meadow.pet(id) is some(pet)
+      and (meal == :cake or meal == pet.dinner or meadow.on_shelf(meal) > 0)
+    :breed(first, second, _) => first != second
+      and meadow.pet(first) is not none
+      and meadow.pet(second) is not none
+      and meadow.pets.size < 6
+    :hatch_egg => game.has_egg and meadow.pets.size < 6
+    :say_goodbye(id) => meadow.pet(id) is not none and meadow.pets.size > 1
+    :take_gift => game.visitor?.is_delighted == true
+    :next_day | :ask_for_another => true
+  }
+}
+
+spec fn pets_follow(meadow: Meadow, pets: [Pet], move: Move, luck: Size) -> Bool {
+  before = meadow.pets
+  match move {
+    :serve(id, meal) => pets.size == before.size and every at, pet in before {
+      has_only_new_dinner(pet, pets[at], if pet.id == id { meal } else { pet.dinner })
+    }
+    :next_day => pets.size == before.size and every at, pet in before { has_grown(pet, pets[at]) }
+    :breed(first_id, second_id, share) => meadow.pet(first_id) is some(first)
+      and meadow.pet(second_id) is some(second)
+      and has_one_more(
+        before,
+        pets,
+        :born(
+          Parent { name: first.name, form: first.form },
+          Parent { name: second.name, form: second.form },
+          share,
+        ),
+      )
+    :hatch_egg => has_one_more(before, pets, :hatched(Form.of(luck % 10_000)))
+    :say_goodbye(id) => pets == before.filter(pet => pet.id != id)
+    :take_gift | :ask_for_another => pets == before
+  }
+}
+
+spec fn has_one_more(before: [Pet], after: [Pet], origin: Origin) -> Bool {
+  after.last() is some(newcomer)
+    and after[..after.size - 1] == before
+    and newcomer.origin == origin
+    and newcomer.form == origin.first_form()
+    and newcomer.past.is_empty()
+    and newcomer.dinner == :cake
 }

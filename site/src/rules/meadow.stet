@@ -3,7 +3,7 @@ import json { Json }
 import ./breeding { Share, baby_of }
 import ./form { Form }
 import ./meal { Meal }
-import ./pet { Origin, Pet }
+import ./pet { Origin, Pet, has_grown, has_only_new_dinner }
 
 pub const max_pets = 6
 
@@ -38,7 +38,15 @@ pub fn Meadow.new(first_pet: Form) -> Meadow {
   Meadow { pets: [Pet(0, names[0], :hatched(first_pet))], shelf: Map(), next_id: 1 }
 }
 
-pub fn Meadow.pet(self, id: Int) -> read Pet? { @pets.first_where(pet => pet.id == id) }
+pub fn Meadow.pet(self, id: Int) -> read Pet? {
+  claim if result is some(found) {
+    found.id == id and @pets.has(found)
+  } else {
+    every pet in @pets { pet.id != id }
+  }
+
+  @pets.first_where(pet => pet.id == id)
+}
 
 pub fn Meadow.has_form(self, form: Form) -> Bool { @pets.any(pet => pet.form == form) }
 
@@ -63,6 +71,16 @@ pub fn Meadow.serve(edit self, id: Int, meal: Meal) {
   claim every at in 0..@pets.size { @pets[at].form == old @pets[at].form }
   claim if fails { identical(self, old self) }
 
+  // The meal does get served if there's any to be had, and only to that pet.
+  claim succeeds
+    == ((old self).pet(id) is some(pet)
+      and (meal == :cake or meal == pet.dinner or old @on_shelf(meal) > 0))
+  claim if succeeds {
+    every at, pet in old @pets {
+      has_only_new_dinner(pet, @pets[at], if pet.id == id { meal } else { pet.dinner })
+    }
+  }
+
   at = @position_of(id)
   unwanted = @pets[at].dinner
   if meal == unwanted { return }
@@ -82,6 +100,8 @@ pub fn Meadow.pass_night(edit self) {
     @pets[at].form == (old @pets[at].dinner).change(old @pets[at].form)
       and @pets[at].dinner == :cake
   }
+
+  claim every at, pet in old @pets { has_grown(pet, @pets[at]) }
 
   for edit pet in @pets { pet.grow() }
 }
@@ -109,6 +129,12 @@ pub fn Meadow.say_goodbye(edit self, id: Int) {
   // Only that pet leaves, and it doesn't take its dinner with it.
   claim every pet in old @pets { pet.id == id or @pets.has(pet) }
   claim every food: Meal { food == :cake or @owned(food) == old @owned(food) }
+  claim succeeds == ((old self).pet(id) is not none and old @pets.size > 1)
+  claim if fails {
+    identical(self, old self)
+  } else {
+    @pets == (old @pets).filter(pet => pet.id != id)
+  }
 
   at = @position_of(id)
   if @pets.size == 1 { fail Refusal.last_pet }

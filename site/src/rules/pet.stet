@@ -34,6 +34,9 @@ fn form_at(past: [Day], now: Form, age: Int) -> Form {
 }
 
 pub fn Origin.first_form(self) -> Form {
+  claim if self is :hatched(form) { result == form }
+  claim if self is :born(first, second, share) { result == baby_of(first.form, second.form, share) }
+
   match self {
     :hatched(form) => form
     :born(first, second, share) => baby_of(first.form, second.form, share)
@@ -52,10 +55,30 @@ pub fn Pet.as_parent(self) -> Parent { Parent { name: @name, form: @form } }
 pub fn Pet.grow(edit self) {
   claim @form == (old @dinner).change(old @form)
   claim @dinner == :cake and @id == old @id
+  claim has_grown(old self, self)
 
   @past.push(Day { form: @form, meal: @dinner })
   @form = @dinner.change(@form)
   @dinner = :cake
+}
+
+// It's the same pet a day later, and its life records the meal that it really ate.
+pub spec fn has_grown(before: Pet, after: Pet) -> Bool {
+  is_same_pet(before, after)
+    and after.past == before.past + [Day { form: before.form, meal: before.dinner }]
+    and after.form == before.dinner.change(before.form)
+    and after.dinner == :cake
+}
+
+pub spec fn has_only_new_dinner(before: Pet, after: Pet, dinner: Meal) -> Bool {
+  is_same_pet(before, after)
+    and after.past == before.past
+    and after.form == before.form
+    and after.dinner == dinner
+}
+
+spec fn is_same_pet(before: Pet, after: Pet) -> Bool {
+  after.id == before.id and after.name == before.name and after.origin == before.origin
 }
 
 // A run of days that were all alike, which happens once a pet has settled down.
