@@ -61,6 +61,28 @@ pub fn Game.play(edit self, move: Move, luck: Size) {
 
   claim if succeeds { pets_follow(old @meadow, @meadow.pets, move, luck) }
 
+  // Food only comes from the garden or a gift, and only goes by being eaten. The garden doesn't
+  // grow a food that the player has never had.
+  claim if succeeds {
+    every food: Meal {
+      food == :cake
+        or @meadow.owned(food) == old @meadow.owned(food) + food_gained(old self, self, move, food)
+    }
+  }
+
+  claim if move == :next_day {
+    is_right_harvest(@meadow, @harvest)
+  } else {
+    @harvest == old @harvest
+  }
+
+  claim every food, _ in old @meadow.shelf { @meadow.shelf.has(food) }
+  claim if move == :next_day and not old @meadow.shelf.is_empty() {
+    @meadow.shelf.size == old @meadow.shelf.size
+  }
+
+  claim @helped == old @helped + if succeeds and move == :take_gift { 1 } else { 0 }
+
   // Only a night moves the day on, and each day has one egg.
   claim @day == old @day + if move == :next_day { 1 } else { 0 }
   claim if succeeds {
@@ -115,6 +137,11 @@ pub fn Game.play(edit self, move: Move, luck: Size) {
 fn Game.pass_night(edit self) {
   claim @meadow.pets.size == old @meadow.pets.size
   claim every at, pet in old @meadow.pets { has_grown(pet, @meadow.pets[at]) }
+  claim every food: Meal {
+    @meadow.on_shelf(food) == old @meadow.on_shelf(food) + grown(@harvest, food)
+  }
+
+  claim is_right_harvest(@meadow, @harvest)
 
   @meadow.pass_night()
   @day += 1
@@ -200,4 +227,23 @@ spec fn has_one_more(before: [Pet], after: [Pet], origin: Origin) -> Bool {
     and newcomer.form == origin.first_form()
     and newcomer.past.is_empty()
     and newcomer.dinner == :cake
+}
+
+spec fn food_gained(before: Game, after: Game, move: Move, food: Meal) -> Int {
+  match move {
+    :next_day => grown(after.harvest, food) - before.meadow.pets.count(pet => pet.dinner == food)
+    :take_gift => if before.visitor?.gift == food { 3 } else { 0 }
+    else => 0
+  }
+}
+
+// The garden grew the food that was scarcest after dinner, unless there were three of each.
+spec fn is_right_harvest(morning: Meadow, harvest: Meal?) -> Bool {
+  food = harvest else return every other, _ in morning.shelf { morning.owned(other) >= 3 }
+  had = morning.owned(food) - 1
+  had < 3 and every other, _ in morning.shelf { had <= morning.owned(other) }
+}
+
+spec fn grown(harvest: Meal?, food: Meal) -> Int {
+  if harvest == food { 1 } else { 0 }
 }

@@ -60,6 +60,11 @@ pub fn Meadow.owned(self, food: Meal) -> Int {
 }
 
 pub fn Meadow.stock(edit self, food: Meal, portions: Size) {
+  claim @pets == old @pets
+  claim every other: Meal {
+    @owned(other) == old @owned(other) + if other == food { portions } else { 0 }
+  }
+
   @shelf[food] = @on_shelf(food) + portions
 }
 
