@@ -37,7 +37,9 @@ pub Game is Json
 
 // Everyone starts alike, with a first wish that one berry will grant.
 pub fn Game.new() -> Game {
-  claim if result.visitor is some(visitor) { is_fair(result.meadow, visitor.wish) }
+  claim if result.visitor is some(visitor) {
+    is_fair(result.meadow, visitor.wish) and not visitor.is_delighted
+  }
 
   var meadow = Meadow(Form.of(1233))
   for number in [9457, 748] {
@@ -89,10 +91,20 @@ pub fn Game.play(edit self, move: Move, luck: Size) {
     @has_egg == (move == :next_day or (old @has_egg and move != :hatch_egg))
   }
 
-  // A visitor either has the wish that they had before, or one with a short route from the meadow
-  // as it is now.
-  claim if @visitor is some(visitor) {
-    visitor.wish == old @visitor?.wish or is_fair(@meadow, visitor.wish)
+  // A visitor stays, with the same wish and gift, until the gift is taken or the wish is turned
+  // down. Whoever is there after that is new, so their route starts from the meadow as it is now.
+  claim if succeeds {
+    if old @visitor is some(waiting) and not sends_away(move, waiting) {
+      @visitor == Visitor {
+        ..waiting,
+        is_delighted: waiting.is_delighted or @meadow.has_form(waiting.wish.form),
+      }
+    } else if @visitor is some(newcomer) {
+      is_fair(@meadow, newcomer.wish)
+        and not newcomer.is_delighted
+        and brings_new_food(@meadow, newcomer)
+        and (move != :ask_for_another or newcomer.wish.form != old @visitor?.wish.form)
+    }
   }
 
   // A wish that has come true is never missed, and a visitor isn't delighted for nothing.
@@ -246,4 +258,18 @@ spec fn is_right_harvest(morning: Meadow, harvest: Meal?) -> Bool {
 
 spec fn grown(harvest: Meal?, food: Meal) -> Int {
   if harvest == food { 1 } else { 0 }
+}
+
+// A gift that has been earned can't be lost by asking for another wish.
+spec fn sends_away(move: Move, visitor: Visitor) -> Bool {
+  move == if visitor.is_delighted { Move.take_gift } else { :ask_for_another }
+}
+
+// The gift is a food that the player has never had, for as long as there is one.
+spec fn brings_new_food(meadow: Meadow, visitor: Visitor) -> Bool {
+  if any food: Meal { food != :cake and not meadow.shelf.has(food) } {
+    visitor.gift != :cake and not meadow.shelf.has(visitor.gift)
+  } else {
+    meadow.shelf.has(visitor.gift)
+  }
 }

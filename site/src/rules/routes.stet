@@ -35,7 +35,7 @@ spec fn begins_as(meadow: Meadow, start: Start) -> Form? {
   match start {
     :pet(id) => meadow.pet(id)?.form
     :baby(first, second, share) => {
-      if first == second or not meadow.has_room() { return none }
+      if first == second or meadow.pets.size >= 6 { return none }
       baby_of(try meadow.pet(first)?.form, try meadow.pet(second)?.form, share)
     }
   }

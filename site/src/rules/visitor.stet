@@ -4,7 +4,7 @@ import ./form { Form }
 import ./journal { Journal }
 import ./meadow { Meadow }
 import ./meal { Meal }
-import ./routes { Route, leads_to, max_steps, short_routes }
+import ./routes { Route, leads_to, short_routes }
 import ./stickers { Sticker }
 
 // `route` is the one that was found before the wish was made.
@@ -13,11 +13,13 @@ pub data Wish { form: Form, route: Route }
 pub data Visitor { wish: Wish, gift: Meal, is_delighted: Bool = false }
 pub Visitor is Json
 
-// A fair wish is for a form that no pet has yet, and has a short route.
+// A fair wish is for a form that no pet has yet, and has a short route. The steps are counted
+// afresh here, so that a slip in the search's own count or limit can't make a long route fair.
 pub spec fn is_fair(meadow: Meadow, wish: Wish) -> Bool {
+  births = if wish.route.start is :baby(..) { 1 } else { 0 }
   leads_to(meadow, wish.route, wish.form)
-    and 1 <= wish.route.steps() <= max_steps
-    and not meadow.has_form(wish.form)
+    and 1 <= births + wish.route.meals.size <= 3
+    and every pet in meadow.pets { pet.form != wish.form }
 }
 
 // Picks a wish from the forms that have a short route, or none if there aren't any. `helped` is how
@@ -29,7 +31,7 @@ pub fn choose_wish(
   declined: Form?,
   luck: Size,
 ) -> Wish? {
-  claim if result is some(wish) { is_fair(meadow, wish) }
+  claim if result is some(wish) { is_fair(meadow, wish) and wish.form != declined }
 
   wishes = fair_wishes(meadow).filter(wish => wish.form != declined)
   missing = Sticker.all.filter(sticker => journal.earner(sticker) is none)
