@@ -5,6 +5,9 @@ import ./breeding { Share, baby_of }
 import ./form { Form }
 import ./meadow { Meadow }
 import ./meal { Meal }
+import ./pet { Pet }
+
+part proofs/routes
 
 // A step is a birth or a night.
 pub const max_steps = 3
@@ -54,6 +57,17 @@ spec fn are_sound(meadow: Meadow, leads: [Lead], steps: Int) -> Bool {
   }
 }
 
+// Whatever a route of up to this many steps leads to has been found, by a route that's no longer.
+pub spec fn misses_nothing(meadow: Meadow, routes: Map<Form, Route>, steps: Int) -> Bool {
+  every route: Route {
+    every form: Form {
+      if leads_to(meadow, route, form) and route.steps() <= steps {
+        routes.get(form) is some(found) and found.steps() <= route.steps()
+      }
+    }
+  }
+}
+
 spec fn are_short_routes(meadow: Meadow, routes: Map<Form, Route>) -> Bool {
   every form, route in routes { leads_to(meadow, route, form) and route.steps() <= max_steps }
 }
@@ -62,6 +76,7 @@ spec fn are_short_routes(meadow: Meadow, routes: Map<Form, Route>) -> Bool {
 // a pet has now is there too, with a route of no steps.
 pub fn short_routes(meadow: Meadow) -> Map<Form, Route> {
   claim are_short_routes(meadow, result)
+  claim misses_nothing(meadow, result, 3)
 
   var found = Map<Form, Route>()
   var leads = pet_leads(meadow)
@@ -69,10 +84,28 @@ pub fn short_routes(meadow: Meadow) -> Map<Form, Route> {
   for steps in 0..max_steps {
     // The search goes a step at a time, so the first route to a form is one of its shortest.
     invariant are_sound(meadow, leads, steps) and are_short_routes(meadow, found)
+    invariant are_complete(meadow, leads, steps) and misses_nothing(meadow, found, steps)
+    invariant every _, route in found { route.steps() <= steps }
 
     // A lead is followed even if its form has been found, since it may have spared some food.
+    spec shorter = leads
     leads = one_night_on(meadow, leads, steps)
     if steps == 0 { leads.append(baby_leads(meadow)) }
+    prove every lead in shorter { has_nights(meadow, leads, lead, Meal.all) }
+    prove if steps == 0 and meadow.has_room() {
+      every first in meadow.pets { has_babies(leads, first, meadow.pets) }
+    }
+
+    prove every route: Route {
+      every form: Form {
+        if leads_to(meadow, route, form) and route.steps() == steps + 1 {
+          has_lead(leads, route.meals, form)
+        }
+      }
+    } by {
+      next_step_is_covered(meadow, shorter, leads, route, form)
+    }
+
     keep_new(edit found, leads)
   }
 
@@ -84,6 +117,9 @@ fn keep_new(edit found: Map<Form, Route>, leads: [Lead]) {
     (old found).get(form) == route or leads.has(Lead { route, form })
   }
 
+  claim every form, route in old found { found.get(form) == route }
+  claim every lead in leads { found.has(lead.form) }
+
   for lead in leads {
     if not found.has(lead.form) { found[lead.form] = lead.route }
   }
@@ -91,19 +127,32 @@ fn keep_new(edit found: Map<Form, Route>, leads: [Lead]) {
 
 fn pet_leads(meadow: Meadow) -> List<Lead> {
   claim are_sound(meadow, result, 0)
+  claim are_complete(meadow, result, 0)
 
   meadow.pets.map(pet => Lead { route: Route { start: :pet(pet.id), meals: [] }, form: pet.form })
 }
 
 fn baby_leads(meadow: Meadow) -> List<Lead> {
   claim are_sound(meadow, result, 1)
+  claim if meadow.has_room() {
+    every first in meadow.pets { has_babies(result, first, meadow.pets) }
+  }
 
   var leads = List<Lead>()
   if not meadow.has_room() { return leads }
-  for first in meadow.pets {
-    for second in meadow.pets {
+  for firsts, first in meadow.pets {
+    invariant every pet in meadow.pets[..firsts] { has_babies(leads, pet, meadow.pets) }
+
+    for seconds, second in meadow.pets {
+      invariant every pet in meadow.pets[..firsts] { has_babies(leads, pet, meadow.pets) }
+      invariant has_babies(leads, first, meadow.pets[..seconds])
+
       if second.id <= first.id { continue }
-      for share in Share.all {
+      for shares, share in Share.all {
+        invariant every pet in meadow.pets[..firsts] { has_babies(leads, pet, meadow.pets) }
+        invariant has_babies(leads, first, meadow.pets[..seconds])
+        invariant has_shares(leads, first, second, Share.all[..shares])
+
         route = Route { start: :baby(first.id, second.id, share), meals: [] }
         leads.push(Lead { route, form: baby_of(first.form, second.form, share) })
       }
@@ -117,10 +166,16 @@ fn baby_leads(meadow: Meadow) -> List<Lead> {
 fn one_night_on(meadow: Meadow, leads: [Lead], steps: Size) -> List<Lead> {
   proved require are_sound(meadow, leads, steps)
   claim are_sound(meadow, result, steps + 1)
+  claim every lead in leads { has_nights(meadow, result, lead, Meal.all) }
 
   var longer = List<Lead>()
-  for lead in leads {
-    for meal in Meal.all {
+  for done, lead in leads {
+    invariant every other in leads[..done] { has_nights(meadow, longer, other, Meal.all) }
+
+    for tried, meal in Meal.all {
+      invariant every other in leads[..done] { has_nights(meadow, longer, other, Meal.all) }
+      invariant has_nights(meadow, longer, lead, Meal.all[..tried])
+
       eaten = lead.route.meals.count(it => it == meal)
       if meal != :cake and eaten >= meadow.owned(meal) { continue }
       route = Route { ..lead.route, meals: lead.route.meals + [meal] }
