@@ -6,7 +6,7 @@ import ./journal { Journal }
 import ./meadow { Meadow, Refusal }
 import ./meal { Meal }
 import ./pet { Origin, Parent, Pet, has_grown, has_only_new_dinner }
-import ./visitor { Visitor, choose_wish, is_fair }
+import ./visitor { Visitor, choose_wish, has_nothing_to_wish, is_fair }
 
 pub const gift_portions = 3
 
@@ -105,6 +105,14 @@ pub fn Game.play(edit self, move: Move, luck: Size) {
         and brings_new_food(@meadow, newcomer)
         and (move != :ask_for_another or newcomer.wish.form != old @visitor?.wish.form)
     }
+  }
+
+  // Somebody comes whenever there's a fair wish to make.
+  claim if succeeds and @visitor is none {
+    has_nothing_to_wish(
+      @meadow,
+      if move == :ask_for_another { old @visitor?.wish.form } else { none },
+    )
   }
 
   // A wish that has come true is never missed, and a visitor isn't delighted for nothing.

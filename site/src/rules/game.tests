@@ -86,3 +86,14 @@ test "any moves leave a game that can be saved, and a refused move changes nothi
 
   expect json.try_decode<Game>(json.encode(game)) == game
 }
+
+// The only pet is 6174, and there's no food, so nothing new can be made.
+const stuck = `{"day":9,"has_egg":true,"journal":{"met":["6174"]},"meadow":{"next_id":1,"shelf":[["berry",0]],"pets":[{"id":0,"name":"Pip","origin":{"hatched":"6174"},"past":[],"form":"6174","dinner":"cake"}]}}`
+
+test "nobody comes while nothing new can be made, and somebody does once the garden has grown" {
+  var game = json.decode<Game>(stuck)
+  game.play(:ask_for_another, 0)
+  expect game.visitor is none
+  game.play(:next_day, 0)
+  expect game.visitor?.wish.form == Form.of(6175)
+}

@@ -22,6 +22,10 @@ pub spec fn is_fair(meadow: Meadow, wish: Wish) -> Bool {
     and every pet in meadow.pets { pet.form != wish.form }
 }
 
+pub spec fn has_nothing_to_wish(meadow: Meadow, declined: Form?) -> Bool {
+  every wish: Wish { not is_fair(meadow, wish) or wish.form == declined }
+}
+
 // Picks a wish from the forms that have a short route, or none if there aren't any. `helped` is how
 // many wishes have come true so far, and `declined` is a form that the player has just turned down.
 pub fn choose_wish(
@@ -32,6 +36,7 @@ pub fn choose_wish(
   luck: Size,
 ) -> Wish? {
   claim if result is some(wish) { is_fair(meadow, wish) and wish.form != declined }
+  claim if result is none { has_nothing_to_wish(meadow, declined) }
 
   wishes = fair_wishes(meadow).filter(wish => wish.form != declined)
   missing = Sticker.all.filter(sticker => journal.earner(sticker) is none)
@@ -42,9 +47,13 @@ pub fn choose_wish(
 
 fn fair_wishes(meadow: Meadow) -> List<Wish> {
   claim every wish in result { is_fair(meadow, wish) }
+  claim every wish: Wish { not is_fair(meadow, wish) or result.any(found => found.form == wish.form) }
 
+  routes = short_routes(meadow)
+  prove every wish: Wish { not is_fair(meadow, wish) or routes.has(wish.form) }
   var wishes = List<Wish>()
-  for form, route in short_routes(meadow) {
+  for form, route in routes {
+    invariant every done, _ in routes { _rest.has(done) or meadow.has_form(done) or wishes.any(found => found.form == done) }
     if not meadow.has_form(form) { wishes.push(Wish { form, route }) }
   }
 
