@@ -26,6 +26,10 @@ fn rows_from_home() -> List<List<Form>> {
 
 // The forms that the player has seen turn into this stone on a birthday.
 pub fn arrivals(journal: Journal, stone: Form) -> List<Form> {
+  claim every form: Form {
+    result.has(form) == (journal.birthdays.has(form) and form != stone and form.after_birthday() == stone)
+  }
+
   var found = List<Form>()
   for form in journal.birthdays {
     if form != stone and form.after_birthday() == stone { found.push(form) }

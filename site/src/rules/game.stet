@@ -2,7 +2,7 @@
 import json { Json }
 import ./breeding { Share }
 import ./form { Form }
-import ./journal { Journal }
+import ./journal { Journal, had_birthday_as }
 import ./meadow { Meadow, Refusal }
 import ./meal { Meal }
 import ./pet { Origin, Parent, Pet, has_grown, has_only_new_dinner }
@@ -135,6 +135,9 @@ pub fn Game.play(edit self, move: Move, luck: Size) {
     every pet in @meadow.pets { @journal.met.has(pet.form) }
   }
 
+  // The journal gains just what the pets have done, so the album and the map show nothing else.
+  claim if succeeds { has_noted(old @journal, @journal, @meadow.pets) }
+
   declined = if move == :ask_for_another { @visitor?.wish.form } else { none }
   match move {
     :serve(id, meal) => @meadow.serve(id, meal)
@@ -185,6 +188,8 @@ fn Game.take_gift(edit self) {
 }
 
 fn Game.note_pets(edit self) {
+  claim has_noted(old @journal, @journal, @meadow.pets)
+
   for pet in @meadow.pets { @journal.note(pet) }
 }
 
@@ -279,5 +284,12 @@ spec fn brings_new_food(meadow: Meadow, visitor: Visitor) -> Bool {
     visitor.gift != :cake and not meadow.shelf.has(visitor.gift)
   } else {
     meadow.shelf.has(visitor.gift)
+  }
+}
+
+spec fn has_noted(before: Journal, after: Journal, pets: [Pet]) -> Bool {
+  every form: Form {
+    after.met.has(form) == (before.met.has(form) or any pet in pets { pet.form == form })
+      and after.birthdays.has(form) == (before.birthdays.has(form) or any pet in pets { had_birthday_as(pet, form) })
   }
 }

@@ -1,7 +1,7 @@
 // What the player has discovered. It outlasts the pets that it came from.
 import json { Json }
 import ./form { Form }
-import ./pet { Pet }
+import ./pet { Day, Pet }
 import ./stickers { Sticker }
 
 // `met` has each form that a pet has had, and `birthdays` each one that a pet has had a birthday
@@ -15,10 +15,17 @@ pub fn Journal.new() -> Journal { Journal {} }
 // Notes a pet's form, and the birthday that led to it, if that's what did.
 pub fn Journal.note(edit self, pet: Pet) {
   claim every form: Form { @met.has(form) == ((old @met).has(form) or form == pet.form) }
-  claim every form in old @birthdays { @birthdays.has(form) }
+  claim every form: Form {
+    @birthdays.has(form) == ((old @birthdays).has(form) or had_birthday_as(pet, form))
+  }
 
   @met.add(pet.form)
   if pet.past.last() is some(day) and day.meal == :cake { @birthdays.add(day.form) }
+}
+
+// Last night, the pet had this form and ate cake.
+pub spec fn had_birthday_as(pet: Pet, form: Form) -> Bool {
+  pet.past.last() == Day { form, meal: :cake }
 }
 
 // The form that earned a sticker, which is the first one met that fits it.
@@ -36,5 +43,9 @@ pub fn Journal.earner(self, sticker: Sticker) -> Form? {
 }
 
 pub fn Journal.stickers(self) -> List<Sticker> {
+  claim every sticker: Sticker {
+    result.has(sticker) == any form in @met { sticker.fits(form) }
+  }
+
   Sticker.all.filter(sticker => @earner(sticker) is not none)
 }
