@@ -27,7 +27,8 @@ fn rows_from_home() -> List<List<Form>> {
 // The forms that the player has seen turn into this stone on a birthday.
 pub fn arrivals(journal: Journal, stone: Form) -> List<Form> {
   claim every form: Form {
-    result.has(form) == (journal.birthdays.has(form) and form != stone and form.after_birthday() == stone)
+    result.has(form)
+      == (journal.birthdays.has(form) and form != stone and form.after_birthday() == stone)
   }
 
   var found = List<Form>()

@@ -18,6 +18,13 @@ pub fn Share.has(self, part: Part) -> Bool { part == @one or part == @other }
 
 claim every share: Share { Part.all.count(part => share.has(part)) == 2 }
 
+// The player can choose any two parts.
+claim every one: Part {
+  every other: Part {
+    any share: Share { share.has(one) and share.has(other) }
+  }
+}
+
 pub fn baby_of(first: Form, second: Form, share: Share) -> Form {
   claim every part: Part {
     result.digit(part) == if share.has(part) { first.digit(part) } else { second.digit(part) }
@@ -33,9 +40,22 @@ pub fn baby_of(first: Form, second: Form, share: Share) -> Form {
 
 // One share for each different baby that two parents can have.
 pub fn different_shares(first: Form, second: Form) -> List<Share> {
+  claim every share: Share {
+    any offered in result {
+      baby_of(first, second, offered) == baby_of(first, second, share)
+    }
+  }
+
   var babies = Map<Form, Share>()
-  for share in Share.all {
+  for at, share in Share.all {
+    invariant every baby, offered in babies { baby_of(first, second, offered) == baby }
+    invariant every tried in Share.all[..at] { babies.has(baby_of(first, second, tried)) }
+
     _ = babies.get_or_insert(baby_of(first, second, share), share)
+  }
+
+  prove every share: Share {
+    Share.all.has(share) and babies.has(baby_of(first, second, share))
   }
 
   babies.values()

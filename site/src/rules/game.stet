@@ -290,6 +290,7 @@ spec fn brings_new_food(meadow: Meadow, visitor: Visitor) -> Bool {
 spec fn has_noted(before: Journal, after: Journal, pets: [Pet]) -> Bool {
   every form: Form {
     after.met.has(form) == (before.met.has(form) or any pet in pets { pet.form == form })
-      and after.birthdays.has(form) == (before.birthdays.has(form) or any pet in pets { had_birthday_as(pet, form) })
+      and after.birthdays.has(form)
+        == (before.birthdays.has(form) or any pet in pets { had_birthday_as(pet, form) })
   }
 }

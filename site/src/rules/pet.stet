@@ -85,20 +85,42 @@ spec fn is_same_pet(before: Pet, after: Pet) -> Bool {
 pub data Chapter { day: Day, length: Int }
 
 pub fn chapters(days: [Day]) -> List<Chapter> {
+  // Unfolding the chapters gives back every day, in order.
+  claim result.flat_map(days_in) == days
+  claim every chapter in result { chapter.length >= 1 }
+
   var all = List<Chapter>()
-  for day in days {
+  for at, day in days {
+    invariant all.flat_map(days_in) == days[..at]
+
     if all.last()?.day == day {
+      spec before = all
       all[all.size - 1].length += 1
+      prove days_in(all[all.size - 1]) == days_in(before[all.size - 1]) + [day]
+      prove before == before[..all.size - 1] + [before[all.size - 1]]
+      prove all == before[..all.size - 1] + [all[all.size - 1]]
     } else {
       all.push(Chapter { day, length: 1 })
+      prove days_in(all[all.size - 1]) == [day]
     }
   }
 
   all
 }
 
+spec fn days_in(chapter: Chapter) -> [Day] { range_list(0, chapter.length).map(_ => chapter.day) }
+
 // The days that a form would live through on cake alone, until it settles.
 pub fn days_until_settled(first: Form) -> List<Day> {
+  claim result.is_empty() == first.is_settled()
+  claim every at, day in result {
+    day.meal == :cake
+      and day.form == (if at == 0 { first } else { result[at - 1].form.after_birthday() })
+      and not day.form.is_settled()
+  }
+
+  claim if result.last() is some(day) { day.form.after_birthday().is_settled() }
+
   var days = List<Day>(), form = first
   while not form.is_settled() {
     days.push(Day { form, meal: :cake })

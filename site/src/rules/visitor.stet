@@ -47,13 +47,18 @@ pub fn choose_wish(
 
 fn fair_wishes(meadow: Meadow) -> List<Wish> {
   claim every wish in result { is_fair(meadow, wish) }
-  claim every wish: Wish { not is_fair(meadow, wish) or result.any(found => found.form == wish.form) }
+  claim every wish: Wish {
+    not is_fair(meadow, wish) or result.any(found => found.form == wish.form)
+  }
 
   routes = short_routes(meadow)
   prove every wish: Wish { not is_fair(meadow, wish) or routes.has(wish.form) }
   var wishes = List<Wish>()
   for form, route in routes {
-    invariant every done, _ in routes { _rest.has(done) or meadow.has_form(done) or wishes.any(found => found.form == done) }
+    invariant every done, _ in routes {
+      _rest.has(done) or meadow.has_form(done) or wishes.any(found => found.form == done)
+    }
+
     if not meadow.has_form(form) { wishes.push(Wish { form, route }) }
   }
 
