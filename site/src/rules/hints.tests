@@ -1,5 +1,7 @@
+import ./breeding { different_shares }
 import ./form { Form, Number }
 import ./meadow { meadow_with }
+import ./meal { Meal }
 import ./routes { short_routes }
 
 fn hint_for(meadow: Meadow, number: Number) -> Text {
@@ -28,4 +30,61 @@ test "a promise counts a baby as a step" {
   expect routes.get(Form.of(1235)).map(promise) == "It can be done in 1 step."
   expect routes.get(Form.of(1279)).map(promise)
     == "It can be done in 2 steps, starting with a baby."
+}
+
+fn named(meadow: Meadow, name: Str) -> Pet {
+  meadow.pets.first_where(pet => pet.name == name) else panic("there's no {name}")
+}
+
+// Does what a hint's words say, with the moves that a player has. Returns whether that was a step.
+fn obey(edit meadow: Meadow, words: Str) -> Bool {
+  match words.replace(",", "").replace(".", "").split(' ').list() {
+    [one, "and", other, "can", "have", "a", "baby", "who", "is", baby] => {
+      (first, second) = (named(meadow, one), named(meadow, other))
+      share = different_shares(first.form, second.form)
+          .first_where(it => "{baby_of(first.form, second.form, it)}" == baby)
+        else panic("the nursery doesn't offer {baby}")
+      meadow.breed(first.id, second.id, share)
+    }
+    ["You'll", "need", .., name, "cake", "instead"] => {
+      meadow.serve(named(meadow, name).id, :cake)
+      return false
+    }
+    ["Give", name, "a", ..] => {
+      meal = Meal.all.first_where(it => words.contains(it.title)) else panic("no food is named")
+      meadow.serve(named(meadow, name).id, meal)
+      meadow.pass_night()
+    }
+    [_, "has", "the", "right", "dinner", ..] => meadow.pass_night()
+    else => panic("this hint wasn't expected: {words}")
+  }
+
+  true
+}
+
+// A pet's form, and what's already in its bowl.
+type Diners = List<(Number, Meal)> where 1 <= it.size <= 6
+
+test "obeying the hints takes no more steps than were promised, whatever is in the bowls" (
+  diners: Diners,
+  spare: Meal,
+  choice: Size,
+) {
+  set_time_limit(120s)
+  foods = (diners.map(diner => diner.1) + [spare]).filter(meal => meal != :cake)
+  var meadow = meadow_with(diners.map(diner => diner.0), foods: foods)
+  for id, diner in diners { meadow.serve(id, diner.1) }
+
+  // The longest routes are found last, and have the most to go wrong.
+  forms = short_routes(meadow).keys().reversed()
+  wanted = forms[choice % forms.size]
+  var steps_left = short_routes(meadow).get(wanted)?.steps() else panic("it was just found")
+  var bowls_emptied = 0
+  while not meadow.has_form(wanted) {
+    route = short_routes(meadow).get(wanted) else panic("the route has gone")
+
+    // It can be fewer, since a night may open a shorter way that starts with a baby.
+    expect 1 <= route.steps() <= steps_left and bowls_emptied <= diners.size
+    if obey(edit meadow, hint(meadow, route)) { steps_left -= 1 } else { bowls_emptied += 1 }
+  }
 }
