@@ -20,6 +20,10 @@ table Screen | title: Str {
   guide      | "Guide"
 }
 
+// No handler on any screen sends a pet away, or clears the game, unless the player has said yes.
+claim before state.play(move) { move is not :say_goodbye(_) or dialog.confirm returned true }
+claim before state.start_again() { dialog.confirm returned true }
+
 var screen = Screen.meadow
 var is_helping = false
 
