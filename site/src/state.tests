@@ -1,4 +1,5 @@
 import test_tabs { BrowserTab, css, open_tab }
+import ./views/helpers { open_saved }
 
 with test_tabs
 
@@ -35,4 +36,83 @@ test "undoing Start again brings back the latest game, even in a tab that was le
   expect tab.texts(css(".sun")) == ["Day 1"]
   tab.click("Undo")
   expect tab.texts(css(".sun")) == ["Day 6"] and tab.is_disabled("Undo")
+}
+
+// As the first version of the page saved it. A life is checked as it's read, so a change to any
+// food's arithmetic would also make a game like this unreadable, and a child would lose it.
+const old_save = `{"day":9,"meadow":{"pets":[{"id":0,"name":"Pip","origin":{"hatched":"1233"},"past":[{"form":"1233","meal":"berry"},{"form":"1234","meal":"melon"},{"form":"4321","meal":"cherry"},{"form":"8642","meal":"peas"},{"form":"9753","meal":"pepper"},{"form":"0246","meal":"roll"},{"form":"2460","meal":"cookie"},{"form":"1230","meal":"cake"}],"form":"3087","dinner":"cake"},{"id":4,"name":"Tofu","origin":{"born":[{"name":"Pip","form":"3087"},{"name":"Momo","form":"6174"},"head_and_tail"]},"past":[],"form":"3177","dinner":"melon"}],"shelf":[["berry",2],["melon",0],["cherry",1]],"next_id":5},"journal":{"met":["1233","1234","3087","3177"],"birthdays":["1230"]},"visitor":{"wish":{"form":"7713","route":{"start":{"pet":4},"meals":["melon"]}},"gift":"roll","is_delighted":false},"helped":1,"harvest":"berry","has_egg":false}`
+
+test "a game that an earlier version saved is read in full, and can be played on" {
+  tab = open_saved(old_save)
+  expect tab.texts(css(".sun")) == ["Day 9"]
+  expect tab.texts(css(".pet .tiles")) == ["3087", "3177"]
+  expect tab.texts(css(".last-night")) == ["3210 − 0123 = 3087", "Baby of 3087 and 6174"]
+  expect tab.texts(css(".left")) == ["2", "0", "1"]
+  tab.click("Hatch an egg")
+  expect tab.is_visible("Today's egg has hatched. There will be another tomorrow.")
+  tab.click("Next day")
+  expect tab.texts(css(".gate h2")) == ["You made 7713!"]
+  tab.click("Album")
+  expect tab.texts(css(".tally dd")) == ["2 of 30", "6 of 10,000", "1"]
+}
+
+test "the game goes on when it can't be saved, and the player is told" {
+  tab = open_tab("/")
+  tab.click("Next day")
+  tab.set_storage_full(true)
+  for step in ["Next day", "Next day", "Next day", "Undo"] { tab.click(step) }
+  expect tab.texts(css(".sun")) == ["Day 4"]
+  expect tab.is_visible("Your changes couldn't be saved on this device.")
+  tab.set_storage_full(false)
+  tab.click("Next day")
+  tab.reload()
+  expect tab.texts(css(".sun")) == ["Day 5"]
+}
+
+test "undo takes back each kind of move, one at a time" {
+  tab = open_tab("/")
+  moves: List<List<Text>> = [
+    ["Plus-one berry"],
+    ["Next day"],
+    ["Take 3 Roly-polies"],
+    ["Another wish"],
+    ["Hatch an egg"],
+    ["Pip, 1234", "Make a baby", "Parent Momo", "Baby 1275"],
+    ["Say goodbye", "Wave goodbye"],
+    ["How to play", "Start again", "Clear it all"],
+  ]
+
+  // This gets the new game saved.
+  for step in ["Next day", "Undo"] { tab.click(step) }
+  var saves = List<Text?>()
+  for steps in moves {
+    saves.push(tab.stored(:local, "menagerie"))
+    for step in steps { tab.click(step) }
+    expect tab.stored(:local, "menagerie") != saves[saves.size - 1]
+  }
+
+  for save in saves.reversed() {
+    tab.click("Undo")
+    expect tab.stored(:local, "menagerie") == save
+  }
+
+  expect tab.is_disabled("Undo")
+}
+
+test "a move that's refused, or that changes nothing, isn't a step to undo" {
+  tab = open_tab("/")
+  for step in ["Birthday cake", "Hatch an egg", "Hatch an egg", "Undo"] { tab.click(step) }
+  expect tab.count(css(".pet")) == 3 and tab.is_disabled("Undo")
+}
+
+test "wild eggs aren't all alike" {
+  tab = open_tab("/")
+  var hatched = Set<Text>()
+  for _ in 0..3 {
+    tab.click("Hatch an egg")
+    hatched.add(tab.texts(css(".care .number"))[0])
+    tab.click("Next day")
+  }
+
+  expect hatched.size == 3
 }
