@@ -1,5 +1,5 @@
 import test_tabs { css, open_tab }
-import ./helpers { drawn_in }
+import ./helpers { drawn_in, open_with_pets }
 
 with test_tabs
 
@@ -44,4 +44,16 @@ test "breeding four of a kind escapes 6174" {
   expect tab.is_visible("8 days old, and fast asleep")
   tab.click("Album")
   expect tab.texts(css(".leaf-escapes .earned h3")) == ["Fast asleep", "All eights"]
+}
+
+test "the album is only finished with its last sticker" {
+  met: List<Text> = [
+    "2552", "3388", "1717", "3456", "8765", "0001", "1000", "6174", "4716", "1089", "1729", "0000",
+    "1111", "2222", "3333", "4444", "5555", "6666", "7777", "8888", "9999",
+  ]
+  tab = open_with_pets(["3140"], also_met: met)
+  tab.click("Album")
+  expect tab.texts(css(".tally dd"))[0] == "29 of 30" and tab.count(css(".finished")) == 0
+  for step in ["Meadow", "Plus-one berry", "Next day", "Album"] { tab.click(step) }
+  expect tab.texts(css(".tally dd"))[0] == "30 of 30" and tab.count(css(".finished")) == 1
 }

@@ -1,5 +1,5 @@
 import test_tabs { BrowserTab, css, open_tab }
-import ./helpers { drawn_in }
+import ./helpers { drawn_in, open_with_pets }
 
 with test_tabs
 
@@ -13,6 +13,7 @@ test "the first visitor says how to grant their wish, and pays with a new food" 
   tab.click("Next day")
   expect tab.texts(css(".gate h2")) == ["You made 1234!"]
   expect tab.count(css(".dish")) == 4
+  expect tab.has_text(css(".gate"), "It's a new food: first digit goes last.")
   tab.click("Take 3 Roly-polies")
   expect tab.attribute("Roly-poly", "aria-description") == "first digit goes last, 3 left"
   expect tab.has_text(css(".gate h2"), "Srinivasa would love to meet")
@@ -71,4 +72,20 @@ test "a child who asks for each hint and obeys it grants wish after wish" {
   }
 
   expect tab.count(css(".dish")) == 8
+}
+
+test "a visitor comes to an empty gate, and each new wish is drawn from its own digits" {
+  tab = open_with_pets(["0000"])
+  expect tab.has_text(css(".gate"), "No visitor just now.")
+  tab.click("Next day")
+  var turned_down = ""
+  for _ in 0..4 {
+    wish = tab.texts(css(".gate .tiles"))[0]
+
+    // These are what a berry, a pepper and a pod make of 0000. The other meals leave it as it is.
+    expect wish is "0001" | "9999" | "1111" and wish != turned_down
+    expect drawn_in(tab, ".gate") == wish
+    turned_down = wish
+    tab.click("Another wish")
+  }
 }

@@ -24,7 +24,7 @@ pub fn drawn_in_each(tab: BrowserTab, selector: Str) -> List<Text> {
 }
 
 // Opens a game on its first day, with these pets, and more of every food than a test can eat.
-pub fn open_with_pets(forms: [Text]) -> BrowserTab {
+pub fn open_with_pets(forms: [Text], also_met: [Text] = []) -> BrowserTab {
   pets = List.filled_by(forms.size, id => {
     form = forms[id]
     `{"id":ID,"name":"PetID","origin":{"hatched":"FORM"},"past":[],"form":"FORM","dinner":"cake"}`
@@ -38,8 +38,12 @@ pub fn open_with_pets(forms: [Text]) -> BrowserTab {
   saved = `{"day":1,"meadow":{"pets":[PETS],"shelf":[SHELF],"next_id":6},"journal":{"met":MET}}`
     .replace("PETS", pets.join(","))
     .replace("SHELF", shelf.join(","))
-    .replace("MET", json.encode(forms))
-  open_saved(saved)
+    .replace("MET", json.encode(Set.of(forms + also_met)))
+  tab = open_saved(saved)
+
+  // A save that can't be read would start a new game instead.
+  expect tab.texts(css(".pet .tiles")) == forms
+  tab
 }
 
 pub fn open_saved(saved: Str) -> BrowserTab {

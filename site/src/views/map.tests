@@ -1,5 +1,5 @@
 import test_tabs { css, open_tab }
-import ./helpers { drawn_in }
+import ./helpers { drawn_in, open_with_pets }
 
 with test_tabs
 
@@ -53,4 +53,17 @@ test "a path is drawn from its stone down to the next one" {
   expect to.y < trail.y + trail.height < to.y + to.height
   expect ((from.x + to.x + from.width) - (2.0 * trail.x + trail.width)).abs() < 4.0
   expect tab.is_visible("4 birthdays from 6174")
+}
+
+test "0000 is on the map by itself, and its path from four of a kind keeps its zeros" {
+  tab = open_with_pets(["0000", "0000"])
+  tab.click("Map")
+  expect tab.is_visible("Asleep on a cloud, far from 6174")
+  expect tab.texts(css(".arrivals li")) == ["No pet has come here by a birthday yet."]
+  expect tab.texts(css(".flag")) == ["2 pets"]
+  for step in ["Meadow", "Growing pod", "Next day", "Next day", "Map"] { tab.click(step) }
+  expect tab.texts(css(".stone b, .chosen .tiles")) == ["0000", "0000"]
+  expect tab.texts(css(".onward .sum, .arrivals .sum"))
+    == ["0000 − 0000 = 0000", "1111 − 1111 = 0000"]
+  expect tab.count(css(".trail")) == 0
 }
