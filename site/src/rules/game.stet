@@ -165,6 +165,8 @@ fn Game.pass_night(edit self) {
   }
 
   claim is_right_harvest(@meadow, @harvest)
+  claim every food, _ in old @meadow.shelf { @meadow.shelf.has(food) }
+  claim old @meadow.shelf.is_empty() or @meadow.shelf.size == old @meadow.shelf.size
 
   @meadow.pass_night()
   @day += 1
@@ -194,6 +196,17 @@ fn Game.note_pets(edit self) {
 }
 
 fn Game.welcome_visitor(edit self, declined: Form?, luck: Size) {
+  proved require @visitor is none
+  claim identical(self, Game { ..old self, visitor: @visitor })
+  claim if @visitor is some(newcomer) {
+    is_fair(@meadow, newcomer.wish)
+      and not newcomer.is_delighted
+      and brings_new_food(@meadow, newcomer)
+      and newcomer.wish.form != declined
+  } else {
+    has_nothing_to_wish(@meadow, declined)
+  }
+
   wish = choose_wish(@meadow, @journal, @helped, declined, luck) else return
   new_food = Meal.all.first_where(meal => meal != :cake and not @meadow.shelf.has(meal))
   @visitor = Visitor { wish, gift: new_food else @scarcest_food() }

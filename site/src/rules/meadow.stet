@@ -60,7 +60,8 @@ pub fn Meadow.owned(self, food: Meal) -> Int {
 }
 
 pub fn Meadow.stock(edit self, food: Meal, portions: Size) {
-  claim @pets == old @pets
+  claim @pets == old @pets and @shelf.has(food)
+  claim every known, _ in old @shelf { @shelf.has(known) }
   claim every other: Meal {
     @owned(other) == old @owned(other) + if other == food { portions } else { 0 }
   }
@@ -72,6 +73,7 @@ pub fn Meadow.stock(edit self, food: Meal, portions: Size) {
 pub fn Meadow.serve(edit self, id: Int, meal: Meal) {
   // Changing your mind never makes or loses food, and never changes a pet.
   claim every food: Meal { food == :cake or @owned(food) == old @owned(food) }
+  claim every known, _ in old @shelf { @shelf.has(known) }
   claim @pets.size == old @pets.size
   claim every at in 0..@pets.size { @pets[at].form == old @pets[at].form }
   claim if fails { identical(self, old self) }
@@ -134,6 +136,7 @@ pub fn Meadow.say_goodbye(edit self, id: Int) {
   // Only that pet leaves, and it doesn't take its dinner with it.
   claim every pet in old @pets { pet.id == id or @pets.has(pet) }
   claim every food: Meal { food == :cake or @owned(food) == old @owned(food) }
+  claim every known, _ in old @shelf { @shelf.has(known) }
   claim succeeds == ((old self).pet(id) is not none and old @pets.size > 1)
   claim if fails {
     identical(self, old self)

@@ -90,9 +90,7 @@ pub fn chapters(days: [Day]) -> List<Chapter> {
   claim every chapter in result { chapter.length >= 1 }
 
   var all = List<Chapter>()
-  for at, day in days {
-    invariant all.flat_map(days_in) == days[..at]
-
+  for day in days {
     if all.last()?.day == day {
       spec before = all
       all[all.size - 1].length += 1
@@ -101,7 +99,6 @@ pub fn chapters(days: [Day]) -> List<Chapter> {
       prove all == before[..all.size - 1] + [all[all.size - 1]]
     } else {
       all.push(Chapter { day, length: 1 })
-      prove days_in(all[all.size - 1]) == [day]
     }
   }
 

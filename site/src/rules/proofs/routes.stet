@@ -61,19 +61,10 @@ proof fn next_step_is_covered(
       prove route.meals == earlier.meals + [last]
       prove leads_to(meadow, earlier, night_before)
       prove has_lead(shorter, earlier.meals, night_before)
-      prove Meal.all.has(last)
-      prove last == :cake or earlier.meals.count(it => it == last) < meadow.owned(last)
-      if shorter.first_where(
-        lead => lead.form == night_before and lead.route.meals == earlier.meals
-      ) is some(lead) {
-        prove has_nights(meadow, leads, lead, Meal.all)
-        prove has_lead(leads, lead.route.meals + [last], last.change(lead.form))
-      }
     }
   } else if route.start is :baby(first_id, second_id, share)
       and meadow.pet(first_id) is some(first)
       and meadow.pet(second_id) is some(second) {
-    prove Share.all.has(share) and Share.all.has(the_rest(share))
     prove baby_of(first.form, second.form, share)
       == baby_of(second.form, first.form, the_rest(share))
     prove if first_id < second_id {
