@@ -115,4 +115,5 @@ test "wild eggs aren't all alike" {
   }
 
   expect hatched.size == 3
+  expect hatched.any(form => not form.starts_with("0"))
 }

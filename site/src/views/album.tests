@@ -25,6 +25,7 @@ test "a rare form earns its sticker, which stays when the pet changes or leaves"
   expect tab.texts(css(".earned h3")) == ["Upstairs", "Downstairs", "Odd squad", "Even Stevens"]
   expect tab.texts(css(".earned .tiles")) == ["1234", "4321", "5175", "8262"]
   expect drawn_in(tab, "#sticker-upstairs") == "1234"
+  expect drawn_in(tab, "#sticker-all_odd") == "5175"
   expect tab.texts(css(".tally dd")) == ["4 of 30", "9 of 10,000", "1"]
   expect tab.texts(css(".leaf header strong")) == ["4 of 10", "0 of 10", "0 of 10"]
 }

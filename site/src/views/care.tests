@@ -1,5 +1,6 @@
 import test_tabs { css, open_tab }
-import ./helpers { drawn_in }
+import ../rules/meal { Meal }
+import ./helpers { drawn_in, open_with_pets }
 
 with test_tabs
 
@@ -55,6 +56,7 @@ test "food is counted as it's served, taken back, eaten and grown" {
   tab.click("Next day")
   expect tab.texts(css(".left")) == ["3", "2", "1"]
   expect tab.is_visible("The garden grew a Mirror melon last night.")
+  expect tab.count(css(".harvest .food-melon")) == 1
 }
 
 test "tomorrow's creature is only a shadow until it has been met" {
@@ -64,4 +66,20 @@ test "tomorrow's creature is only a shadow until it has been met" {
   tab.click("Next day")
   tab.click("Mirror melon")
   expect tab.is_visible("Tomorrow") and tab.count(css(".tomorrow .shadow")) == 0
+}
+
+test "each dish has its own food's picture" {
+  tab = open_with_pets(["6174"])
+  for meal in Meal.all {
+    expect tab.texts(css(".dish:has(.food-{meal.name}) strong")) == [meal.title]
+  }
+}
+
+test "only 6174 is contented, and only 0000 is asleep" {
+  (form, words) = each(
+    ("6174", "New today, and contented"),
+    ("0000", "New today, and fast asleep"),
+    ("1111", "New today"),
+  )
+  expect open_with_pets([form]).texts(css(".care hgroup p")) == [words]
 }

@@ -7,6 +7,8 @@ test "the first visitor says how to grant their wish, and pays with a new food" 
   tab = open_tab("/")
   expect tab.texts(css(".gate h2")) == ["Ada would love to meet 1234"]
   expect drawn_in(tab, ".gate") == "1234"
+  expect tab.attribute(css(".gift:has(.food-roll)"), "aria-label") == "Gift: 3 Roly-polies"
+  expect tab.texts(css(".gift")) == ["Gift: 3 ×"]
   expect tab.is_visible("Give Pip a Plus-one berry, and then press Next day.")
   tab.click("Plus-one berry")
   expect tab.is_visible("Pip has the right dinner. Now press Next day.")
@@ -14,6 +16,7 @@ test "the first visitor says how to grant their wish, and pays with a new food" 
   expect tab.texts(css(".gate h2")) == ["You made 1234!"]
   expect tab.count(css(".dish")) == 4
   expect tab.has_text(css(".gate"), "It's a new food: first digit goes last.")
+  expect tab.count(css(".delighted button .food-roll")) == 1
   tab.click("Take 3 Roly-polies")
   expect tab.attribute("Roly-poly", "aria-description") == "first digit goes last, 3 left"
   expect tab.has_text(css(".gate h2"), "Srinivasa would love to meet")
@@ -68,6 +71,7 @@ test "a child who asks for each hint and obeys it grants wish after wish" {
       obey(tab, tab.texts(css(".advice"))[0])
     }
 
+    expect tab.has_text(css(".gate"), "It's a new food") == (tab.count(css(".mystery")) > 0)
     tab.click(css(".delighted button"))
   }
 

@@ -31,8 +31,24 @@ test "each part has as many things to count as its digit" {
     }
 
     expect tab.texts(css(".specimen .tiles")) == ["{digit}".repeat(4)]
+    expect tab.is_visible("No birthday will ever change 0000") == (digit == 0)
   }
 
   expect tab.is_visible("It escapes 6174, and falls asleep as 0000")
   expect tab.texts(css(".earns li")) == ["Odd squad", "All nines"]
+}
+
+test "every head is in front, every tail is behind, and all the legs are underneath" {
+  set_time_limit(120s)
+  tab = open_tab("/")
+  tab.click("Guide")
+  for digit in 0..10 {
+    for part in Part.all { tab.click("{digit}: {part_name(part, digit)}") }
+    [head, body, legs, tail] = Part.all.map(
+      part => tab.bounding_box(css(".specimen .part-{part.name}"))
+    ) else panic("there are four parts")
+    expect head.x < body.x and head.y < body.y
+    expect tail.x + tail.width > body.x + body.width
+    expect legs.y > body.y and legs.y + legs.height > body.y + body.height
+  }
 }

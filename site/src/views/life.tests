@@ -22,6 +22,8 @@ test "a life story has every change, and folds up the days that were alike" {
   ]
   expect drawn_in_each(tab, ".story > li") == tab.texts(css(".story .tiles"))
   expect tab.texts(css(".story strong")).last() == "6 Birthday cakes"
+  expect tab.texts(css(".story strong")).first() == "Born"
+  expect tab.texts(css(".story strong:has(.food-cherry)")) == ["Double cherry"]
 }
 
 test "a goodbye is asked about first, returns the pet's dinner, and can be undone" {

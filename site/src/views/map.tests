@@ -7,6 +7,7 @@ test "a new map has nothing on it yet" {
   tab = open_tab("/")
   tab.click("Map")
   expect tab.is_visible("0 of 55 stones found")
+  expect tab.texts(css(".hillside text")) == ["6", "5", "4", "3", "2", "1", "0"]
   expect tab.count(css(".unknown")) == 55 and tab.count(css(".trail")) == 0
 }
 
