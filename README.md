@@ -16,23 +16,37 @@ The game is saved in the browser. It's written in Stet, whose pages are experime
 
 ## The rules that it keeps
 
+The proofs are about the game's rules, and stop where a view begins. That a screen shows the right thing, and that a button makes the right move, is only tested.
+
 **Every change is exact arithmetic, shown in full with leading zeros kept.**
-- Proved: a birthday subtracts the same four digits in rising order from those in falling order. A baby has exactly two digits from each parent, each in its own place. Each night, every pet changes by the meal in its bowl, and then goes back to cake. A pet's recorded life has no gaps, from its egg or its parents to its present form.
-- Proved: every sum in the working is true. The working starts from the pet's form and ends with its new one. A form is written as all four of its digits.
-- Only tested: that each of the other foods does what its label says, that the numbers in a sum are padded with zeros, and that the screens show the right working.
+- Proved: a birthday subtracts the same four digits in rising order from those in falling order. Each of the other seven foods does what the words on its label say, for every form. A baby has exactly two digits from each parent, each in its own place.
+- Proved: each night, every pet changes by the meal in its bowl, has that meal added to its life, and goes back to cake. No other move changes a pet's form. A pet's recorded life has no gaps, from its egg or its parents to its present form, and folding up the days that were alike loses none.
+- Proved: every sum in the working is true, and is the one on the food's label, followed by one that takes away 10000 just if the answer has five digits. Each shuffle is what its name says. The working starts from the pet's form and ends with its new one. The short working leaves out only a birthday's two shuffles.
+- Proved: a form is written as all four of its digits. So is each number in a sum, with a fifth if it has one, apart from a remainder and the 2 that doubles or halves.
+- Only tested: that the screens show this working. For each food, sums that were worked by hand, with leading zeros, are read back from the blackboard, from under the pet and from its life story.
 
 **The same four digits always make the same creature.**
-- One view draws every creature, and its shapes and colors come from the digits alone, though one that hasn't been met may be shown as its shadow. Nothing about drawing is proved. Tests count the features of all forty parts, and read the digits back from a picture on each screen.
+- One view draws every creature, and its shapes and colors come from the digits alone, though one that hasn't been met may be shown as its shadow. The compiler refuses a drawing that reads the game's state, random numbers or the clock (see package.stet).
+- Nothing else about drawing is proved. Tests count the features of all forty parts, and check where each sits. They read the digits back from the pictures in the meadow, on the blackboard, at the gate, and in the nursery, the life story, the album, the map and the guide.
 
 **A visitor requests a form only after a short route to it has been found.**
-- Proved: whenever a move brings a new wish, it's for a form that no pet has, and it comes with a route of one to three steps. A step is a night or a birth. The route starts from the player's own pets, needs no more food than they own, only has a baby if there's room, and works out at the wished-for form. When a pet takes that form, the visitor notices.
-- Only tested: that visitors do come, that the routes can be played with the real moves, and that obeying the hints grants the wish.
+- Proved: a visitor keeps the same wish and gift until the gift is taken or the wish is turned down. Every new wish, including the one after Take gift or Another wish, is for a form that no pet has, and comes with a route of one to three steps. A step is a night or a birth. The route starts from the pets that the player has then, needs no more food than they own, only has a baby if there's room, and works out at the wished-for form.
+- Proved: a visitor is delighted just when a pet takes that form, and stays so until the gift is taken. Another wish never brings the same one straight back.
+- Proved: the search misses no route of that kind, and finds one of the shortest. After a move, the gate is only empty if no form has such a route, other than one that was just turned down.
+- Only tested: that a new game has a visitor, that the routes can be played with the real moves, and that obeying the hints' words grants the wish in no more steps than were promised, whatever is in the bowls.
 - The promise is about the moment of the wish. A player can wander out of reach, and the visitor then says so and offers another.
+
+**Each move does what it says, and no more.**
+- Proved: a move is refused just when a rule forbids it, such as a seventh pet or a second egg in a day, and then nothing changes. A dinner changes one bowl. A birth or an egg adds one pet, and a goodbye takes away the one that was named. The other pets stay as they were.
+- Proved: food only goes by being eaten, and only comes from the garden or a gift. A gift is three of the food that the visitor brought, which is a new one for as long as there are any. The garden grows one of the scarcest food, unless there are three of each.
+- Proved, as far as Stet's experimental model of a page is right: no button says goodbye or starts again unless the player has said yes to a question.
+- Only tested: that the nursery offers each baby just once (it's proved to offer them all), that eggs vary, that no two pets share a name, and that wishes get longer.
 
 **Other things that it tells its players.**
 - Proved, by trying all 10,000 forms as the page is built: four of a kind becomes 0000, and everything else is 6174 within seven birthdays.
-- Proved: changing a dinner or saying goodbye never makes or loses food. No move loses a form that has been met, though Undo and Start again do go back. A sticker is earned just when a form that fits it has been met.
-- Only tested: which forms fit each sticker and how rare it is, the map, the garden, gifts, saving, Undo, playing in two tabs, and fitting a phone.
+- Proved: a move adds the pets' forms, and the birthdays that they've just had, to what has been discovered. It adds nothing else and loses nothing, though Undo and Start again do go back. A sticker is earned just when a form that fits it has been met.
+- Checked each time that a saved game is read: it has one to six pets, and each life follows from its meals. If not, a new game starts. Its wish and its food are taken on trust.
+- Only tested: which forms fit each sticker and how rare it is, for all 10,000 forms; how the map is laid out; saving, Undo, playing in two tabs, and fitting a phone.
 
 ## Choices where the brief is silent
 
@@ -41,9 +55,10 @@ The game is saved in the browser. It's written in Stet, whose pages are experime
 - The meadow holds six pets, and the last can't leave. A baby can be a parent at once.
 - Cake never runs out. Each night the garden grows one of the scarcest food, unless there are three of each already. The first four visitors each bring a new food.
 - The route search follows one pet, or one baby that's born first. It doesn't look for routes that breed later on, so a clever player may beat it.
+- Tabs share one game. Undo doesn't go back past another tab's move, even one that was made while this tab was frozen.
 
 ## The code
 
-In site/src, rules/ has the game as plain functions, with its claims. state.stet saves it and keeps the history for Undo. art/ has the drawings, and views/ has the screens. saved/ records the layout of a saved game.
+In site/src, rules/ has the game as plain functions, with its claims, and rules/proofs/ has the one long proof. state.stet saves it and keeps the history for Undo. art/ has the drawings, and views/ has the screens. saved/ records the layout of a saved game.
 
 The page uses Stet's look, tabs, dialogs, toasts, icons, extra/undo and extra/zoomable. It leaves out extra/tree_view, since the map is a picture and not an outline; extra/data_table, since the grids here are of pictures, with nothing to sort or filter; and tooltips, since a child on a tablet can't hover, so each label is on the page.
