@@ -38,6 +38,21 @@ test "undoing Start again brings back the latest game, even in a tab that was le
   expect tab.texts(css(".sun")) == ["Day 6"] and tab.is_disabled("Undo")
 }
 
+test "a tab that was left behind doesn't make a different baby from the one on the card" {
+  tab = tab_left_behind()
+  for step in ["Make a baby", "Parent Bean", "Baby 2062"] { tab.click(step) }
+  expect tab.texts(css(".pet .tiles")) == ["6174", "8082", "6174"]
+}
+
+test "a goodbye doesn't take a new pet that was given the same name while the question was open" {
+  (asking, other) = (open_tab("/"), open_tab("/"))
+  other.click("Hatch an egg")
+  for step in [css(".pet strong", text: "Ziggy"), "Say goodbye"] { asking.click(step) }
+  for step in ["Undo", "Pip, 1233", "Make a baby", "Parent Bean", "Baby 0238"] { other.click(step) }
+  asking.click("Wave goodbye")
+  expect asking.texts(css(".pet .tiles")) == ["1233", "9457", "0748", "0238"]
+}
+
 // As the first version of the page saved it. A life is checked as it's read, so a change to any
 // food's arithmetic would also make a game like this unreadable, and a child would lose it.
 const old_save = `{"day":9,"meadow":{"pets":[{"id":0,"name":"Pip","origin":{"hatched":"1233"},"past":[{"form":"1233","meal":"berry"},{"form":"1234","meal":"melon"},{"form":"4321","meal":"cherry"},{"form":"8642","meal":"peas"},{"form":"9753","meal":"pepper"},{"form":"0246","meal":"roll"},{"form":"2460","meal":"cookie"},{"form":"1230","meal":"cake"}],"form":"3087","dinner":"cake"},{"id":4,"name":"Tofu","origin":{"born":[{"name":"Pip","form":"3087"},{"name":"Momo","form":"6174"},"head_and_tail"]},"past":[],"form":"3177","dinner":"melon"}],"shelf":[["berry",2],["melon",0],["cherry",1]],"next_id":5},"journal":{"met":["1233","1234","3087","3177"],"birthdays":["1230"]},"visitor":{"wish":{"form":"7713","route":{"start":{"pet":4},"meals":["melon"]}},"gift":"roll","is_delighted":false},"helped":1,"harvest":"berry","has_egg":false}`
