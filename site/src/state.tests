@@ -53,6 +53,44 @@ test "a goodbye doesn't take a new pet that was given the same name while the qu
   expect asking.texts(css(".pet .tiles")) == ["1233", "9457", "0748", "0238"]
 }
 
+// The clicks for each kind of move. The last one makes it.
+const ways_to_move: List<List<Text>> = [
+  ["Mirror melon"],
+  ["Next day"],
+  ["Hatch an egg"],
+  ["Make a baby", "Parent Bean", "Baby 0238"],
+  ["Say goodbye", "Wave goodbye"],
+  ["Another wish"],
+  ["Plus-one berry", "Next day", "Take 3 Roly-polies"],
+]
+
+const ways_to_change: List<List<Text>> = [
+  ["Double cherry"],
+  ["Next day"],
+  ["Hatch an egg"],
+  ["Say goodbye", "Wave goodbye"],
+  ["How to play", "Start again", "Clear it all", "Next day"],
+]
+
+test "a move is only made on the game that was showing when it was chosen" {
+  set_time_limit(120s)
+  (mine, theirs) = (ways_to_move[each(0..7)], ways_to_change[each(0..5)])
+  (tab, other) = (open_tab("/"), open_tab("/", browser: "other"))
+  for step in mine[..mine.size - 1] { tab.click(step) }
+  other.store(:local, "menagerie", tab.stored(:local, "menagerie"))
+  for step in theirs { other.click(step) }
+  latest = other.stored(:local, "menagerie")
+
+  // A tab that hears of the change shows it, unless a question is in the way.
+  tab.store(:local, "menagerie", latest, is_heard: mine.has("Say goodbye") and each(false, true))
+  tab.click(mine[mine.size - 1])
+  expect tab.stored(:local, "menagerie") == latest
+  expect tab.is_visible("The game has changed in another tab. Take a look, and try again.")
+  for shown in [".sun", ".gate h2", ".pets", ".left"] {
+    expect tab.texts(css(shown)) == other.texts(css(shown))
+  }
+}
+
 // As the first version of the page saved it. A life is checked as it's read, so a change to any
 // food's arithmetic would also make a game like this unreadable, and a child would lose it.
 const old_save = `{"day":9,"meadow":{"pets":[{"id":0,"name":"Pip","origin":{"hatched":"1233"},"past":[{"form":"1233","meal":"berry"},{"form":"1234","meal":"melon"},{"form":"4321","meal":"cherry"},{"form":"8642","meal":"peas"},{"form":"9753","meal":"pepper"},{"form":"0246","meal":"roll"},{"form":"2460","meal":"cookie"},{"form":"1230","meal":"cake"}],"form":"3087","dinner":"cake"},{"id":4,"name":"Tofu","origin":{"born":[{"name":"Pip","form":"3087"},{"name":"Momo","form":"6174"},"head_and_tail"]},"past":[],"form":"3177","dinner":"melon"}],"shelf":[["berry",2],["melon",0],["cherry",1]],"next_id":5},"journal":{"met":["1233","1234","3087","3177"],"birthdays":["1230"]},"visitor":{"wish":{"form":"7713","route":{"start":{"pet":4},"meals":["melon"]}},"gift":"roll","is_delighted":false},"helped":1,"harvest":"berry","has_egg":false}`
