@@ -21,7 +21,7 @@ table Screen | title: Str {
 }
 
 // No handler on any screen sends a pet away, or clears the game, unless the player has said yes.
-claim before state.play(move) { move is not :say_goodbye(_) or dialog.confirm returned true }
+claim before state.play_on(_, move) { move is not :say_goodbye(_) or dialog.confirm returned true }
 claim before state.start_again() { dialog.confirm returned true }
 
 var screen = Screen.meadow

@@ -3,6 +3,7 @@ import storage
 import extra/undo
 import widgets/toasts
 import ./rules/game { Game, Move }
+import ./rules/meadow { Refusal }
 import ./rules/stickers { Sticker }
 
 const most_undos = 100
@@ -24,20 +25,23 @@ pub live chosen_pet = @meadow.pet(@chosen_id) else @meadow.pets[0]
 
 pub fn choose_pet(id: Int) { @chosen_id = id }
 
-// Makes a move, or else tells the player why it can't be made.
-pub fn play(move: Move) -> ignorable Bool {
+// Makes a move that the player has just chosen, or else tells them why it can't be made.
+pub fn play(move: Move) -> ignorable Bool { play_on(copy @game, move) }
+
+// The same, for a move that was chosen while `seen` was showing. If another tab has changed the
+// game since, the move could mean a different pet or a different baby, so it's refused.
+pub fn play_on(seen: Game, move: Move) -> ignorable Bool {
   luck = Random.below(1_000_000_000)
-  before = @saved.change(latest => {
-    earlier = copy latest
+  @saved.change(latest => {
+    if latest != seen { fail Refusal.out_of_date }
     latest.play(move, luck)
-    earlier
   }) catch refusal {
     toasts.show(refusal.message, kind: :warning)
     return false
   }
 
-  if before != @game { @history.record(before) }
-  announce_stickers(before.journal.stickers())
+  if seen != @game { @history.record(seen) }
+  announce_stickers(seen.journal.stickers())
   true
 }
 

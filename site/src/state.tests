@@ -22,8 +22,10 @@ test "undo doesn't erase moves that this tab never heard about" {
   expect tab.texts(css(".sun")) == ["Day 6"]
 }
 
-test "a move in a tab that was left behind carries on from the latest game" {
+test "a tab that was left behind shows the latest game, and then carries on from it" {
   tab = tab_left_behind()
+  tab.click("Next day")
+  expect tab.texts(css(".sun")) == ["Day 6"]
   tab.click("Next day")
   expect tab.texts(css(".sun")) == ["Day 7"]
   tab.click("Undo")

@@ -20,6 +20,7 @@ pub table Refusal | message: Str {
   last_pet        | "Your last pet wants to stay with you."
   no_egg          | "Today's egg has hatched. There will be another tomorrow."
   no_gift         | "There's no gift to take just now."
+  out_of_date     | "The game has changed in another tab. Take a look, and try again."
 }
 
 // `shelf` has the food that isn't in a bowl. It has a place for each food that the player knows,

@@ -59,6 +59,7 @@ view Keepsakes(pet: Pet) {
 }
 
 fn say_goodbye(id: Int, name: Text) {
+  seen = copy state.game
   detail = "{name} will go off to explore, which makes room for someone new. You keep your stickers and your map."
   if await dialog.confirm(
     "Say goodbye to {name}?",
@@ -66,7 +67,7 @@ fn say_goodbye(id: Int, name: Text) {
     accept: "Wave goodbye",
     decline: "Stay here",
   ) {
-    state.play(:say_goodbye(id))
+    state.play_on(seen, :say_goodbye(id))
   }
 }
 

@@ -49,6 +49,6 @@ test "a goodbye to a pet that left in another tab takes nobody else" {
   (first, second) = (open_tab("/"), open_tab("/"))
   for tab in [first, second] { tab.click("Say goodbye") }
   for tab in [first, second] { tab.click("Wave goodbye") }
-  expect second.is_visible("That pet has left the meadow.")
+  expect second.is_visible("The game has changed in another tab. Take a look, and try again.")
   expect second.texts(css(".pet strong")) == ["Momo", "Bean"]
 }
