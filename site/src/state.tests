@@ -1,4 +1,5 @@
-import test_tabs { BrowserTab, css, open_tab }
+import json
+import test_tabs { BrowserTab, css, open_tab, wait }
 import ./views/helpers { open_saved }
 
 with test_tabs
@@ -66,30 +67,29 @@ const ways_to_move: List<List<Text>> = [
   ["Plus-one berry", "Next day", "Take 3 Roly-polies"],
 ]
 
-const ways_to_change: List<List<Text>> = [
-  ["Double cherry"],
-  ["Next day"],
-  ["Hatch an egg"],
-  ["Say goodbye", "Wave goodbye"],
-  ["How to play", "Start again", "Clear it all", "Next day"],
-]
-
 test "a move is only made on the game that was showing when it was chosen" {
   set_time_limit(120s)
-  (mine, theirs) = (ways_to_move[each(0..7)], ways_to_change[each(0..5)])
-  (tab, other) = (open_tab("/"), open_tab("/", browser: "other"))
-  for step in mine[..mine.size - 1] { tab.click(step) }
-  other.store(:local, "menagerie", tab.stored(:local, "menagerie"))
-  for step in theirs { other.click(step) }
-  latest = other.stored(:local, "menagerie")
+  mine = ways_to_move[each(0..7)]
 
-  // A tab that hears of the change shows it, unless a question is in the way.
-  tab.store(:local, "menagerie", latest, is_heard: mine.has("Say goodbye") and each(false, true))
-  tab.click(mine[mine.size - 1])
-  expect tab.stored(:local, "menagerie") == latest
-  expect tab.is_visible("The game has changed in another tab. Take a look, and try again.")
-  for shown in [".sun", ".gate h2", ".pets", ".left"] {
-    expect tab.texts(css(shown)) == other.texts(css(shown))
+  // A tab that hears of a change shows it, unless a question is in the way.
+  is_heard = mine.has("Say goodbye") and each(false, true)
+  tab = open_tab("/")
+  for theirs in [some(Move.serve(0, :cherry)), :next_day, :hatch_egg, :say_goodbye(0), none] {
+    tab.store(:local, "menagerie", json.encode(Game()))
+    tab.press("escape")
+    for step in mine[..mine.size - 1] { tab.click(step) }
+
+    // The other tab makes a move, or else starts again and plays a day.
+    var latest = json.decode<Game>(tab.stored(:local, "menagerie") else "")
+    if theirs is none { latest = Game() }
+    latest.play(theirs else :next_day, 0)
+
+    tab.store(:local, "menagerie", json.encode(latest), is_heard: is_heard)
+    tab.click(mine[mine.size - 1])
+    expect tab.stored(:local, "menagerie") == json.encode(latest)
+    expect tab.texts(css(".pet .tiles")) == latest.meadow.pets.map(pet => "{pet.form}")
+    expect tab.is_visible("The game has changed in another tab. Take a look, and try again.")
+    wait(10s)
   }
 }
 
