@@ -33,6 +33,27 @@ test "a tab that was left behind shows the latest game, and then carries on from
   expect tab.texts(css(".sun")) == ["Day 6"] and tab.is_disabled("Undo")
 }
 
+test "a tab that was left behind catches up as soon as it's looked at" {
+  tab = tab_left_behind()
+  tab.hide()
+  tab.show()
+  expect tab.texts(css(".sun")) == ["Day 6"] and tab.is_disabled("Undo")
+  tab.click("Next day")
+  expect tab.texts(css(".sun")) == ["Day 7"]
+}
+
+test "looking away and back loses no move and no Undo, even while nothing can be saved" {
+  tab = open_tab("/")
+  tab.click("Next day")
+  tab.set_storage_full(each(false, true))
+  tab.click("Next day")
+  tab.hide()
+  tab.show()
+  expect tab.texts(css(".sun")) == ["Day 3"]
+  for _ in 0..2 { tab.click("Undo") }
+  expect tab.texts(css(".sun")) == ["Day 1"]
+}
+
 test "undoing Start again brings back the latest game, even in a tab that was left behind" {
   tab = tab_left_behind()
   for step in ["How to play", "Start again", "Clear it all"] { tab.click(step) }
