@@ -23,6 +23,14 @@ pub live can_undo = @history.can_undo()
 // There's always a pet to look at, even when the chosen one has just left.
 pub live chosen_pet = @meadow.pet(@chosen_id) else @meadow.pets[0]
 
+// A tab that's frozen in the background doesn't hear of other tabs' moves.
+task catch_up {
+  loop {
+    await Window.wait_for(["visibilitychange", "pageshow"])
+    @saved.read_again()
+  }
+}
+
 pub fn choose_pet(id: Int) { @chosen_id = id }
 
 // Makes a move that the player has just chosen, or else tells them why it can't be made.
