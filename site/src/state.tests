@@ -132,6 +132,13 @@ test "a game that an earlier version saved is read in full, and can be played on
   expect tab.texts(css(".tally dd")) == ["2 of 30", "6 of 10,000", "1"]
 }
 
+test "the player is told before a game that can't be read is replaced" {
+  tab = open_saved(old_save.replace(`"gift":"roll"`, `"gift":"waffle"`))
+  expect tab.texts(css(".unreadable")) == [
+    "The game that's saved in this browser can't be read. Reloading the page may help. If you play on, the game that you see here will take its place.",
+  ]
+}
+
 test "the game goes on when it can't be saved, and the player is told" {
   tab = open_tab("/")
   tab.click("Next day")
