@@ -1,5 +1,6 @@
 import json
 import test_tabs { BrowserTab, css, open_tab, wait }
+import ./rules/form { Digit }
 import ./views/helpers { open_saved }
 
 with test_tabs
@@ -137,6 +138,38 @@ test "the player is told before a game that can't be read is replaced" {
   expect tab.texts(css(".unreadable")) == [
     "The game that's saved in this browser can't be read. Reloading the page may help. If you play on, the game that you see here will take its place.",
   ]
+}
+
+// A slip in a saved game: it's cut short, or one of its characters has become a digit.
+type Damage = cut(at: u16) | digit(at: u16, Digit)
+
+fn damaged(save: Str, damage: Damage) -> Text {
+  match damage {
+    :cut(at) => save[..Int(at) % save.size]
+    :digit(at, digit) => {
+      place = Int(at) % save.size
+      "{save[..place]}{digit}{save[place + 1..]}"
+    }
+  }
+}
+
+test "a damaged save is either played on, or else the player is told and its text is kept" (
+  damage: Damage,
+  was_open: Bool,
+) {
+  set_time_limit(120s)
+  save = damaged(old_save, damage)
+  tab = open_saved(if was_open { old_save } else { save })
+  if was_open { tab.store(:local, "menagerie", save) }
+  decoded = json.try_decode<Game>(save)
+  expect tab.count(css(".unreadable")) == if decoded is none { 1 } else { 0 }
+  tab.click("Next day")
+  expect tab.count(css(".unreadable")) == 0
+  if decoded is some(found) {
+    expect tab.texts(css(".sun")) == ["Day {found.day + 1}"]
+  } else {
+    expect tab.stored(:local, "menagerie.unread") == save
+  }
 }
 
 test "the game goes on when it can't be saved, and the player is told" {
