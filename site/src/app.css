@@ -47,6 +47,7 @@ header :global([role="tab"]) {
 
 header :global([role="tab"][aria-selected="true"]) { background: var(--ink); color: white; }
 main :global([role="tabpanel"]) { margin: 0; padding: 0; }
+.unreadable { margin-bottom: 0.8rem; background: var(--sun); font-weight: 700; }
 
 .meadow {
   display: grid;

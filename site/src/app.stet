@@ -45,6 +45,11 @@ view Page() {
       <button class="toy help" aria-label="How to play" on.click={@is_helping = true}>"?"</button>
     </header>
     <main>
+      if state.is_save_unreadable {
+        <p class="sheet unreadable" role="alert">
+          "The game that's saved in this browser can't be read. Reloading the page may help. If you play on, the game that you see here will take its place."
+        </p>
+      }
       <tabs.Panel id="screens">
         match @screen {
           :meadow => <div class="meadow"><Pasture/><Care pet={state.chosen_pet}/></div>

@@ -18,6 +18,7 @@ pub live game = @saved.value
 pub live meadow = @game.meadow
 pub live journal = @game.journal
 pub live stickers = @journal.stickers()
+pub live is_save_unreadable = @saved.is_unreadable
 pub live can_undo = @history.can_undo()
 
 // There's always a pet to look at, even when the chosen one has just left.
