@@ -221,6 +221,12 @@ test "a move that's refused, or that changes nothing, isn't a step to undo" {
   expect tab.count(css(".pet")) == 3 and tab.is_disabled("Undo")
 }
 
+test "pressing a button that's refused again and again doesn't bury the meadow in notices" {
+  tab = open_tab("/")
+  for _ in 0..12 { tab.click("Hatch an egg") }
+  expect 1 <= tab.count(css(".toast")) <= 3
+}
+
 test "wild eggs aren't all alike" {
   tab = open_tab("/")
   var hatched = Set<Text>()
