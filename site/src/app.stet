@@ -24,6 +24,9 @@ table Screen | title: Str {
 claim before state.play_on(_, move) { move is not :say_goodbye(_) or dialog.confirm returned true }
 claim before state.start_again() { dialog.confirm returned true }
 
+// Only these notices make way for newer ones. Any other would pile up over the game.
+claim before toasts.show(_, kind, duration) { kind is :info | :success and duration > 0s }
+
 var screen = Screen.meadow
 var is_helping = false
 
