@@ -45,7 +45,7 @@ pub fn play_on(seen: Game, move: Move) -> ignorable Bool {
     if latest != seen { fail Refusal.out_of_date }
     latest.play(move, luck)
   }) catch refusal {
-    toasts.show(refusal.message, kind: :warning)
+    toasts.show(refusal.message)
     return false
   }
 
