@@ -54,3 +54,11 @@ test "there's one egg a day, and no more pets once the meadow is full" {
   for step in ["Make a baby", "Parent Bean"] { tab.click(step) }
   expect tab.texts(css(".cradle")) == ["The meadow is full. Say goodbye to a pet to make room."]
 }
+
+test "a parent who left in another tab doesn't take up one of the two places" {
+  (tab, other) = (open_tab("/"), open_tab("/"))
+  for step in ["Make a baby", "Parent Momo"] { tab.click(step) }
+  for step in ["Momo, 9457", "Say goodbye", "Wave goodbye"] { other.click(step) }
+  tab.click("Parent Bean")
+  expect tab.texts(css(".parents [aria-pressed=true] strong")) == ["Pip", "Bean"]
+}
