@@ -1,5 +1,7 @@
+import json
 import test_tabs { css, open_tab }
-import ./helpers { drawn_in_each }
+import ../rules/game { Game }
+import ./helpers { drawn_in_each, open_with_pets }
 
 with test_tabs
 
@@ -61,4 +63,39 @@ test "a parent who left in another tab doesn't take up one of the two places" {
   for step in ["Momo, 9457", "Say goodbye", "Wave goodbye"] { other.click(step) }
   tab.click("Parent Bean")
   expect tab.texts(css(".parents [aria-pressed=true] strong")) == ["Pip", "Bean"]
+}
+
+// Each says which of the pets that are left it happens to.
+type Happening = press(u8) | leave(u8)
+type Visit = List<Happening> where it.size <= 12
+
+test "the parents are the last two picked, of the pets that are still there" (visit: Visit) {
+  set_time_limit(120s)
+  tab = open_with_pets(["1111", "2222", "3333", "4444", "5555"])
+  var game = json.decode<Game>(tab.stored(:local, "menagerie") else "")
+  tab.click("Make a baby")
+  var parents: List<Text> = ["Pet0"]
+  for happening in visit {
+    pets = copy game.meadow.pets
+    match happening {
+      :press(choice) => {
+        name = pets[Int(choice) % pets.size].name
+        tab.click("Parent {name}")
+        parents = if parents.has(name) {
+          parents.filter(other => other != name)
+        } else {
+          parents[max(parents.size - 1, 0)..] + [name]
+        }
+      }
+      :leave(choice) => if pets.size > 1 {
+        leaver = pets[Int(choice) % pets.size]
+        game.play(:say_goodbye(leaver.id), 0)
+        tab.store(:local, "menagerie", json.encode(game))
+        parents.retain(name => name != leaver.name)
+      }
+    }
+
+    expect tab.texts(css(".parents [aria-pressed=true] strong")) == parents.sorted()
+    expect tab.count(css(".babies button")) == if parents.size == 2 { 6 } else { 0 }
+  }
 }
