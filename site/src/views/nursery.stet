@@ -16,6 +16,7 @@ pub view Nursery(on.close) {
   // Picking a third pet lets go of the one that was picked first.
   fn toggle(id: Int) {
     if @picked.has(id) { return @picked.retain(other => other != id) }
+    @picked.retain(other => state.meadow.pet(other) is not none)
     @picked.push(id)
     if @picked.size > 2 { _ = @picked.remove(0) }
   }
