@@ -43,6 +43,15 @@ test "a visitor says so when the player has wandered too far" {
   expect tab.has_text(css(".advice"), "Give Pip a")
 }
 
+test "a visitor doesn't suggest Undo when there's nothing to undo" {
+  tab = open_tab("/")
+  for _ in 0..7 { tab.click("Next day") }
+  tab.reload()
+  expect tab.is_disabled("Undo")
+  expect tab.texts(css(".advice"))
+    == ["I can't see a short way there any more. You could ask for another wish."]
+}
+
 // Does what a hint's words say, and nothing else.
 fn obey(tab: BrowserTab, words: Str) {
   match words.replace(",", "").replace(".", "").split(' ').list() {
