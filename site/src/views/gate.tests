@@ -52,6 +52,34 @@ test "a visitor doesn't suggest Undo when there's nothing to undo" {
     == ["I can't see a short way there any more. You could ask for another wish."]
 }
 
+type Deed = night | undo | reload | another_wish | feed_momo
+type Deeds = List<Deed> where it.size <= 8
+
+test "whatever the visitor suggests can be pressed" (deeds: Deeds) {
+  set_time_limit(120s)
+  tab = open_tab("/")
+  for deed in deeds {
+    match deed {
+      :night => tab.click("Next day")
+      :undo => if tab.is_enabled("Undo") { tab.click("Undo") }
+      :reload => tab.reload()
+      :another_wish => if tab.is_visible("Another wish") { tab.click("Another wish") }
+      :feed_momo => {
+        tab.click(css(".pet strong", text: "Momo"))
+        if tab.is_enabled("Double cherry") { tab.click("Double cherry") }
+      }
+    }
+
+    advice = tab.texts(css(".advice")).first() else continue
+    if advice.contains("short way") {
+      expect advice.contains("undo") == tab.is_enabled("Undo") and tab.is_enabled("Another wish")
+    } else if advice.split(' ').list() is ["Give", name, "a", ..] {
+      tab.click(css(".pet strong", text: name))
+      expect tab.is_enabled(advice.cut_text(" a ").1?.cut(',').0 else panic("no food is named"))
+    }
+  }
+}
+
 // Does what a hint's words say, and nothing else.
 fn obey(tab: BrowserTab, words: Str) {
   match words.replace(",", "").replace(".", "").split(' ').list() {
