@@ -60,7 +60,11 @@ view Request(guest: Guest, visitor: Visitor) {
     <h2>"{guest.title} would love to meet " <Tiles form={visitor.wish.form}/></h2>
     <p class="advice" aria-live="polite">
       match @route {
-        none => "I can't see a short way there any more. You could undo, or ask for another wish."
+        none => {
+          "I can't see a short way there any more. You could "
+          if state.can_undo { "undo, or " }
+          "ask for another wish."
+        }
         some(found) if @shows_hint => "{hint(state.meadow, found)}"
         some(found) => "{promise(found)}"
       }

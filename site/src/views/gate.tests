@@ -35,7 +35,8 @@ test "later hints have to be asked for" {
 test "a visitor says so when the player has wandered too far" {
   tab = open_tab("/")
   for _ in 0..7 { tab.click("Next day") }
-  expect tab.has_text(css(".advice"), "I can't see a short way there any more.")
+  expect tab.texts(css(".advice"))
+    == ["I can't see a short way there any more. You could undo, or ask for another wish."]
   tab.click("Another wish")
 
   // Every pet is 6174 by now, so these are what a berry, a melon and a cherry can make.
