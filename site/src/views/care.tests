@@ -83,3 +83,10 @@ test "only 6174 is contented, and only 0000 is asleep" {
   )
   expect open_with_pets([form]).texts(css(".care hgroup p")) == [words]
 }
+
+test "on a small phone, tomorrow's card covers none of a birthday's digits" {
+  tab = open_tab("/")
+  tab.resize(320, 640)
+  card = tab.bounding_box(css(".tomorrow"))
+  expect not tab.bounding_boxes(css(".shuffle .tiles")).any(tiles => tiles.overlaps(card))
+}
