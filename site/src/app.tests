@@ -1,12 +1,13 @@
 import test_tabs { css, open_tab, wait }
-import ./views/helpers { drawn_in }
+import ./rules/meal { Meal }
+import ./views/helpers { drawn_in, open_with_pets }
 
 with test_tabs
 
 test "every screen fits across a phone and a tablet, with Next day in reach" {
   set_time_limit(120s)
   tab = open_tab("/")
-  tab.resize(each(360, 900), 700)
+  tab.resize(each(320, 360, 900), 700)
   for step in ["Hatch an egg", "Next day", "Hatch an egg", "Double cherry", "Next day"] {
     tab.click(step)
   }
@@ -20,8 +21,38 @@ test "every screen fits across a phone and a tablet, with Next day in reach" {
   wait(10s)
   for title in ["Album", "Map", "Guide", "Meadow"] {
     tab.click(title)
-    expect not tab.overflows_horizontally(css("html"))
+    expect not tab.overflows_horizontally(css("html, [role=tablist]"))
   }
+}
+
+test "no digit of any food's working is covered or cut off, however wide the window is" {
+  set_time_limit(120s)
+
+  // This form has a fifth digit when it's doubled or grown, and a remainder when it's halved.
+  tab = open_with_pets(List.filled(5, "9457"))
+
+  // These are the narrowest that each layout gets.
+  tab.resize(each(320, 360, 601, 861, 1101), 700)
+  for at, meal in Meal.all {
+    tab.click(css(".pet strong", text: "Pet{at % 5}"))
+    tab.click(meal.title)
+    wait(1s)
+    (board, card) = (tab.bounding_box(css(".blackboard")), tab.bounding_box(css(".tomorrow")))
+    for chalk in tab.bounding_boxes(css(".shuffle > *, .column, .note")) {
+      expect not chalk.overlaps(card)
+      expect board.x <= chalk.x and chalk.x + chalk.width <= board.x + board.width
+      expect board.y <= chalk.y and chalk.y + chalk.height <= board.y + board.height
+    }
+  }
+
+  tab.click("Next day")
+  wait(10s)
+  expect not tab.overflows_horizontally(css(".pets > li, .last-night span"))
+  tab.click("Life story")
+  expect not tab.overflows_horizontally(css("dialog, .story .sum"))
+  for step in ["Close", "Make a baby", "Parent Pet0"] { tab.click(step) }
+  wait(1s)
+  expect not tab.overflows_horizontally(css("dialog, .cards button"))
 }
 
 test "no run of clicks breaks the page" {
