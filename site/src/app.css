@@ -68,3 +68,7 @@ main :global([role="tabpanel"]) { margin: 0; padding: 0; }
   header :global([role="tab"]) { flex: auto; gap: 0.25rem; padding: 0 0.3rem; font-size: 0.9rem; }
   .help { width: 2.3rem; min-height: 2.3rem; font-size: 1.1rem; }
 }
+
+@media (max-width: 359px) {
+  header :global([role="tab"] svg) { display: none; }
+}

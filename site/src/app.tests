@@ -32,7 +32,7 @@ test "no digit of any food's working is covered or cut off, however wide the win
   tab = open_with_pets(List.filled(5, "9457"))
 
   // These are the narrowest that each layout gets.
-  tab.resize(each(320, 360, 601, 861, 1101), 700)
+  tab.resize(each(320, 360, 601, 701, 861, 1101), 700)
   for at, meal in Meal.all {
     tab.click(css(".pet strong", text: "Pet{at % 5}"))
     tab.click(meal.title)

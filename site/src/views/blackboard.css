@@ -65,3 +65,8 @@
 .answer { color: var(--sun); }
 .column small { display: block; font-size: 0.9rem; letter-spacing: 0; }
 .note { width: 100%; margin-top: 0.3rem; font-size: 0.8rem; text-align: center; }
+
+/* There's no room for anything beside a birthday's shuffles here. */
+@media (max-width: 359px) {
+  .blackboard { grid-template-columns: minmax(0, 1fr); justify-items: center; max-height: none; }
+}

@@ -1,5 +1,5 @@
 .care { display: flex; flex-direction: column; gap: 0.6rem; }
-footer { display: flex; gap: 0.6rem; margin-top: auto; }
+footer { display: flex; flex-wrap: wrap; gap: 0.6rem; margin-top: auto; }
 footer .toy { flex: 1; }
 
 header {

@@ -45,3 +45,7 @@ small { color: inherit; font-size: 0.76rem; line-height: 1.25; }
   button { font-size: 0.95rem; }
   button > :global(svg) { max-width: 4.6rem; }
 }
+
+@media (max-width: 359px) {
+  .cards { grid-template-columns: repeat(2, minmax(0, 1fr)); }
+}
