@@ -6,7 +6,10 @@ import ./journal { Journal, had_birthday_as }
 import ./meadow { Meadow, Refusal }
 import ./meal { Meal }
 import ./pet { Origin, Parent, Pet, has_grown, has_only_new_dinner }
+import ./routes { Start, after_meals, begins_as }
 import ./visitor { Visitor, choose_wish, has_nothing_to_wish, is_fair }
+
+part proofs/wishes
 
 pub const gift_portions = 3
 

@@ -75,6 +75,20 @@ test "following the hints grants every wish in a long game" {
   expect game.helped == 40 and game.meadow.shelf.size == 7
 }
 
+test "each new wish is granted by its own route, whatever is in the bowls" {
+  var game = Game()
+  for round in 0..12 {
+    for pet in copy game.meadow.pets {
+      if game.meadow.on_shelf(:berry) > 0 { game.play(:serve(pet.id, :berry), 0) }
+    }
+
+    grant_wish(edit game, copy game.visitor else panic("nobody came"), 0)
+    game.play(:take_gift, round * 7919)
+  }
+
+  expect game.helped == 12
+}
+
 test "any moves leave a game that can be saved, and a refused move changes nothing" (
   moves: List<(Move, Size)>,
 ) {

@@ -34,7 +34,7 @@ pub spec fn leads_to(meadow: Meadow, route: Route, form: Form) -> Bool {
     }
 }
 
-spec fn begins_as(meadow: Meadow, start: Start) -> Form? {
+pub spec fn begins_as(meadow: Meadow, start: Start) -> Form? {
   match start {
     :pet(id) => meadow.pet(id)?.form
     :baby(first, second, share) => {
@@ -44,7 +44,7 @@ spec fn begins_as(meadow: Meadow, start: Start) -> Form? {
   }
 }
 
-spec fn after_meals(form: Form, meals: [Meal]) -> Form {
+pub spec fn after_meals(form: Form, meals: [Meal]) -> Form {
   last = meals.last() else return form
   last.change(after_meals(form, meals[..meals.size - 1]))
 }
