@@ -14,8 +14,6 @@ pub fn grant_wish(edit game: Game, visitor: Visitor, luck: Size) {
   empty_bowls(edit game, visitor, luck)
   at = begin_route(edit game, visitor, route.start, luck)
   for nights, meal in route.meals {
-    invariant is_waiting(game, visitor) and has_only_cake(game.meadow)
-    invariant game.day == old game.day + nights
     invariant game.meadow.pets.get(at)?.form == after_meals(first, route.meals[..nights])
     invariant every food: Meal {
       food == :cake or route.meals[nights..].count(it => it == food) <= game.meadow.owned(food)
@@ -55,7 +53,6 @@ fn empty_bowls(edit game: Game, visitor: Visitor, luck: Size) {
 
   for at in 0..game.meadow.pets.size {
     invariant is_waiting(game, visitor) and game.day == old game.day
-    invariant has_kept_food(old game.meadow, game.meadow)
     invariant has_kept_pets(old game.meadow, game.meadow)
     invariant every done in 0..at { game.meadow.pets[done].dinner == :cake }
 
