@@ -7,6 +7,8 @@ limits site
   // The drawings and the rules can't look at the game that's being played, or at luck or the time,
   // so the same digits always make the same creature.
   only site/src/app, site/src/views/ may use site/src/state.stet
+  only site/src/app, site/src/views/ may use site/src/views/
+  only site/src/app may use site/src/app.stet
   only site/src/app, site/src/state, site/src/views/ may use ports
 
 ui site/
