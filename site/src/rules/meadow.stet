@@ -53,7 +53,12 @@ pub fn Meadow.has_form(self, form: Form) -> Bool { @pets.any(pet => pet.form == 
 
 pub fn Meadow.has_room(self) -> Bool { @pets.size < max_pets }
 
-pub fn Meadow.on_shelf(self, food: Meal) -> Size { @shelf.get(food) else 0 }
+pub fn Meadow.on_shelf(self, food: Meal) -> Size {
+  // There's none of a food that the player has never had, so no wish can need it.
+  claim result == 0 or @shelf.has(food)
+
+  @shelf.get(food) else 0
+}
 
 // All of a food that the player has, on the shelf or in a bowl.
 pub fn Meadow.owned(self, food: Meal) -> Int {
