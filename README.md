@@ -14,6 +14,15 @@ The game is saved in the browser. It's written in Stet, whose pages are experime
     stet test --thorough --scripts
     stet release                       # writes the site to site/dist
 
+## Questions for the owner
+
+- **Should the search look for a baby that's born after a night?** Now a birth can only be a route's first step, and a goodbye that makes room isn't tried. Every wish is still fair, but a visitor can say "I can't see a short way there" when there is one. In a new game, 13 forms that the search misses are one night of cake and one baby away. Finding them means searching the whole meadow's dinners, and a new proof.
+- **Should a visitor whose wish is out of reach make a new one by themselves?** Now the wish stays until the player turns it down, and one night on cake can put it out of reach.
+- **Should a save outlast a browser that's killed?** Now it can lose its last minute of moves. Stet's `:unsent` storage is made to keep them, but it has other keys, so existing games would have to be moved there, and an older version of the page wouldn't find them.
+- **Should part of a save that can't be read be rescued?** Now the player is warned, and playing on replaces all of it, album included. Its text is kept under "menagerie.unread", which the page never reads. Changing a food's arithmetic would do this to every game with a pet that had eaten it.
+- **Should the map show nights with other foods?** Now it has only birthdays. The other nights are in a pet's life story, which goes when the pet does.
+- **Should Undo be able to give a different egg?** Now undoing an egg and hatching again draws new digits, as often as a player likes.
+
 ## The rules that it keeps
 
 The proofs are about the game's rules, and stop where a view begins. That a screen shows the right thing, and that a button makes the right move, is only tested.
@@ -23,29 +32,32 @@ The proofs are about the game's rules, and stop where a view begins. That a scre
 - Proved: each night, every pet changes by the meal in its bowl, has that meal added to its life, and goes back to cake. No other move changes a pet's form. A pet's recorded life has no gaps, from its egg or its parents to its present form, and folding up the days that were alike loses none.
 - Proved: every sum in the working is true, and is the one on the food's label, followed by one that takes away 10000 just if the answer has five digits. Each shuffle is what its name says. The working starts from the pet's form and ends with its new one. The short working leaves out only a birthday's two shuffles.
 - Proved: a form is written as all four of its digits. So is each number in a sum, with a fifth if it has one, apart from a remainder and the 2 that doubles or halves.
-- Only tested: that the screens show this working. For each food, sums that were worked by hand, with leading zeros, are read back from the blackboard, from under the pet and from its life story.
+- Only tested: that the screens show this working. For each food, sums that were worked by hand, with leading zeros, are read back from the blackboard, from under the pet and from its life story. None of its digits is covered or cut off, in windows from 320 pixels wide.
 
 **The same four digits always make the same creature.**
-- One view draws every creature, and its shapes and colors come from the digits alone, though one that hasn't been met may be shown as its shadow. The compiler refuses a drawing that reads the game's state, random numbers or the clock (see package.stet).
+- One view draws every creature, and its shapes and colors come from the digits alone, though one that hasn't been met may be shown as its shadow. The compiler refuses a drawing that reads the game's state, even by way of a view, or random numbers or the clock (see package.stet).
 - Nothing else about drawing is proved. Tests count the features of all forty parts, and check where each sits. They read the digits back from the pictures in the meadow, on the blackboard, at the gate, and in the nursery, the life story, the album, the map and the guide.
 
 **A visitor requests a form only after a short route to it has been found.**
-- Proved: a visitor keeps the same wish and gift until the gift is taken or the wish is turned down. Every new wish, including the one after Take gift or Another wish, is for a form that no pet has, and comes with a route of one to three steps. A step is a night or a birth. The route starts from the pets that the player has then, needs no more food than they own, only has a baby if there's room, and works out at the wished-for form.
+- Proved: a visitor keeps the same wish and gift until the gift is taken or the wish is turned down. Every new wish, including the one after Take gift or Another wish, is for a form that no pet has, and comes with a route of one to three steps. A step is a night or a birth, and only the first can be a birth. The route starts from the pets that the player has then, needs no more food than they own, only has a baby if there's room, and works out at the wished-for form.
+- Proved: that route can be played with the real moves, whatever is in the bowls. None of them is refused, and the visitor is delighted within three nights. The shelf never counts a food that the player has never had.
 - Proved: a visitor is delighted just when a pet takes that form, and stays so until the gift is taken. Another wish never brings the same one straight back.
 - Proved: the search misses no route of that kind, and finds one of the shortest. After a move, the gate is only empty if no form has such a route, other than one that was just turned down.
-- Only tested: that a new game has a visitor, that the routes can be played with the real moves, and that obeying the hints' words grants the wish in no more steps than were promised, whatever is in the bowls.
+- Only tested: that a new game has a visitor, and that obeying the hints' words grants the wish in no more steps than were promised, whatever is in the bowls.
 - The promise is about the moment of the wish. A player can wander out of reach, and the visitor then says so and offers another.
 
 **Each move does what it says, and no more.**
 - Proved: a move is refused just when a rule forbids it, such as a seventh pet or a second egg in a day, and then nothing changes. A dinner changes one bowl. A birth or an egg adds one pet, and a goodbye takes away the one that was named. The other pets stay as they were.
 - Proved: food only goes by being eaten, and only comes from the garden or a gift. A gift is three of the food that the visitor brought, which is a new one for as long as there are any. The garden grows one of the scarcest food, unless there are three of each.
-- Proved, as far as Stet's experimental model of a page is right: no button says goodbye or starts again unless the player has said yes to a question.
+- Proved, as far as Stet's experimental model of a page is right: no button says goodbye or starts again unless the player has said yes to a question. That the pet who goes is the one in the question is only tested.
+- Proved, on the same model: the game's notices are all of a kind that makes way for newer ones. That no more than three show is only tested.
+- Only tested: that a move is made on the game that was showing when it was chosen, or else not at all.
 - Only tested: that the nursery offers each baby just once (it's proved to offer them all), that eggs vary, that no two pets share a name, and that wishes get longer.
 
 **Other things that it tells its players.**
 - Proved, by trying all 10,000 forms as the page is built: four of a kind becomes 0000, and everything else is 6174 within seven birthdays.
 - Proved: a move adds the pets' forms, and the birthdays that they've just had, to what has been discovered. It adds nothing else and loses nothing, though Undo and Start again do go back. A sticker is earned just when a form that fits it has been met.
-- Checked each time that a saved game is read: it has one to six pets, and each life follows from its meals. If not, a new game starts. Its wish and its food are taken on trust.
+- Checked each time that a saved game is read: it has one to six pets, and each life follows from its meals. If not, the player is warned before a move replaces it. Its wish and its food are taken on trust, though the gate looks for a route afresh.
 - Only tested: which forms fit each sticker and how rare it is, for all 10,000 forms; how the map is laid out; saving, Undo, playing in two tabs, and fitting a phone.
 
 ## Choices where the brief is silent
@@ -54,11 +66,11 @@ The proofs are about the game's rules, and stop where a view begins. That a scre
 - If an answer has five digits, a second sum takes away 10000. Halving an odd number shows its remainder, and leaves it behind. Two foods only move digits about.
 - The meadow holds six pets, and the last can't leave. A baby can be a parent at once.
 - Cake never runs out. Each night the garden grows one of the scarcest food, unless there are three of each already. The first four visitors each bring a new food.
-- The route search follows one pet, or one baby that's born first. It doesn't look for routes that breed later on, so a clever player may beat it.
-- Tabs share one game. Undo doesn't go back past another tab's move, even one that was made while this tab was frozen.
+- The route search follows one pet, or one baby that's born first, so a clever player may beat it.
+- Tabs share one game, and one that was frozen catches up when it's looked at. If another tab changes the game after a move was chosen, as while a goodbye is being asked about, the move is refused. Undo doesn't go back past another tab's move, even one that was made while this tab was frozen.
 
 ## The code
 
-In site/src, rules/ has the game as plain functions, with its claims, and rules/proofs/ has the one long proof. state.stet saves it and keeps the history for Undo. art/ has the drawings, and views/ has the screens. saved/ records the layout of a saved game.
+In site/src, rules/ has the game as plain functions, with its claims, and rules/proofs/ has the two long proofs. state.stet saves it and keeps the history for Undo. art/ has the drawings, and views/ has the screens. saved/ records the layout of a saved game.
 
 The page uses Stet's look, tabs, dialogs, toasts, icons, extra/undo and extra/zoomable. It leaves out extra/tree_view, since the map is a picture and not an outline; extra/data_table, since the grids here are of pictures, with nothing to sort or filter; and tooltips, since a child on a tablet can't hover, so each label is on the page.
