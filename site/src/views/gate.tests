@@ -116,6 +116,18 @@ test "a child who asks for each hint and obeys it grants wish after wish" {
   expect tab.count(css(".dish")) == 8
 }
 
+test "the first wish can still be granted after a night on cake, and the hints show how" {
+  tab = open_tab("/")
+  tab.click("Next day")
+  for _ in 0..3 {
+    expect tab.texts(css(".gate h2")) == ["Ada would love to meet 1234"]
+    expect not tab.has_text(css(".advice"), "can't see a short way")
+    obey(tab, tab.texts(css(".advice"))[0])
+  }
+
+  expect tab.texts(css(".gate h2")) == ["You made 1234!"]
+}
+
 test "a visitor comes to an empty gate, and each new wish is drawn from its own digits" {
   tab = open_with_pets(["0000"])
   expect tab.has_text(css(".gate"), "No visitor just now.")
