@@ -1,4 +1,5 @@
-import ./breeding { different_shares }
+import random
+import ./breeding { Share, different_shares }
 import ./form { Form, Number }
 import ./meadow { meadow_with }
 import ./meal { Meal }
@@ -86,5 +87,49 @@ test "obeying the hints takes no more steps than were promised, whatever is in t
     // It can be fewer, since a night may open a shorter way that starts with a baby.
     expect 1 <= route.steps() <= steps_left and bowls_emptied <= diners.size
     if obey(edit meadow, hint(meadow, route)) { steps_left -= 1 } else { bowls_emptied += 1 }
+  }
+}
+
+// Every order of one to three steps, where N is a night and B is a birth.
+const orders: List<Text> = [
+  "N", "B", "NN", "NB", "BN", "BB", "NNN", "NNB", "NBN", "NBB", "BNN", "BNB", "BBN", "BBB",
+]
+
+// Takes steps at random, with the moves that a player has. Gives the meadow that they began in,
+// which has just the food that was eaten, and the form that the youngest pet ends with.
+fn wander(order: Str, edit luck: random.Rng) -> (Meadow, Form) {
+  births = order.bytes.count(step => step == 'B')
+  size = if births == 0 { 1 + luck.below(6) } else { 2 + luck.below(5 - births) }
+  var numbers = List<Number>(), eaten = List<Meal>()
+  for _ in 0..size { numbers.push(luck.below(10_000)) }
+  var meadow = meadow_with(numbers)
+  for step in order.bytes {
+    if step == 'B' {
+      first = luck.below(meadow.pets.size)
+      second = (first + 1 + luck.below(meadow.pets.size - 1)) % meadow.pets.size
+      meadow.breed(first, second, Share.all[luck.below(6)])
+      continue
+    }
+
+    for id in 0..meadow.pets.size {
+      meal = Meal.all[luck.below(8)]
+      if meal == :cake { continue }
+      eaten.push(meal)
+      meadow.stock(meal, 1)
+      meadow.serve(id, meal)
+    }
+
+    meadow.pass_night()
+  }
+
+  (meadow_with(numbers, foods: eaten), meadow.pets[meadow.pets.size - 1].form)
+}
+
+test "whatever a player can make in three steps, the visitor promises in no more" (seed: u32) {
+  set_time_limit(120s)
+  var luck = random.new(seed)
+  for order in orders {
+    (meadow, made) = wander(order, edit luck)
+    expect short_routes(meadow).get(made) is some(route) and route.steps() <= order.size
   }
 }
