@@ -43,8 +43,8 @@ test "there's one wild egg a day" {
   game.play(:hatch_egg, 0)
 }
 
-// Takes the first step of the route that a hint would show, and gives how long that route was.
-fn follow_hint(edit game: Game, wanted: Form) -> Int {
+// Takes the first step of a short route, and gives how long that route was.
+fn follow_route(edit game: Game, wanted: Form) -> Int {
   route = short_routes(game.meadow).get(wanted) else panic("the route has gone")
   match route.start {
     :baby(first, second, share) => game.play(:breed(first, second, share), 0)
@@ -57,14 +57,14 @@ fn follow_hint(edit game: Game, wanted: Form) -> Int {
   route.steps()
 }
 
-test "following the hints grants every wish in a long game" {
+test "following short routes grants every wish in a long game" {
   set_time_limit(120s)
   var game = Game()
   for round in 0..40 {
     wish = game.visitor?.wish else panic("nobody came")
     var steps_left = wish.route.steps()
     while game.visitor?.is_delighted == false {
-      expect 1 <= follow_hint(edit game, wish.form) <= steps_left
+      expect 1 <= follow_route(edit game, wish.form) <= steps_left
       steps_left -= 1
     }
 

@@ -1,49 +1,65 @@
-// Puts a route into words.
+// Puts a way into words.
 import ./breeding { baby_of }
 import ./meadow { Meadow }
+import ./meal { Meal }
 import ./pet { Pet }
-import ./routes { Route }
+import ./ways { Step }
 
-// Says how long a route is, without giving it away.
-pub fn promise(route: Route) -> Text {
-  steps = route.steps().with_noun("step", "steps")
-  opening = if route.has_baby() { ", starting with a baby" } else { "" }
-  "It can be done in {steps}{opening}."
+// Says how long a way is, without giving it away.
+pub fn promise(way: [Step]) -> Text {
+  opening = if way.first() is some(:birth(..)) { ", starting with a baby" } else { "" }
+  "It can be done in {way.size.with_noun("step", "steps")}{opening}."
 }
 
-// Gives away the next step. The route has to be one that was found from this meadow.
-pub fn hint(meadow: Meadow, route: Route) -> Text {
-  match route.start {
-    :baby(first_id, second_id, share) => {
-      (first, second) = (pet_on_route(meadow, first_id), pet_on_route(meadow, second_id))
+// Gives away the next thing to do. The way has to be one that was found from this meadow.
+pub fn hint(meadow: Meadow, way: [Step]) -> Text {
+  step = way.first() else return "One of your pets is already there."
+  match step {
+    :birth(first_at, second_at, share) => {
+      (first, second) = (meadow.pets[first_at], meadow.pets[second_at])
       "{first.name} and {second.name} can have a baby who is {baby_of(first.form, second.form, share)}."
     }
-    :pet(id) => dinner_hint(meadow, pet_on_route(meadow, id), route)
+    :night(dinners) => dinner_hint(meadow, way, dinners)
   }
 }
 
-fn dinner_hint(meadow: Meadow, pet: Pet, route: Route) -> Text {
-  meal = route.meals.first() else return "{pet.name} is already there."
-  if meadow.pets.first_where(other => other.id != pet.id and is_eating_into(meadow, other, route))
-      is some(other) {
-    return "You'll need {other.name}'s {other.dinner.title}, so give {other.name} cake instead."
+// Food that the way can't spare is taken back first, and then each dinner is served once.
+fn dinner_hint(meadow: Meadow, way: [Step], dinners: [Meal?]) -> Text {
+  var others = List<Pet>(), served = List<Pet>(), waiting = List<(Pet, Meal)>()
+  for at, pet in meadow.pets {
+    match dinners[at] {
+      none => others.push(pet)
+      some(meal) => if pet.dinner == meal { served.push(pet) } else { waiting.push((pet, meal)) }
+    }
   }
 
-  if pet.dinner == meal {
-    "{pet.name} has the right dinner. Now press Next day."
-  } else {
-    "Give {pet.name} a {meal.title}, and then press Next day."
+  if others.first_where(pet => is_needed(meadow, way, others, pet.dinner)) is some(other) {
+    return take_back(other)
   }
+
+  if waiting.is_empty() { return ready_for_night(served.map(pet => pet.name)) }
+  if waiting.first_where(((_, meal)) => meal == :cake or meadow.on_shelf(meal) > 0)
+      is some((pet, meal)) {
+    next = if waiting.size == 1 { "press Next day" } else { "I'll tell you the next dinner" }
+    return "Give {pet.name} a {meal.title}, and then {next}."
+  }
+
+  // The parents have each other's dinners, so one of them has to let go first.
+  take_back(waiting[0].0)
 }
 
-// Whether a pet has food in its bowl that the route can't spare.
-fn is_eating_into(meadow: Meadow, pet: Pet, route: Route) -> Bool {
-  food = pet.dinner
-  needed = route.meals.count(meal => meal == food)
-  ready = meadow.pets.count(other => route.start == :pet(other.id) and other.dinner == food)
-  food != :cake and meadow.on_shelf(food) + ready < needed
+// Whether the way would run short of a food, if the other pets ate what's in their bowls.
+fn is_needed(meadow: Meadow, way: [Step], others: [Pet], food: Meal) -> Bool {
+  spare = meadow.owned(food) - way.sum(step => step.portions(food))
+  food != :cake and others.count(pet => pet.dinner == food) > spare
 }
 
-fn pet_on_route(meadow: Meadow, id: Int) -> Pet {
-  meadow.pet(id) else panic("a route only names pets that are in its meadow")
+fn take_back(pet: Pet) -> Text {
+  "You'll need {pet.name}'s {pet.dinner.title}, so give {pet.name} cake instead."
+}
+
+fn ready_for_night(names: [Text]) -> Text {
+  last = names[names.size - 1]
+  if names.size == 1 { return "{last} has the right dinner. Now press Next day." }
+  "{names[..names.size - 1].join(", ")} and {last} have the right dinners. Now press Next day."
 }

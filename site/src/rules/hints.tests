@@ -2,11 +2,11 @@ import random
 import ./breeding { Share, different_shares }
 import ./form { Form, Number }
 import ./meadow { meadow_with }
-import ./meal { Meal }
 import ./routes { short_routes }
+import ./ways { shortest_way }
 
 fn hint_for(meadow: Meadow, number: Number) -> Text {
-  hint(meadow, short_routes(meadow).get(Form.of(number)) else panic("there's no route"))
+  hint(meadow, shortest_way(meadow, Form.of(number)) else panic("there's no way"))
 }
 
 test "a hint gives just the next thing to do" {
@@ -26,10 +26,26 @@ test "a hint stops another pet from eating what the route needs, but not what's 
   expect hint_for(meadow, 1235) == "Pip has the right dinner. Now press Next day."
 }
 
+test "parents who have each other's dinners are told how to swap them" {
+  var meadow = meadow_with([1234, 5678], foods: [:berry, :melon])
+  meadow.serve(0, :berry)
+  meadow.serve(1, :melon)
+
+  // A melon makes Pip 4321, and a berry makes Momo 5679.
+  expect hint_for(meadow, 4629) == "You'll need Pip's Plus-one berry, so give Pip cake instead."
+  meadow.serve(0, :cake)
+  expect hint_for(meadow, 4629)
+    == "Give Momo a Plus-one berry, and then I'll tell you the next dinner."
+  meadow.serve(1, :berry)
+  expect hint_for(meadow, 4629) == "Give Pip a Mirror melon, and then press Next day."
+  meadow.serve(0, :melon)
+  expect hint_for(meadow, 4629) == "Pip and Momo have the right dinners. Now press Next day."
+}
+
 test "a promise counts a baby as a step" {
-  routes = short_routes(meadow_with([1234, 5678], foods: [:berry]))
-  expect routes.get(Form.of(1235)).map(promise) == "It can be done in 1 step."
-  expect routes.get(Form.of(1279)).map(promise)
+  meadow = meadow_with([1234, 5678], foods: [:berry])
+  expect shortest_way(meadow, Form.of(1235)).map(way => promise(way)) == "It can be done in 1 step."
+  expect shortest_way(meadow, Form.of(1279)).map(way => promise(way))
     == "It can be done in 2 steps, starting with a baby."
 }
 
@@ -54,13 +70,35 @@ fn obey(edit meadow: Meadow, words: Str) -> Bool {
     ["Give", name, "a", ..] => {
       meal = Meal.all.first_where(it => words.contains(it.title)) else panic("no food is named")
       meadow.serve(named(meadow, name).id, meal)
+      if not words.ends_with("and then press Next day.") { return false }
       meadow.pass_night()
     }
-    [_, "has", "the", "right", "dinner", ..] => meadow.pass_night()
+    [.., "Now", "press", "Next", "day"] => meadow.pass_night()
     else => panic("this hint wasn't expected: {words}")
   }
 
   true
+}
+
+// Obeys hint after hint, which has to make the form in the steps that were promised.
+fn obey_until(edit meadow: Meadow, wanted: Form, promised: Int) {
+  var steps_left = promised
+  var bowls = List<List<Meal>>()
+  while not meadow.has_form(wanted) {
+    way = shortest_way(meadow, wanted) else panic("the way has gone")
+
+    // It can be fewer, since a pet that the way doesn't need may open a shorter one.
+    expect 1 <= way.size <= steps_left
+
+    // No hint goes back to dinners that were tried that evening, or has to change many.
+    dinners = meadow.pets.map(pet => pet.dinner)
+    expect not bowls.has(dinners) and bowls.size <= meadow.pets.size + 1
+    bowls.push(dinners)
+    if obey(edit meadow, hint(meadow, way)) {
+      steps_left -= 1
+      bowls.clear()
+    }
+  }
 }
 
 // A pet's form, and what's already in its bowl.
@@ -79,15 +117,9 @@ test "obeying the hints takes no more steps than were promised, whatever is in t
   // The longest routes are found last, and have the most to go wrong.
   forms = short_routes(meadow).keys().reversed()
   wanted = forms[choice % forms.size]
-  var steps_left = short_routes(meadow).get(wanted)?.steps() else panic("it was just found")
-  var bowls_emptied = 0
-  while not meadow.has_form(wanted) {
-    route = short_routes(meadow).get(wanted) else panic("the route has gone")
-
-    // It can be fewer, since a night may open a shorter way that starts with a baby.
-    expect 1 <= route.steps() <= steps_left and bowls_emptied <= diners.size
-    if obey(edit meadow, hint(meadow, route)) { steps_left -= 1 } else { bowls_emptied += 1 }
-  }
+  promised = shortest_way(meadow, wanted)?.size else panic("a route is a way")
+  expect promised <= (short_routes(meadow).get(wanted)?.steps() else panic("it was just found"))
+  obey_until(edit meadow, wanted, promised)
 }
 
 // Every order of one to three steps, where N is a night and B is a birth.
@@ -130,6 +162,23 @@ test "whatever a player can make in three steps, the visitor promises in no more
   var luck = random.new(seed)
   for order in orders {
     (meadow, made) = wander(order, edit luck)
-    expect short_routes(meadow).get(made) is some(route) and route.steps() <= order.size
+    expect shortest_way(meadow, made) is some(way) and way.size <= order.size
+  }
+}
+
+test "the hints lead through nights and births in any order, whatever is in the bowls" (seed: u32) {
+  set_time_limit(120s)
+  var luck = random.new(seed)
+  for order in orders {
+    (start, made) = wander(order, edit luck)
+    var meadow = copy start
+    for id in 0..meadow.pets.size {
+      meal = luck.choice(meadow.shelf.keys()) else Meal.cake
+      if meadow.on_shelf(meal) > 0 { meadow.serve(id, meal) }
+    }
+
+    way = shortest_way(start, made) else panic("it was just made")
+    expect shortest_way(meadow, made) == way
+    obey_until(edit meadow, made, way.size)
   }
 }

@@ -10,6 +10,10 @@ import ./routes { max_steps }
 // each pet, which is none if the way doesn't depend on what that pet eats.
 pub type Step = night(dinners: List<Meal?>) | birth(first: Size, second: Size, share: Share)
 
+pub fn Step.portions(self, food: Meal) -> Int {
+  if self is :night(dinners) { dinners.count(dinner => dinner == food) } else { 0 }
+}
+
 // One of the shortest ways, if there's one within `max_steps`. It has no steps if a pet has that
 // form now.
 pub fn shortest_way(meadow: Meadow, wanted: Form) -> List<Step>? {

@@ -5,8 +5,8 @@ import ../art/food { Food }
 import ../art/guest { Guest, Portrait }
 import ../rules/game { gift_portions }
 import ../rules/hints { hint, promise }
-import ../rules/routes { short_routes }
 import ../rules/visitor { Visitor }
+import ../rules/ways { shortest_way }
 import ../state
 import ./tiles { Tiles }
 
@@ -53,13 +53,13 @@ view Request(guest: Guest, visitor: Visitor) {
   var hinted_at: (Size, List<Int>)? = none
 
   // The player may have wandered since the wish was made, so this looks from where they are now.
-  live route = short_routes(state.meadow).get(visitor.wish.form)
+  live way = shortest_way(state.meadow, visitor.wish.form)
   live shows_hint = state.game.helped == 0 or @hinted_at == @moment
 
   <div class="words">
     <h2>"{guest.title} would love to meet " <Tiles form={visitor.wish.form}/></h2>
     <p class="advice" aria-live="polite">
-      match @route {
+      match @way {
         none => {
           "I can't see a short way there any more. You could "
           if state.can_undo { "undo, or " }
@@ -72,7 +72,7 @@ view Request(guest: Guest, visitor: Visitor) {
     <div class="buttons">
       <button
         class="toy slim"
-        disabled={@route is none or @shows_hint}
+        disabled={@way is none or @shows_hint}
         on.click={@hinted_at = @moment}
       >
         <Icon name={icons.lightbulb}/>"Hint"

@@ -1,5 +1,9 @@
+import json
 import test_tabs { BrowserTab, css, open_tab }
-import ./helpers { drawn_in, open_with_pets }
+import ../rules/form { Number }
+import ../rules/meadow { Meadow, meadow_with }
+import ../rules/meal { Meal }
+import ./helpers { drawn_in, open_saved, open_with_pets }
 
 with test_tabs
 
@@ -81,21 +85,52 @@ test "whatever the visitor suggests can be pressed" (deeds: Deeds) {
   }
 }
 
-// Does what a hint's words say, and nothing else.
-fn obey(tab: BrowserTab, words: Str) {
+// Does what a hint's words say, and nothing else. Returns whether that was a step.
+fn obey(tab: BrowserTab, words: Str) -> Bool {
   match words.replace(",", "").replace(".", "").split(' ').list() {
     [first, "and", second, "can", "have", "a", "baby", "who", "is", baby] => {
       tab.click(css(".pet strong", text: first))
       for step in ["Make a baby", "Parent {second}", "Baby {baby}"] { tab.click(step) }
     }
+    ["You'll", "need", .., name, "cake", "instead"] => {
+      for step in [css(".pet strong", text: name), "Birthday cake"] { tab.click(step) }
+      return false
+    }
     ["Give", name, "a", ..] => {
       tab.click(css(".pet strong", text: name))
       tab.click(words.cut_text(" a ").1?.cut(',').0 else panic("no food is named"))
+      if not words.ends_with("and then press Next day.") { return false }
       tab.click("Next day")
     }
-    [_, "has", "the", "right", "dinner", ..] => tab.click("Next day")
+    [.., "Now", "press", "Next", "day"] => tab.click("Next day")
     else => panic("this hint wasn't expected: {words}")
   }
+
+  true
+}
+
+// Obeys the hints that are showing until a step has been taken, and returns their words.
+fn take_step(tab: BrowserTab) -> List<Text> {
+  var hints = List<Text>()
+  loop {
+    words = tab.texts(css(".advice"))[0]
+    expect not hints.has(words)
+    hints.push(words)
+    if obey(tab, words) { return hints }
+  }
+}
+
+// Asks for the hints at each step, and returns all their words.
+fn grant_in(tab: BrowserTab, promised: Int) -> List<Text> {
+  var hints = List<Text>()
+  for steps_left in reverse 1..=promised {
+    expect tab.has_text(css(".advice"), "It can be done in {steps_left} step")
+    tab.click("Hint")
+    hints.append(take_step(tab))
+  }
+
+  expect tab.count(css(".delighted")) == 1
+  hints
 }
 
 test "a child who asks for each hint and obeys it grants wish after wish" {
@@ -103,12 +138,7 @@ test "a child who asks for each hint and obeys it grants wish after wish" {
   tab = open_tab("/")
   for step in ["Plus-one berry", "Next day", "Take 3 Roly-polies"] { tab.click(step) }
   for promised in [1, 1, 2, 2, 2] {
-    for steps_left in reverse 1..=promised {
-      expect tab.has_text(css(".advice"), "It can be done in {steps_left} step")
-      tab.click("Hint")
-      obey(tab, tab.texts(css(".advice"))[0])
-    }
-
+    _ = grant_in(tab, promised)
     expect tab.has_text(css(".gate"), "It's a new food") == (tab.count(css(".mystery")) > 0)
     tab.click(css(".delighted button"))
   }
@@ -122,10 +152,69 @@ test "the first wish can still be granted after a night on cake, and the hints s
   for _ in 0..3 {
     expect tab.texts(css(".gate h2")) == ["Ada would love to meet 1234"]
     expect not tab.has_text(css(".advice"), "can't see a short way")
-    obey(tab, tab.texts(css(".advice"))[0])
+    _ = take_step(tab)
   }
 
   expect tab.texts(css(".gate h2")) == ["You made 1234!"]
+}
+
+// A new game's pets and food, with any others that are given.
+fn first_meadow(pets: [Number] = [], foods: [Meal] = []) -> Meadow {
+  meadow_with(
+    [1233, 9457, 748] + pets,
+    foods: [:berry, :berry, :berry, :melon, :melon, :cherry] + foods,
+  )
+}
+
+// Opens a game in which one wish has been granted, so that hints have to be asked for.
+fn open_with_wish(meadow: Meadow, form: Str) -> BrowserTab {
+  open_saved(
+    `{"day":1,"meadow":MEADOW,"journal":{},"helped":1,"visitor":{"wish":{"form":"FORM","route":{"start":{"pet":0},"meals":[]}},"gift":"roll"}}`
+      .replace("MEADOW", json.encode(meadow))
+      .replace("FORM", form)
+  )
+}
+
+const no_short_way = "I can't see a short way there any more. You could ask for another wish."
+
+test "a baby that's born after a night on cake takes two steps" {
+  wish = each("2075", "2178")
+  tab = open_with_wish(first_meadow(), wish)
+  expect tab.texts(css(".advice")) == ["It can be done in 2 steps."]
+  expect grant_in(tab, 2) == [
+    "Pip and Momo have the right dinners. Now press Next day.",
+    "Pip and Momo can have a baby who is {wish}.",
+  ]
+}
+
+test "a way may have two births, but only if there's room for both" {
+  tab = open_with_wish(first_meadow(), "0738")
+  expect tab.texts(css(".advice")) == ["It can be done in 2 steps, starting with a baby."]
+  _ = grant_in(tab, 2)
+  expect open_with_wish(first_meadow(pets: [6174, 6174]), "0738").texts(css(".advice"))
+    == [no_short_way]
+}
+
+test "the hints lead to 8888 in three steps" {
+  _ = grant_in(open_with_wish(first_meadow(), "8888"), 3)
+}
+
+test "each parent needs a cherry of its own, and the hints take one back from another pet" {
+  expect open_with_wish(first_meadow(), "1916").texts(css(".advice")) == [no_short_way]
+  tab = open_with_wish(first_meadow(foods: [:cherry]), "1916")
+  tab.click("Double cherry")
+  expect grant_in(tab, 2) == [
+    "You'll need Pip's Double cherry, so give Pip cake instead.",
+    "Give Momo a Double cherry, and then I'll tell you the next dinner.",
+    "Give Bean a Double cherry, and then press Next day.",
+    "Momo and Bean can have a baby who is 1916.",
+  ]
+}
+
+test "a wish can be out of reach even with three of every food" {
+  pets = List<Number>.filled(each(3, 4, 5, 6), 6174)
+  tab = open_with_wish(meadow_with(pets, foods: Meal.all[1..].repeat(3)), "0978")
+  expect tab.texts(css(".advice")) == [no_short_way]
 }
 
 test "a visitor comes to an empty gate, and each new wish is drawn from its own digits" {
