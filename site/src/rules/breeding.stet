@@ -38,6 +38,18 @@ pub fn baby_of(first: Form, second: Form, share: Share) -> Form {
   }
 }
 
+// The share that gives the same baby when the parents change places.
+pub spec fn the_rest(share: Share) -> Share {
+  match share {
+    :head_and_body => :legs_and_tail
+    :head_and_legs => :body_and_tail
+    :head_and_tail => :body_and_legs
+    :body_and_legs => :head_and_tail
+    :body_and_tail => :head_and_legs
+    :legs_and_tail => :head_and_body
+  }
+}
+
 // One share for each different baby that two parents can have.
 pub fn different_shares(first: Form, second: Form) -> List<Share> {
   claim every share: Share {

@@ -1,7 +1,7 @@
 // The search for short routes: what a player could make in a few steps, with the pets and the food
 // that they have now.
 import json { Json }
-import ./breeding { Share, baby_of }
+import ./breeding { Share, baby_of, the_rest }
 import ./form { Form }
 import ./meadow { Meadow }
 import ./meal { Meal }

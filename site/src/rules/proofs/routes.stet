@@ -74,15 +74,3 @@ proof fn next_step_is_covered(
     }
   }
 }
-
-// The share that gives the same baby when the parents change places.
-spec fn the_rest(share: Share) -> Share {
-  match share {
-    :head_and_body => :legs_and_tail
-    :head_and_legs => :body_and_tail
-    :head_and_tail => :body_and_legs
-    :body_and_legs => :head_and_tail
-    :body_and_tail => :head_and_legs
-    :legs_and_tail => :head_and_body
-  }
-}
