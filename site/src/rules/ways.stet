@@ -180,9 +180,7 @@ fn night_then_two_births(meadow: Meadow, forms: [Form], wanted: Form) -> List<St
   for tried, baby in babies {
     invariant every other in babies[..tried] { has_no_mate(meadow, other, mates, wanted) }
 
-    for met, mate in mates {
-      invariant has_no_mate(meadow, baby, mates[..met], wanted)
-
+    for mate in mates {
       share = Share.all.first_where(it => baby_of(baby.form, mate.form, it) == wanted) else continue
       diners = baby.family_with(mate) else continue
       if not can_feed(meadow, diners) { continue }
@@ -223,8 +221,6 @@ fn leads_after(forms: [Form], nights: Size) -> List<Lead> {
     meals = lead.meals[..nights - 1]
     earlier = Lead { pet: lead.pet, meals, form: after_meals(forms[lead.pet], meals) }
     prove is_lead(forms, nights - 1, earlier)
-    prove lead.meals == meals + [lead.meals[nights - 1]]
-    prove lead == earlier.fed(lead.meals[nights - 1])
   }
 
   leads

@@ -120,14 +120,11 @@ proof fn nights_pass(forms: [Form], nights: [Step], rest: [Step], wanted: Form) 
   if nights.last() is some(last) {
     earlier = nights[..nights.size - 1]
     nights_pass(forms, earlier, [last] + rest, wanted)
-    prove earlier + ([last] + rest) == nights + rest
     prove every pet in 0..forms.size {
       meals_of(nights, pet)[..earlier.size] == meals_of(earlier, pet)
     }
 
     prove forms_after(after_nights(forms, earlier), last) == after_nights(forms, nights)
-  } else {
-    prove after_nights(forms, nights) == forms
   }
 }
 
@@ -139,9 +136,6 @@ proof fn baby_is_born(forms: [Form], nights: [Step], baby: Baby, rest: [Step], w
     == makes(after_nights(forms, nights) + [baby.form], rest, wanted)
 
   nights_pass(forms, nights, [baby.birth()] + rest, wanted)
-  prove ([baby.birth()] + rest)[1..] == rest
-  prove forms_after(after_nights(forms, nights), baby.birth())
-    == after_nights(forms, nights) + [baby.form]
 }
 
 proof fn baby_grows(forms: [Form], nights: [Step], baby: Baby, later: [Step], wanted: Form) {
@@ -155,7 +149,6 @@ proof fn baby_grows(forms: [Form], nights: [Step], baby: Baby, later: [Step], wa
   family = after_nights(forms, nights) + [baby.form]
   baby_is_born(forms, nights, baby, later, wanted)
   nights_pass(family, later, [], wanted)
-  prove after_nights(family, later)[forms.size] == wanted
 }
 
 proof fn baby_mates(
@@ -173,12 +166,8 @@ proof fn baby_mates(
   require baby_of(baby.form, mate.form, share) == wanted
   claim makes(forms, nights + [baby.birth(), :birth(forms.size, mate.pet, share)], wanted)
 
-  family = after_nights(forms, nights) + [baby.form]
   last = Step.birth(forms.size, mate.pet, share)
   baby_is_born(forms, nights, baby, [last], wanted)
-  prove [baby.birth()] + [last] == [baby.birth(), last]
-  prove forms_after(family, last) == family + [wanted]
-  prove makes(family + [wanted], [], wanted)
 }
 
 // Different pets eat different portions.
@@ -188,10 +177,6 @@ proof fn three_bowls(dinners: [Meal?], food: Meal, a: Int, b: Int, c: Int) {
     >= Int(dinners[a] == food)
       + Int(b != a and dinners[b] == food)
       + Int(c != a and c != b and dinners[c] == food)
-
-  count_with(dinners, a, none, dinner => dinner == food)
-  count_with(dinners.with_item_at(a, none), b, none, dinner => dinner == food)
-  count_with(dinners.with_item_at(a, none).with_item_at(b, none), c, none, dinner => dinner == food)
 }
 
 spec fn eaten_by(nights: [Step], pet: Int, food: Meal) -> Int {
@@ -213,10 +198,6 @@ proof fn three_diners(nights: [Step], size: Int, food: Meal, a: Int, b: Int, c: 
     earlier = nights[..nights.size - 1]
     three_diners(earlier, size, food, a, b, c)
     three_bowls(dinners, food, a, b, c)
-    prove nights == earlier + [Step.night(dinners)]
-    prove every pet in 0..size {
-      meals_of(nights, pet) == meals_of(earlier, pet) + [dinner_of(:night(dinners), pet)]
-    }
   }
 }
 
@@ -255,8 +236,6 @@ proof fn no_pet_is_wanted(meadow: Meadow, forms: [Form], wanted: Form, nights: [
     } by {
       three_diners(nights, forms.size, food, pet, pet, pet)
     }
-
-    prove has_food_for(meadow, [lead])
   }
 }
 
@@ -379,7 +358,6 @@ proof fn no_kind_is_missed(meadow: Meadow, forms: [Form], wanted: Form, steps: I
   if not makes(forms, way, wanted) { return }
   count = way.find_where(step => step is :birth(..)) else way.size
   (nights, rest) = (way[..count], way[count..])
-  prove way == nights + rest
   nights_fit(forms, nights, rest, wanted)
   nights_pass(forms, nights, rest, wanted)
   prove can_afford(meadow, nights)
@@ -391,22 +369,15 @@ proof fn no_kind_is_missed(meadow: Meadow, forms: [Form], wanted: Form, steps: I
     prove makes(morning + [baby.form], rest[1..], wanted)
     if count == 0 {
       prove morning == forms
-      prove has_no_way(meadow, forms + [baby.form], wanted, steps - 1)
       prove is_way_to(meadow, forms + [baby.form], rest[1..], wanted)
       return
     }
 
     no_baby_is_wanted(meadow, forms, wanted, nights, first, second, share)
-    prove not (morning + [baby.form]).has(wanted)
     if rest.get(1) is some(last) {
       prove rest[1..] == [last]
       match last {
         :night(dinners) => {
-          prove every food: Meal {
-            way.sum(step => step.portions(food))
-              == nights.sum(step => step.portions(food)) + last.portions(food)
-          }
-
           no_last_night(meadow, forms, wanted, nights, first, second, share, dinners)
         }
         :birth(third, fourth, next_share) => no_last_birth(
@@ -422,7 +393,6 @@ proof fn nights_fit(forms: [Form], nights: [Step], rest: [Step], wanted: Form) {
   claim are_nights(nights, forms.size)
 
   if nights.first() is some(step) and forms_after(forms, step) is some(later) {
-    prove (nights + rest)[1..] == nights[1..] + rest
     nights_fit(later, nights[1..], rest, wanted)
   }
 }
@@ -464,15 +434,12 @@ proof fn no_last_night(
       no_grown_baby_is_wanted(meadow, forms, wanted, nights, first, second, share, meal)
     } else {
       lead = Lead { pet, meals: [dinner_of(nights[0], pet), meal], form: meal.change(morning[pet]) }
-      prove lead.meals[..1] == meals_of(nights, pet)
       prove is_lead(forms, 2, lead)
       prove every food: Meal {
         if food != :cake { lead.portions(food) <= meadow.owned(food) }
       } by {
         three_diners(nights, forms.size, food, pet, pet, pet)
       }
-
-      prove has_food_for(meadow, [lead])
     }
   }
 }
@@ -517,13 +484,9 @@ proof fn no_last_birth(
       third,
       the_rest(next_share),
     )
-    prove baby_of(family[third], family[fourth], next_share)
-      == baby_of(family[fourth], family[third], the_rest(next_share))
   } else {
     no_baby_is_wanted(meadow, forms, wanted, nights, third, fourth, next_share)
   }
-
-  prove baby_of(family[third], family[fourth], next_share) != wanted
 }
 
 proof fn no_way_is_missed(meadow: Meadow, forms: [Form], wanted: Form, steps: Int) {
