@@ -1,5 +1,5 @@
 import json
-import test_tabs { BrowserTab, css, open_tab, wait }
+import test_tabs { BrowserTab, css, open_blank_tab, open_tab, wait }
 import ./rules/form { Digit }
 import ./views/helpers { open_saved }
 
@@ -133,6 +133,60 @@ test "a game that an earlier version saved is read in full, and can be played on
   expect tab.texts(css(".tally dd")) == ["2 of 30", "6 of 10,000", "1"]
 }
 
+// What can happen to a saved game. An older version of the page may still be open in another tab.
+type Happening = night | undo | start_again | reload | older_page_plays
+type Happenings = List<Happening> where it.size <= 6
+
+test "the latest play is kept where a crash can't take it, and an older game never replaces it" (
+  had_old_save: Bool,
+  happenings: Happenings,
+) {
+  set_time_limit(120s)
+  tab = open_blank_tab()
+  var older = if had_old_save { json.decode<Game>(old_save) } else { Game() }
+  var older_text: Text? = if had_old_save { old_save } else { none }
+  tab.store(:local, "menagerie", older_text)
+  tab.visit("/")
+  var latest: Game? = none
+  var undos = List<Game>()
+  for happening in happenings {
+    var playing = latest else older
+    match happening {
+      :night => {
+        tab.click("Next day")
+        undos.push(playing)
+        playing.play(:next_day, 0)
+        latest = playing
+      }
+      :undo => if undos.pop() is some(before) {
+        tab.click("Undo")
+        latest = before
+      }
+      :start_again => {
+        for step in ["How to play", "Start again", "Clear it all"] { tab.click(step) }
+        undos.push(playing)
+        latest = Game()
+      }
+      :reload => {
+        tab.reload()
+        undos.clear()
+      }
+      :older_page_plays => {
+        older.play(:next_day, 0)
+        older_text = json.encode(older)
+        tab.store(:local, "menagerie", older_text)
+      }
+    }
+
+    shown = latest else older
+    expect tab.stored(:unsent, "menagerie") == latest.map(it => json.encode(it))
+    expect tab.stored(:local, "menagerie") == older_text
+    expect tab.texts(css(".sun")) == ["Day {shown.day}"]
+    expect tab.texts(css(".pet .tiles")) == shown.meadow.pets.map(pet => "{pet.form}")
+    expect tab.is_disabled("Undo") == undos.is_empty()
+  }
+}
+
 test "the player is told before a game that can't be read is replaced" {
   tab = open_saved(old_save.replace(`"gift":"roll"`, `"gift":"waffle"`))
   expect tab.texts(css(".unreadable")) == [
@@ -185,7 +239,7 @@ test "the game goes on when it can't be saved, and the player is told" {
   expect tab.texts(css(".sun")) == ["Day 5"]
 }
 
-test "undo takes back each kind of move, one at a time" {
+test "each kind of move is saved where a crash can't take it, and undo takes back one at a time" {
   tab = open_tab("/")
   moves: List<List<Text>> = [
     ["Plus-one berry"],
@@ -202,14 +256,14 @@ test "undo takes back each kind of move, one at a time" {
   for step in ["Next day", "Undo"] { tab.click(step) }
   var saves = List<Text?>()
   for steps in moves {
-    saves.push(tab.stored(:local, "menagerie"))
+    saves.push(tab.stored(:unsent, "menagerie"))
     for step in steps { tab.click(step) }
-    expect tab.stored(:local, "menagerie") != saves[saves.size - 1]
+    expect tab.stored(:unsent, "menagerie") != saves[saves.size - 1]
   }
 
   for save in saves.reversed() {
     tab.click("Undo")
-    expect tab.stored(:local, "menagerie") == save
+    expect tab.stored(:unsent, "menagerie") == save
   }
 
   expect tab.is_disabled("Undo")
