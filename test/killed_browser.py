@@ -16,6 +16,15 @@ import time
 
 CHROMIUM = os.environ.get("CHROME") or os.environ.get("CHROME_PATH") or shutil.which("chromium")
 
+MOVE_ON_DAY_21 = """
+new MutationObserver((_, observer) => {
+  if (document.querySelector('.sun')?.textContent != 'Day 21') return
+  observer.disconnect()
+  const buttons = [...document.querySelectorAll('button')]
+  buttons.find(it => it.textContent.trim() == 'Next day').click()
+}).observe(document, { subtree: true, childList: true })
+"""
+
 
 class Site(http.server.SimpleHTTPRequestHandler):
     def log_message(self, *_):
@@ -110,6 +119,31 @@ def twenty_days_outlast_a_kill(address, profile):
         assert browser.album() == album
 
 
+def an_older_game_does_not_come_back(address, profile):
+    with open("site/src/day-21.json") as file:
+        older = file.read()
+
+    # Chromium writes out the first text within seconds, and then waits far longer.
+    with Browser(profile) as browser:
+        browser.open(address, day=1)
+        browser.run(f"localStorage.setItem('menagerie', {json.dumps(older)})")
+        time.sleep(7)
+        browser.open(address, day=21)
+        for label in ["How to play", "Start again", "Clear it all", "Next day"]:
+            browser.click(label)
+        time.sleep(3)
+
+    # A child who's quick can make a move on the older game, before the latest has been put back.
+    with Browser(profile) as browser:
+        browser.call("Page.enable")
+        browser.call("Page.addScriptToEvaluateOnNewDocument", source=MOVE_ON_DAY_21)
+        browser.open(address, day=2)
+        time.sleep(3)
+
+    with Browser(profile) as browser:
+        browser.open(address, day=2)
+
+
 def main():
     if not CHROMIUM:
         with open(os.environ["SKIP_FILE"], "w") as reason:
@@ -119,7 +153,7 @@ def main():
     site = functools.partial(Site, directory=os.environ["SITE"])
     server = http.server.ThreadingHTTPServer(("127.0.0.1", 0), site)
     threading.Thread(target=server.serve_forever, daemon=True).start()
-    for check in [twenty_days_outlast_a_kill]:
+    for check in [twenty_days_outlast_a_kill, an_older_game_does_not_come_back]:
         with tempfile.TemporaryDirectory(ignore_cleanup_errors=True) as profile:
             check(f"http://127.0.0.1:{server.server_port}/", profile)
 

@@ -8,17 +8,23 @@ import ./rules/stickers { Sticker }
 
 const most_undos = 100
 
-// Undoing past another tab's move would erase it, so the history ends there.
-live saved = storage.slot("menagerie", Game(), on.outside_change: @history.clear())
+// Only `:unsent` outlasts a browser that's killed. Undoing past another tab's move would erase it,
+// so the history ends there.
+live saved = storage.slot("menagerie", Game(), area: :unsent, on.outside_change: @history.clear())
+
+// Older versions of the page saved the game here. It's never written or removed, and only stands in
+// until the first move is saved.
+live older = storage.slot("menagerie", Game())
+live has_saved = @saved.found is not none or @saved.is_unreadable
 
 var history = undo.History<Game>.new(max_steps: most_undos)
 var chosen_id = 0
 
-pub live game = @saved.value
+pub live game = if @has_saved { @saved.value } else { @older.value }
 pub live meadow = @game.meadow
 pub live journal = @game.journal
 pub live stickers = @journal.stickers()
-pub live is_save_unreadable = @saved.is_unreadable
+pub live is_save_unreadable = if @has_saved { @saved.is_unreadable } else { @older.is_unreadable }
 pub live can_undo = @history.can_undo()
 
 // There's always a pet to look at, even when the chosen one has just left.
@@ -28,8 +34,13 @@ pub live chosen_pet = @meadow.pet(@chosen_id) else @meadow.pets[0]
 task catch_up {
   loop {
     await Window.wait_for(["visibilitychange", "pageshow"])
-    @saved.read_again()
+    read_again()
   }
+}
+
+fn read_again() {
+  @saved.read_again()
+  @older.read_again()
 }
 
 pub fn choose_pet(id: Int) { @chosen_id = id }
@@ -40,15 +51,17 @@ pub fn play(move: Move) -> ignorable Bool { play_on(copy @game, move) }
 // The same, for a move that was chosen while `seen` was showing. If another tab has changed the
 // game since, the move could mean a different pet or a different baby, so it's refused.
 pub fn play_on(seen: Game, move: Move) -> ignorable Bool {
-  luck = Random.below(1_000_000_000)
-  @saved.change(latest => {
+  read_again()
+  var latest = copy @game
+  {
     if latest != seen { fail Refusal.out_of_date }
-    latest.play(move, luck)
-  }) catch refusal {
+    latest.play(move, Random.below(1_000_000_000))
+  } catch refusal {
     toasts.show(refusal.message)
     return false
   }
 
+  @saved.set(latest)
   if seen != @game { @history.record(seen) }
   announce_stickers(seen.journal.stickers())
   true
@@ -70,14 +83,14 @@ pub fn add_pet(move: Move) -> ignorable Bool {
 
 pub fn undo_move() {
   // A tab that was frozen hasn't heard of the moves made meanwhile, and `set` would erase them.
-  @saved.read_again()
+  read_again()
   var restored = copy @game
   if @history.undo(edit restored) { @saved.set(restored) }
 }
 
 // This can be undone like any move, in case it was a mistake.
 pub fn start_again() {
-  @saved.read_again()
+  read_again()
   @history.record(@game)
   @saved.set(Game())
 }

@@ -1,5 +1,5 @@
 import json
-import test_tabs { BrowserTab, css, open_blank_tab, open_tab, wait }
+import test_tabs { BrowserTab, TabStorageArea, css, open_blank_tab, open_tab, wait }
 import ./rules/form { Digit }
 import ./views/helpers { open_saved }
 
@@ -11,7 +11,7 @@ fn tab_left_behind() -> BrowserTab {
   for _ in 0..5 { other.click("Next day") }
   tab = open_tab("/")
   tab.click("Next day")
-  tab.store(:local, "menagerie", other.stored(:local, "menagerie"), is_heard: false)
+  tab.store(:unsent, "menagerie", other.stored(:unsent, "menagerie"), is_heard: false)
   expect tab.texts(css(".sun")) == ["Day 2"]
   tab
 }
@@ -97,18 +97,18 @@ test "a move is only made on the game that was showing when it was chosen" {
   is_heard = mine.has("Say goodbye") and each(false, true)
   tab = open_tab("/")
   for theirs in [some(Move.serve(0, :cherry)), :next_day, :hatch_egg, :say_goodbye(0), none] {
-    tab.store(:local, "menagerie", json.encode(Game()))
+    tab.store(:unsent, "menagerie", json.encode(Game()))
     tab.press("escape")
     for step in mine[..mine.size - 1] { tab.click(step) }
 
     // The other tab makes a move, or else starts again and plays a day.
-    var latest = json.decode<Game>(tab.stored(:local, "menagerie") else "")
+    var latest = json.decode<Game>(tab.stored(:unsent, "menagerie") else "")
     if theirs is none { latest = Game() }
     latest.play(theirs else :next_day, 0)
 
-    tab.store(:local, "menagerie", json.encode(latest), is_heard: is_heard)
+    tab.store(:unsent, "menagerie", json.encode(latest), is_heard: is_heard)
     tab.click(mine[mine.size - 1])
-    expect tab.stored(:local, "menagerie") == json.encode(latest)
+    expect tab.stored(:unsent, "menagerie") == json.encode(latest)
     expect tab.texts(css(".pet .tiles")) == latest.meadow.pets.map(pet => "{pet.form}")
     expect tab.is_visible("The game has changed in another tab. Take a look, and try again.")
     wait(10s)
@@ -120,7 +120,7 @@ test "a move is only made on the game that was showing when it was chosen" {
 const old_save = `{"day":9,"meadow":{"pets":[{"id":0,"name":"Pip","origin":{"hatched":"1233"},"past":[{"form":"1233","meal":"berry"},{"form":"1234","meal":"melon"},{"form":"4321","meal":"cherry"},{"form":"8642","meal":"peas"},{"form":"9753","meal":"pepper"},{"form":"0246","meal":"roll"},{"form":"2460","meal":"cookie"},{"form":"1230","meal":"cake"}],"form":"3087","dinner":"cake"},{"id":4,"name":"Tofu","origin":{"born":[{"name":"Pip","form":"3087"},{"name":"Momo","form":"6174"},"head_and_tail"]},"past":[],"form":"3177","dinner":"melon"}],"shelf":[["berry",2],["melon",0],["cherry",1]],"next_id":5},"journal":{"met":["1233","1234","3087","3177"],"birthdays":["1230"]},"visitor":{"wish":{"form":"7713","route":{"start":{"pet":4},"meals":["melon"]}},"gift":"roll","is_delighted":false},"helped":1,"harvest":"berry","has_egg":false}`
 
 test "a game that an earlier version saved is read in full, and can be played on" {
-  tab = open_saved(old_save)
+  tab = open_saved(old_save, area: :local)
   expect tab.texts(css(".sun")) == ["Day 9"]
   expect tab.texts(css(".pet .tiles")) == ["3087", "3177"]
   expect tab.texts(css(".last-night")) == ["3210 − 0123 = 3087", "Baby of 3087 and 6174"]
@@ -133,6 +133,33 @@ test "a game that an earlier version saved is read in full, and can be played on
   expect tab.texts(css(".tally dd")) == ["2 of 30", "6 of 10,000", "1"]
 }
 
+// As the last version that used `:local` saved it.
+const day_21: Str = embed "day-21.json"
+
+test "a game from before the move to a safer area opens as it was, and gives way to newer play" {
+  tab = open_saved(day_21, area: :local)
+  expect tab.texts(css(".sun")) == ["Day 21"]
+  expect tab.texts(css(".pet .tiles")) == ["6174", "6174", "6174", "6084", "5085"]
+  expect tab.texts(css(".left")) == ["3", "2", "3", "3"]
+  expect tab.texts(css(".gate h2")) == ["Srinivasa would love to meet 2628"]
+  tab.click("Life story")
+  expect tab.has_text(css("dialog"), "4321 − 1234 = 3087")
+  for step in ["Close", "Album"] { tab.click(step) }
+  expect tab.texts(css(".tally dd"))[1..] == ["26 of 10,000", "1"]
+  tab.click("Map")
+  expect tab.is_visible("18 of 55 stones found") and tab.count(css(".trail")) == 15
+
+  // Nothing is left out when it's saved again.
+  for step in ["Meadow", "Next day", "Undo"] { tab.click(step) }
+  expect tab.stored(:unsent, "menagerie") == day_21
+  tab.click("Next day")
+  tab.reload()
+  expect tab.texts(css(".sun")) == ["Day 22"]
+  for step in ["How to play", "Start again", "Clear it all"] { tab.click(step) }
+  tab.reload()
+  expect tab.texts(css(".sun")) == ["Day 1"]
+}
+
 // What can happen to a saved game. An older version of the page may still be open in another tab.
 type Happening = night | undo | start_again | reload | older_page_plays
 type Happenings = List<Happening> where it.size <= 6
@@ -143,14 +170,14 @@ test "the latest play is kept where a crash can't take it, and an older game nev
 ) {
   set_time_limit(120s)
   tab = open_blank_tab()
-  var older = if had_old_save { json.decode<Game>(old_save) } else { Game() }
+  var older_game = if had_old_save { json.decode<Game>(old_save) } else { Game() }
   var older_text: Text? = if had_old_save { old_save } else { none }
   tab.store(:local, "menagerie", older_text)
   tab.visit("/")
   var latest: Game? = none
   var undos = List<Game>()
   for happening in happenings {
-    var playing = latest else older
+    var playing = latest else older_game
     match happening {
       :night => {
         tab.click("Next day")
@@ -172,13 +199,13 @@ test "the latest play is kept where a crash can't take it, and an older game nev
         undos.clear()
       }
       :older_page_plays => {
-        older.play(:next_day, 0)
-        older_text = json.encode(older)
+        older_game.play(:next_day, 0)
+        older_text = json.encode(older_game)
         tab.store(:local, "menagerie", older_text)
       }
     }
 
-    shown = latest else older
+    shown = latest else older_game
     expect tab.stored(:unsent, "menagerie") == latest.map(it => json.encode(it))
     expect tab.stored(:local, "menagerie") == older_text
     expect tab.texts(css(".sun")) == ["Day {shown.day}"]
@@ -188,7 +215,10 @@ test "the latest play is kept where a crash can't take it, and an older game nev
 }
 
 test "the player is told before a game that can't be read is replaced" {
-  tab = open_saved(old_save.replace(`"gift":"roll"`, `"gift":"waffle"`))
+  tab = open_saved(
+    old_save.replace(`"gift":"roll"`, `"gift":"waffle"`),
+    area: each(:local, :unsent),
+  )
   expect tab.texts(css(".unreadable")) == [
     "The game that's saved in this browser can't be read. Reloading the page may help. If you play on, the game that you see here will take its place.",
   ]
@@ -210,11 +240,13 @@ fn damaged(save: Str, damage: Damage) -> Text {
 test "a damaged save is either played on, or else the player is told and its text is kept" (
   damage: Damage,
   was_open: Bool,
+  is_older: Bool,
 ) {
   set_time_limit(120s)
   save = damaged(old_save, damage)
-  tab = open_saved(if was_open { old_save } else { save })
-  if was_open { tab.store(:local, "menagerie", save) }
+  area = if is_older { TabStorageArea.local } else { :unsent }
+  tab = open_saved(if was_open { old_save } else { save }, area: area)
+  if was_open { tab.store(area, "menagerie", save) }
   decoded = json.try_decode<Game>(save)
   expect tab.count(css(".unreadable")) == if decoded is none { 1 } else { 0 }
   tab.click("Next day")
@@ -222,8 +254,37 @@ test "a damaged save is either played on, or else the player is told and its tex
   if decoded is some(found) {
     expect tab.texts(css(".sun")) == ["Day {found.day + 1}"]
   } else {
-    expect tab.stored(:local, "menagerie.unread") == save
+    expect tab.stored(area, if is_older { "menagerie" } else { "menagerie.unread" }) == save
   }
+}
+
+test "an older game doesn't come back when the latest can't be read" {
+  tab = open_saved(old_save, area: :local)
+  tab.click("Next day")
+  tab.store(:unsent, "menagerie", "\{")
+  expect tab.count(css(".unreadable")) == 1 and tab.texts(css(".sun")) == ["Day 10"]
+  tab.reload()
+  expect tab.count(css(".unreadable")) == 1 and tab.texts(css(".sun")) == ["Day 1"]
+  tab.click("Next day")
+  expect tab.texts(css(".sun")) == ["Day 2"] and tab.stored(:local, "menagerie") == old_save
+}
+
+test "a tab that still shows an older game doesn't play on from it, once it has changed" {
+  tab = open_saved(old_save, area: :local)
+  tab.store(each(:local, :unsent), "menagerie", json.encode(Game()), is_heard: false)
+  tab.click("Next day")
+  expect tab.texts(css(".sun")) == ["Day 1"]
+  expect tab.is_visible("The game has changed in another tab. Take a look, and try again.")
+}
+
+test "an older game can be played on while nothing can be saved, and isn't lost" {
+  tab = open_saved(old_save, area: :local)
+  tab.set_storage_full(true)
+  for step in ["Next day", "Next day", "Next day", "Undo"] { tab.click(step) }
+  expect tab.texts(css(".sun")) == ["Day 11"]
+  expect tab.is_visible("Your changes couldn't be saved on this device.")
+  tab.reload()
+  expect tab.texts(css(".sun")) == ["Day 9"]
 }
 
 test "the game goes on when it can't be saved, and the player is told" {

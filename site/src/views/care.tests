@@ -37,8 +37,8 @@ test "a fifth digit is taken away in plain sight" {
 test "halving an odd number shows its remainder" {
   tab = open_tab("/")
   tab.click("Next day")
-  saved = tab.stored(:local, "menagerie") else panic("a move is saved")
-  tab.store(:local, "menagerie", saved.replace(`["cherry",`, `["cookie",`))
+  saved = tab.stored(:unsent, "menagerie") else panic("a move is saved")
+  tab.store(:unsent, "menagerie", saved.replace(`["cherry",`, `["cookie",`))
   for step in ["Momo, 5175", "Half cookie"] { tab.click(step) }
   expect tab.texts(css(".column > *")) == ["5175", "÷ 2", "2587", "remainder 1"]
 }

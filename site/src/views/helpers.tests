@@ -1,5 +1,5 @@
 import json
-import test_tabs { BrowserTab, css, open_blank_tab }
+import test_tabs { BrowserTab, TabStorageArea, css, open_tab }
 import ../rules/form { Part }
 
 // Reads back the one creature inside an element, by counting the features of each part as a child
@@ -46,9 +46,10 @@ pub fn open_with_pets(forms: [Text], also_met: [Text] = []) -> BrowserTab {
   tab
 }
 
-pub fn open_saved(saved: Str) -> BrowserTab {
-  tab = open_blank_tab()
-  tab.store(:local, "menagerie", saved)
-  tab.visit("/")
+// Older versions of the page saved the game in `:local`.
+pub fn open_saved(saved: Str, area: TabStorageArea = :unsent) -> BrowserTab {
+  tab = open_tab("/")
+  tab.store(area, "menagerie", saved, is_heard: false)
+  tab.reload()
   tab
 }

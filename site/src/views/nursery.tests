@@ -72,7 +72,7 @@ type Visit = List<Happening> where it.size <= 12
 test "the parents are the last two picked, of the pets that are still there" (visit: Visit) {
   set_time_limit(120s)
   tab = open_with_pets(["1111", "2222", "3333", "4444", "5555"])
-  var game = json.decode<Game>(tab.stored(:local, "menagerie") else "")
+  var game = json.decode<Game>(tab.stored(:unsent, "menagerie") else "")
   tab.click("Make a baby")
   var parents: List<Text> = ["Pet0"]
   for happening in visit {
@@ -90,7 +90,7 @@ test "the parents are the last two picked, of the pets that are still there" (vi
       :leave(choice) => if pets.size > 1 {
         leaver = pets[Int(choice) % pets.size]
         game.play(:say_goodbye(leaver.id), 0)
-        tab.store(:local, "menagerie", json.encode(game))
+        tab.store(:unsent, "menagerie", json.encode(game))
         parents.retain(name => name != leaver.name)
       }
     }

@@ -71,7 +71,7 @@ test "two tabs play one game, and neither can undo the other's move" {
 
 test "a damaged save starts a new game" {
   tab = open_tab("/")
-  tab.store(:local, "menagerie", `{"day":4,"meadow":{"pets":[]}}`)
+  tab.store(:unsent, "menagerie", `{"day":4,"meadow":{"pets":[]}}`)
   tab.reload()
   tab.click("Next day")
   expect tab.texts(css(".sun")) == ["Day 2"]
