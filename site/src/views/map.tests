@@ -1,4 +1,4 @@
-import test_tabs { css, open_tab }
+import test_tabs { BrowserTab, css, open_tab, wait }
 import ./helpers { drawn_in, open_with_pets }
 
 with test_tabs
@@ -67,4 +67,37 @@ test "0000 is on the map by itself, and its path from four of a kind keeps its z
   expect tab.texts(css(".onward .sum, .arrivals .sum"))
     == ["0000 − 0000 = 0000", "1111 − 1111 = 0000"]
   expect tab.count(css(".trail")) == 0
+}
+
+fn is_in_frame(tab: BrowserTab, target: Str) -> Bool {
+  (frame, stone) = (tab.bounding_box(css(".frame")), tab.bounding_box(target))
+  frame.x <= stone.x
+    and stone.x + stone.width <= frame.x + frame.width
+    and frame.y <= stone.y
+    and stone.y + stone.height <= frame.y + frame.height
+}
+
+// The map after three nights, zoomed in twice.
+fn open_zoomed_map() -> BrowserTab {
+  tab = open_tab("/")
+  for step in ["Next day", "Next day", "Next day", "Map", "Zoom in", "Zoom in"] { tab.click(step) }
+  wait(1s)
+  tab
+}
+
+test "each stone that the keyboard reaches comes into the frame, at the same zoom" {
+  set_time_limit(120s)
+  tab = open_zoomed_map()
+  width = tab.bounding_box(css(".hillside")).width
+  stones = tab.texts(css(".stone b"))
+  expect stones.size == 9 and width > 3.9 * tab.bounding_box(css(".frame")).width
+  tab.focus(css(".frame [tabindex='0']"))
+  for (key, order) in [("tab", stones), ("shift+tab", stones[..8].reversed())] {
+    for stone in order {
+      tab.press(key)
+      wait(1s)
+      expect tab.is_focused("Stone {stone}") and is_in_frame(tab, "Stone {stone}")
+      expect (tab.bounding_box(css(".hillside")).width - width).abs() < 0.5
+    }
+  }
 }
