@@ -1,4 +1,5 @@
 import test_tabs { BrowserTab, css, open_tab, wait }
+import ../rules/atlas
 import ./helpers { drawn_in, open_with_pets }
 
 with test_tabs
@@ -100,4 +101,50 @@ test "each stone that the keyboard reaches comes into the frame, at the same zoo
       expect (tab.bounding_box(css(".hillside")).width - width).abs() < 0.5
     }
   }
+}
+
+test "the keyboard can be seen on every stone, at every zoom, in a window of any shape" {
+  set_time_limit(120s)
+  tab = open_with_pets(["6174"], also_met: atlas.stones.map(stone => "{stone}"))
+  (across, down) = each((320, 700), (1280, 500))
+  tab.resize(across, down)
+  tab.click("Map")
+  for _ in 0..each(0, 1, 2) { tab.click("Zoom in") }
+  wait(1s)
+  width = tab.bounding_box(css(".hillside")).width
+  tab.focus(css(".frame [tabindex='0']"))
+  for stone in atlas.stones {
+    tab.press("tab")
+    expect tab.is_focused("Stone {stone}") and is_in_frame(tab, "Stone {stone}")
+
+    // A page only scrolls by whole pixels.
+    box = tab.bounding_box("Stone {stone}")
+    expect box.y > -1.0 and box.y + box.height < F64(down) + 1.0
+  }
+
+  expect (tab.bounding_box(css(".hillside")).width - width).abs() < 0.5
+}
+
+test "clicking a stone doesn't move a zoomed map, and dragging from one still does" {
+  tab = open_tab("/")
+  tab.resize(1280, 1000)
+  for step in ["Next day", "Next day", "Next day", "Map", "Zoom in"] { tab.click(step) }
+  wait(1s)
+  before = tab.bounding_box(css(".hillside"))
+  tab.click("Stone 6354")
+  wait(1s)
+  expect tab.texts(css(".chosen .tiles")) == ["6354"]
+  expect tab.bounding_box(css(".hillside")) == before
+
+  (frame, stone) = (tab.bounding_box(css(".frame")), tab.bounding_box("Stone 2088"))
+  (x, y) = (stone.x - frame.x + 40.0, stone.y - frame.y + 40.0)
+  tab.point_at(css(".frame"), x, y)
+  tab.pointer_down()
+  wait(1s)
+  expect tab.is_focused("Stone 2088") and tab.bounding_box(css(".hillside")) == before
+  tab.point_at(css(".frame"), x + 80.0, y)
+  wait(1s)
+  tab.pointer_up()
+  after = tab.bounding_box(css(".hillside"))
+  expect (after.x - before.x - 80.0).abs() < 1.0 and (after.y - before.y).abs() < 1.0
 }
