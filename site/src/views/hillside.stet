@@ -11,7 +11,8 @@ const terrace_height = 124
 // The terraces' numbers are in this margin.
 const margin = 64
 
-pub view Hillside(chosen: Form, on.choose: Form) {
+// `on.reach` gets the stone that the keyboard has come to.
+pub view Hillside(chosen: Form, on.choose: Form, on.reach: Form) {
   live walked =
     atlas.stones.filter(stone => state.journal.birthdays.has(stone) and not stone.is_settled())
   live way_on = atlas.known_way_on(state.journal, chosen)
@@ -38,7 +39,7 @@ pub view Hillside(chosen: Form, on.choose: Form) {
       (x, y) = place_of(stone)
       <div class="place" style.left="{percent(x, width)}%" style.top="{percent(y, height)}%">
         if state.journal.met.has(stone) {
-          <Stone form={stone} is_chosen={stone == chosen} on.choose={on.choose(stone)}/>
+          <Stone form={stone} is_chosen={stone == chosen} on.choose={on.choose(stone)} on.reach={on.reach(stone)}/>
         } else {
           <span class="unknown" aria-hidden="true">"?"</span>
         }
@@ -57,15 +58,17 @@ view Terrace(distance: Int) {
   <text x="30" y={row_y(distance) + 14}>{distance}</text>
 }
 
-view Stone(form: Form, is_chosen: Bool, on.choose) {
+view Stone(form: Form, is_chosen: Bool, on.choose, on.reach) {
   live here = state.meadow.pets.filter(pet => pet.form == form)
 
   <button
+    id="stone-{form}"
     class="plain stone"
     class.settled={form.is_settled()}
     aria-label="Stone {form}"
     aria-pressed={is_chosen}
     on.click={on.choose()}
+    on.focus={if has_keyboard_focus() { on.reach() }}
   >
     <Creature form={form}/>
     <b>"{form}"</b>
@@ -75,6 +78,15 @@ view Stone(form: Form, is_chosen: Bool, on.choose) {
       if @here.size == 1 { "{pet.name}" } else { "{@here.size} pets" }
     </span>
   }
+}
+
+// A pointer gives a stone the focus too, as a click or a drag begins.
+fn has_keyboard_focus() -> Bool { not Window.find(".stone:focus-visible", "id").is_empty() }
+
+// Where a stone is, from 0 to 1 across the picture and down it.
+pub fn point_of(stone: Form) -> (F64, F64) {
+  (x, y) = place_of(stone)
+  (F64(x) / F64(width), F64(y) / F64(height))
 }
 
 fn row_y(distance: Int) -> Int {

@@ -12,6 +12,9 @@
   border-radius: 1.4rem;
 }
 
+/* The map doesn't glide to the keyboard's stone, since the window has to scroll to where it ends up. */
+.frame:has(:global(.stone:focus-visible)) :global(:is(.zoomable-picture, .zoomable-fit)) { transition: none; }
+
 .about { font-size: 0.88rem; line-height: 1.35; }
 h3 { font-size: 1rem; }
 

@@ -1,12 +1,12 @@
 // The map of life paths, and what the player knows about the stone that they've picked.
-import extra/zoomable { Zoomable }
+import extra/zoomable { Zoom, Zoomable }
 import ../art/creature { Creature }
 import ../rules/atlas
 import ../rules/form { Form, asleep, contented }
 import ../rules/pet { days_until_settled }
 import ../rules/working { short_working }
 import ../state
-import ./hillside { Hillside }
+import ./hillside { Hillside, point_of }
 import ./tiles { Tiles }
 
 pub view PathMap() {
@@ -16,10 +16,24 @@ pub view PathMap() {
   var picked = state.chosen_pet.form
   live chosen = if @found.has(@picked) { some(@picked) } else { @found.last() }
 
+  var zoom = Zoom()
+
+  // The browser can't scroll a zoomed picture, so this moves the stone toward the frame's middle.
+  fn bring_into_view(stone: Form) {
+    (x, y) = point_of(stone)
+    edge = 0.5 / @zoom.scale
+    @zoom = Zoom(scale: @zoom.scale, x: x.clamp(edge, 1.0 - edge), y: y.clamp(edge, 1.0 - edge))
+    Window.scroll_into_view("stone-{stone}")
+  }
+
   <div class="map">
     <div class="frame">
-      <Zoomable label="The map of life paths" most={4.0}>
-        <Hillside chosen={@chosen else contented} on.choose={@picked = value}/>
+      <Zoomable label="The map of life paths" zoom={edit @zoom} most={4.0}>
+        <Hillside
+          chosen={@chosen else contented}
+          on.choose={@picked = value}
+          on.reach={bring_into_view(value)}
+        />
       </Zoomable>
     </div>
     <section class="sheet">
