@@ -42,6 +42,28 @@ test "parents who have each other's dinners are told how to swap them" {
   expect hint_for(meadow, 4629) == "Pip and Momo have the right dinners. Now press Next day."
 }
 
+test "a night may need three dinners, when a grandchild is wished for" {
+  var meadow = meadow_with([1234, 5678, 9012], foods: [:melon, :melon, :melon])
+
+  // Melons make them 4321, 8765 and 2109, whose baby 4725 has 4709.
+  way: List<Step> = [
+    :night([Meal.melon, :melon, :melon]),
+    :birth(0, 1, :head_and_legs),
+    :birth(3, 2, :head_and_body),
+  ]
+
+  for id in 0..2 {
+    name = meadow.pets[id].name
+    expect hint(meadow, way)
+      == "Give {name} a Mirror melon, and then I'll tell you the next dinner."
+    meadow.serve(id, :melon)
+  }
+
+  expect hint(meadow, way) == "Give Bean a Mirror melon, and then press Next day."
+  meadow.serve(2, :melon)
+  expect hint(meadow, way) == "Pip, Momo and Bean have the right dinners. Now press Next day."
+}
+
 test "a promise counts a baby as a step" {
   meadow = meadow_with([1234, 5678], foods: [:berry])
   expect shortest_way(meadow, Form.of(1235)).map(way => promise(way)) == "It can be done in 1 step."
