@@ -11,17 +11,8 @@ The game is saved in the browser. It's written in Stet, whose pages are experime
 
     stet run --watch                   # serves it at http://127.0.0.1:8080
     stet prove --thorough
-    stet test --thorough --scripts
+    stet test --thorough --scripts     # the script in test/ needs Python and Chromium
     stet release                       # writes the site to site/dist
-
-## Questions for the owner
-
-- **Should the search look for a baby that's born after a night?** Now a birth can only be a route's first step, and a goodbye that makes room isn't tried. Every wish is still fair, but a visitor can say "I can't see a short way there" when there is one. In a new game, 13 forms that the search misses are one night of cake and one baby away. Finding them means searching the whole meadow's dinners, and a new proof.
-- **Should a visitor whose wish is out of reach make a new one by themselves?** Now the wish stays until the player turns it down, and one night on cake can put it out of reach.
-- **Should a save outlast a browser that's killed?** Now it can lose its last minute of moves. Stet's `:unsent` storage is made to keep them, but it has other keys, so existing games would have to be moved there, and an older version of the page wouldn't find them.
-- **Should part of a save that can't be read be rescued?** Now the player is warned, and playing on replaces all of it, album included. Its text is kept under "menagerie.unread", which the page never reads. Changing a food's arithmetic would do this to every game with a pet that had eaten it.
-- **Should the map show nights with other foods?** Now it has only birthdays. The other nights are in a pet's life story, which goes when the pet does.
-- **Should Undo be able to give a different egg?** Now undoing an egg and hatching again draws new digits, as often as a player likes.
 
 ## The rules that it keeps
 
@@ -42,9 +33,21 @@ The proofs are about the game's rules, and stop where a view begins. That a scre
 - Proved: a visitor keeps the same wish and gift until the gift is taken or the wish is turned down. Every new wish, including the one after Take gift or Another wish, is for a form that no pet has, and comes with a route of one to three steps. A step is a night or a birth, and only the first can be a birth. The route starts from the pets that the player has then, needs no more food than they own, only has a baby if there's room, and works out at the wished-for form.
 - Proved: that route can be played with the real moves, whatever is in the bowls. None of them is refused, and the visitor is delighted within three nights. The shelf never counts a food that the player has never had.
 - Proved: a visitor is delighted just when a pet takes that form, and stays so until the gift is taken. Another wish never brings the same one straight back.
-- Proved: the search misses no route of that kind, and finds one of the shortest. After a move, the gate is only empty if no form has such a route, other than one that was just turned down.
-- Only tested: that a new game has a visitor, and that obeying the hints' words grants the wish in no more steps than were promised, whatever is in the bowls.
+- Proved: the search for wishes misses no route of that kind, and finds one of the shortest. After a move, the gate is only empty if no form has such a route, other than one that was just turned down.
+- Only tested: that a new game has a visitor.
 - The promise is about the moment of the wish. A player can wander out of reach, and the visitor then says so and offers another.
+
+**The visitor sees a short way just when there is one, and the hints lead along it.**
+- A way is up to three nights and births, in any order, from the pets that the player has now. Every pet changes each night, each birth needs room, and all the dinners together need no more food than the player owns, on the shelf or in bowls. A way uses no egg, goodbye, or food that has yet to grow, so a player who uses those may beat the visitor.
+- Proved: the search behind the advice finds such a way to the wished-for form whenever there is one, and what it finds is one of the shortest.
+- Only tested: that those ways are the ones that the real moves can play, and that the visitor says how many steps were found.
+- Only tested: that obeying the hints' words grants the wish in no more steps than were promised, whatever is in the bowls. They take back food that the way needs, get every parent's dinner right before they say to press Next day, and never return to dinners that were tried that evening.
+- Measured in Chromium: with three of every food and a wish that's out of reach, a click takes under 30 ms.
+
+**A saved game is never lost, or replaced by an older one.** All of this is only tested.
+- After the browser is killed, the game comes back with every move that was made more than two seconds before. A script kills Chromium three seconds after the last move. The page may show an earlier game for a moment as it opens, and a move that's made in that moment gives way to the latest game.
+- The game is kept in Stet's `:unsent` storage. One that an older version of the page saved, in `:local`, is shown until the first move is saved. After that it's ignored, even after Start again or more play in an older page. It's never changed or removed, so it goes on using its share of the browser's 5 MB.
+- If a save can't be read, the player is warned before a move takes its place, and no older game is shown instead. Its text is kept under "menagerie.unread", or left where it is if an older version saved it.
 
 **Each move does what it says, and no more.**
 - Proved: a move is refused just when a rule forbids it, such as a seventh pet or a second egg in a day, and then nothing changes. A dinner changes one bowl. A birth or an egg adds one pet, and a goodbye takes away the one that was named. The other pets stay as they were.
@@ -57,8 +60,8 @@ The proofs are about the game's rules, and stop where a view begins. That a scre
 **Other things that it tells its players.**
 - Proved, by trying all 10,000 forms as the page is built: four of a kind becomes 0000, and everything else is 6174 within seven birthdays.
 - Proved: a move adds the pets' forms, and the birthdays that they've just had, to what has been discovered. It adds nothing else and loses nothing, though Undo and Start again do go back. A sticker is earned just when a form that fits it has been met.
-- Checked each time that a saved game is read: it has one to six pets, and each life follows from its meals. If not, the player is warned before a move replaces it. Its wish and its food are taken on trust, though the gate looks for a route afresh.
-- Only tested: which forms fit each sticker and how rare it is, for all 10,000 forms; how the map is laid out; saving, Undo, playing in two tabs, and fitting a phone.
+- Checked each time that a saved game is read: it has one to six pets, and each life follows from its meals. If not, it counts as unreadable. Its wish and its food are taken on trust, though the gate looks for a way afresh.
+- Only tested: which forms fit each sticker and how rare it is, for all 10,000 forms; how the map is laid out; that a stone which the keyboard reaches comes into view, at the same zoom; Undo, playing in two tabs, and fitting a phone.
 
 ## Choices where the brief is silent
 
@@ -66,11 +69,15 @@ The proofs are about the game's rules, and stop where a view begins. That a scre
 - If an answer has five digits, a second sum takes away 10000. Halving an odd number shows its remainder, and leaves it behind. Two foods only move digits about.
 - The meadow holds six pets, and the last can't leave. A baby can be a parent at once.
 - Cake never runs out. Each night the garden grows one of the scarcest food, unless there are three of each already. The first four visitors each bring a new food.
-- The route search follows one pet, or one baby that's born first, so a clever player may beat it.
+- A new wish's route follows one pet, or one baby that's born first. The visitor's advice may know a shorter way.
+- A wish that's out of reach stays until the player turns it down, since a child may have a longer plan.
+- Nothing is rescued from an unreadable save. Changing a food's arithmetic would make every game unreadable that has a pet who ate it.
+- The map shows only birthdays. The other nights are in a pet's life story.
+- An egg that's undone and hatched again may differ.
 - Tabs share one game, and one that was frozen catches up when it's looked at. If another tab changes the game after a move was chosen, as while a goodbye is being asked about, the move is refused. Undo doesn't go back past another tab's move, even one that was made while this tab was frozen.
 
 ## The code
 
-In site/src, rules/ has the game as plain functions, with its claims, and rules/proofs/ has the two long proofs. state.stet saves it and keeps the history for Undo. art/ has the drawings, and views/ has the screens. saved/ records the layout of a saved game.
+In site/src, rules/ has the game as plain functions, with its claims, and rules/proofs/ has the three long proofs. routes.stet is the search for new wishes, and ways.stet the one for advice. state.stet saves it and keeps the history for Undo. art/ has the drawings, and views/ has the screens. saved/ records the layout of a saved game.
 
 The page uses Stet's look, tabs, dialogs, toasts, icons, extra/undo and extra/zoomable. It leaves out extra/tree_view, since the map is a picture and not an outline; extra/data_table, since the grids here are of pictures, with nothing to sort or filter; and tooltips, since a child on a tablet can't hover, so each label is on the page.

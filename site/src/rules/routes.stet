@@ -1,5 +1,5 @@
-// The search for short routes: what a player could make in a few steps, with the pets and the food
-// that they have now.
+// The search for short routes, which new wishes are chosen from: what a player could make of one
+// creature in a few steps, with the pets and the food that they have now.
 import json { Json }
 import ./breeding { Share, baby_of, the_rest }
 import ./form { Form }
