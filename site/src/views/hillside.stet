@@ -39,7 +39,12 @@ pub view Hillside(chosen: Form, on.choose: Form, on.reach: Form) {
       (x, y) = place_of(stone)
       <div class="place" style.left="{percent(x, width)}%" style.top="{percent(y, height)}%">
         if state.journal.met.has(stone) {
-          <Stone form={stone} is_chosen={stone == chosen} on.choose={on.choose(stone)} on.reach={on.reach(stone)}/>
+          <Stone
+            form={stone}
+            is_chosen={stone == chosen}
+            on.choose={on.choose(stone)}
+            on.reach={on.reach(stone)}
+          />
         } else {
           <span class="unknown" aria-hidden="true">"?"</span>
         }
