@@ -3,6 +3,7 @@
 A web page for children who like number patterns. Each pet is four digits, which are its head, body, legs and tail. Every night it subtracts its smallest arrangement from its largest and wakes up as the answer, so nearly all of them end up as the same contented 6174.
 
 - **Meadow.** Pick a pet, choose its dinner, and press Next day. Cake means a birthday, and seven other foods each do another sum for one night. Make babies, hatch eggs, and grant visitors' wishes to get more food. There are hints, and Undo.
+- **Hammocks.** Two pets at a time can rest, and keep their numbers until a mate is ready.
 - **Album.** Thirty stickers for rare forms. Ten are for four of a kind, which is the only way to escape 6174 on cake alone.
 - **Map.** The 55 forms that a birthday can land on, and the paths between them that your pets have walked. Each pet has a life story too, with every sum.
 - **Guide.** Try any four digits. Each part has as many things to count as its digit.
@@ -28,6 +29,14 @@ The proofs are about the game's rules, and stop where a view begins. That a scre
 **The same four digits always make the same creature.**
 - One view draws every creature, and its shapes and colors come from the digits alone, though one that hasn't been met may be shown as its shadow. The compiler refuses a drawing that reads the game's state, even by way of a view, or random numbers or the clock (see package.stet).
 - Nothing else about drawing is proved. Tests count the features of all forty parts, and check where each sits. They read the digits back from the pictures in the meadow, on the blackboard, at the gate, and in the nursery, the life story, the album, the map and the guide.
+
+**A resting pet never changes until the player gets it up, and at most two rest.**
+- Rest and Get up cost nothing, and are saved and undone like any move. A pet's food goes back on the shelf as it lies down. It can't be served, and it gets up with cake.
+- A resting pet counts among the six, and can be a parent. Its baby is up, and a goodbye frees its hammock.
+- Days pass as usual, even if every pet rests. A night's rest is in the pet's life story, but it isn't a birthday, and adds no path to the map.
+- In a new wish's route, a resting pet can only be a parent, and no pet lies down.
+- The visitor's advice may put pets in free hammocks, which isn't a step, and never gets one up. Of the shortest ways, the hints follow one that needs the fewest hammocks, and say whom to rest first. If there's no short way and a pet is resting, the visitor adds that getting one up might help.
+- Older saves open with both hammocks free.
 
 **A visitor requests a form only after a short route to it has been found.**
 - Proved: a visitor keeps the same wish and gift until the gift is taken or the wish is turned down. Every new wish, including the one after Take gift or Another wish, is for a form that no pet has, and comes with a route of one to three steps. A step is a night or a birth, and only the first can be a birth. The route starts from the pets that the player has then, needs no more food than they own, only has a baby if there's room, and works out at the wished-for form.
