@@ -3,9 +3,9 @@ import json { Json }
 import ./breeding { Share }
 import ./form { Form }
 import ./journal { Journal, had_birthday_as }
-import ./meadow { Meadow, Refusal }
-import ./meal { Meal }
-import ./pet { Origin, Parent, Pet, has_grown, has_only_new_dinner }
+import ./meadow { Meadow, Refusal, has_one_new_dinner }
+import ./meal { Meal, after_night }
+import ./pet { Origin, Parent, Pet, has_grown }
 import ./routes { Start, after_meals, begins_as }
 import ./visitor { Visitor, choose_wish, has_nothing_to_wish, is_fair }
 
@@ -18,6 +18,8 @@ const plenty = 3
 
 pub type Move =
   | serve(id: Int, meal: Meal)
+  | rest(id: Int)
+  | get_up(id: Int)
   | next_day
   | breed(first: Int, second: Int, share: Share)
   | hatch_egg
@@ -127,10 +129,23 @@ pub fn Game.play(edit self, move: Move, luck: Size) {
     }
   }
 
-  // Next day changes every pet by its own dinner.
+  // Next day changes every pet by its own dinner, if it has one.
   claim if move == :next_day {
-    @meadow.pets.map(pet => pet.form) == (old @meadow).pets.map(pet => pet.dinner.change(pet.form))
+    @meadow.pets.map(pet => pet.form)
+      == (old @meadow).pets.map(pet => after_night(pet.form, pet.dinner))
   }
+
+  // Whatever the move, a resting pet stays in its hammock with the same form, unless the player
+  // gets it up or says goodbye to it. And there are never more than two.
+  claim every pet in old @meadow.pets {
+    if pet.is_resting() and move != :get_up(pet.id) and move != :say_goodbye(pet.id) {
+      any later in @meadow.pets {
+        later.id == pet.id and later.form == pet.form and later.is_resting()
+      }
+    }
+  }
+
+  claim @meadow.pets.count(pet => pet.is_resting()) <= 2
 
   // Nothing that has been discovered is lost, and every pet's form is in the journal.
   claim every form in old @journal.met { @journal.met.has(form) }
@@ -144,6 +159,8 @@ pub fn Game.play(edit self, move: Move, luck: Size) {
   declined = if move == :ask_for_another { @visitor?.wish.form } else { none }
   match move {
     :serve(id, meal) => @meadow.serve(id, meal)
+    :rest(id) => @meadow.rest(id)
+    :get_up(id) => @meadow.get_up(id)
     :next_day => @pass_night()
     :breed(first, second, share) => @meadow.breed(first, second, share)
     :hatch_egg => @hatch_egg(luck)
@@ -225,7 +242,12 @@ spec fn is_allowed(game: Game, move: Move) -> Bool {
   meadow = game.meadow
   match move {
     :serve(id, meal) => meadow.pet(id) is some(pet)
+      and pet.dinner is not none
       and (meal == :cake or meal == pet.dinner or meadow.on_shelf(meal) > 0)
+    :rest(id) => meadow.pet(id) is some(pet)
+      and pet.dinner is not none
+      and meadow.pets.count(other => other.dinner is none) < 2
+    :get_up(id) => meadow.pet(id) is some(pet) and pet.dinner is none
     :breed(first, second, _) => first != second
       and meadow.pet(first) is not none
       and meadow.pet(second) is not none
@@ -240,9 +262,9 @@ spec fn is_allowed(game: Game, move: Move) -> Bool {
 spec fn pets_follow(meadow: Meadow, pets: [Pet], move: Move, luck: Size) -> Bool {
   before = meadow.pets
   match move {
-    :serve(id, meal) => pets.size == before.size and every at, pet in before {
-      has_only_new_dinner(pet, pets[at], if pet.id == id { meal } else { pet.dinner })
-    }
+    :serve(id, meal) => has_one_new_dinner(before, pets, id, meal)
+    :rest(id) => has_one_new_dinner(before, pets, id, none)
+    :get_up(id) => has_one_new_dinner(before, pets, id, :cake)
     :next_day => pets.size == before.size and every at, pet in before { has_grown(pet, pets[at]) }
     :breed(first_id, second_id, share) => meadow.pet(first_id) is some(first)
       and meadow.pet(second_id) is some(second)

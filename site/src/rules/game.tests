@@ -34,6 +34,17 @@ test "left alone, the pets settle down and the garden fills the shelf" {
   expect game.meadow.shelf.values() == [3, 3, 3] and game.harvest is none
 }
 
+test "days pass as usual when every pet rests, but nobody has a birthday" {
+  var game = Game()
+  for move in [Move.hatch_egg, :say_goodbye(3), :say_goodbye(2), :rest(0), :rest(1), :next_day] {
+    game.play(move, 0)
+  }
+
+  expect game.day == 2 and game.has_egg and game.harvest == Meal.cherry
+  expect forms(game) == ["1233", "9457"] and game.meadow.pets.all(pet => pet.age() == 1)
+  expect game.journal.birthdays.is_empty()
+}
+
 test "there's one wild egg a day" {
   var game = Game()
   game.play(:hatch_egg, 120_042)

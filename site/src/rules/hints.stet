@@ -33,8 +33,10 @@ fn dinner_hint(meadow: Meadow, way: [Step], dinners: [Meal?]) -> Text {
     }
   }
 
-  if others.first_where(pet => is_needed(meadow, way, others, pet.dinner)) is some(other) {
-    return take_back(other)
+  for other in others {
+    if other.dinner is some(food) and is_needed(meadow, way, others, food) {
+      return take_back(other)
+    }
   }
 
   if waiting.is_empty() { return ready_for_night(served.map(pet => pet.name)) }
@@ -55,7 +57,8 @@ fn is_needed(meadow: Meadow, way: [Step], others: [Pet], food: Meal) -> Bool {
 }
 
 fn take_back(pet: Pet) -> Text {
-  "You'll need {pet.name}'s {pet.dinner.title}, so give {pet.name} cake instead."
+  food = pet.dinner else panic("a resting pet has nothing to take back")
+  "You'll need {pet.name}'s {food.title}, so give {pet.name} cake instead."
 }
 
 fn ready_for_night(names: [Text]) -> Text {

@@ -105,7 +105,7 @@ fn obey(edit meadow: Meadow, words: Str) -> Bool {
 // Obeys hint after hint, which has to make the form in the steps that were promised.
 fn obey_until(edit meadow: Meadow, wanted: Form, promised: Int) {
   var steps_left = promised
-  var bowls = List<List<Meal>>()
+  var bowls = List<List<Meal?>>()
   while not meadow.has_form(wanted) {
     way = shortest_way(meadow, wanted) else panic("the way has gone")
 

@@ -2,10 +2,11 @@
 import json { Json }
 import ./breeding { Share, baby_of }
 import ./form { Form }
-import ./meal { Meal }
+import ./meal { Meal, after_night }
 import ./pet { Origin, Pet, has_grown, has_only_new_dinner }
 
 pub const max_pets = 6
+pub const hammocks = 2
 
 const names: List<Text> = [
   "Pip", "Momo", "Bean", "Ziggy", "Tofu", "Nori", "Fig", "Otto", "Kiki", "Bobo", "Juno", "Mango",
@@ -16,6 +17,9 @@ pub table Refusal | message: Str {
   no_such_pet     | "That pet has left the meadow."
   none_left       | "There's none of that food left."
   full            | "The meadow is full. Say goodbye to a pet to make room."
+  resting         | "That pet is resting in a hammock."
+  not_resting     | "That pet is already up."
+  no_hammock      | "Both hammocks are taken. Get a pet up to make room."
   one_parent      | "A baby needs two different parents."
   last_pet        | "Your last pet wants to stay with you."
   no_egg          | "Today's egg has hatched. There will be another tomorrow."
@@ -27,6 +31,7 @@ pub table Refusal | message: Str {
 // even one that has run out.
 pub type Meadow { pub readonly pets: List<Pet>, pub readonly shelf: Map<Meal, Size>, next_id: Size }
   claim 1 <= @pets.size <= max_pets
+  claim @pets.count(pet => pet.is_resting()) <= hammocks
   claim every pet in @pets { pet.id < @next_id }
   // allow(slow-guard): There are at most six pets.
   claim every later in 0..@pets.size {
@@ -52,6 +57,12 @@ pub fn Meadow.pet(self, id: Int) -> read Pet? {
 pub fn Meadow.has_form(self, form: Form) -> Bool { @pets.any(pet => pet.form == form) }
 
 pub fn Meadow.has_room(self) -> Bool { @pets.size < max_pets }
+
+pub fn Meadow.free_hammocks(self) -> Size {
+  claim result == 2 - @pets.count(pet => pet.dinner is none)
+
+  hammocks - @pets.count(pet => pet.is_resting())
+}
 
 pub fn Meadow.on_shelf(self, food: Meal) -> Size {
   // There's none of a food that the player has never had, so no wish can need it.
@@ -84,18 +95,15 @@ pub fn Meadow.serve(edit self, id: Int, meal: Meal) {
   claim every at in 0..@pets.size { @pets[at].form == old @pets[at].form }
   claim if fails { identical(self, old self) }
 
-  // The meal does get served if there's any to be had, and only to that pet.
+  // The meal does get served if there's any to be had, and only to that pet, if it's up.
   claim succeeds
     == ((old self).pet(id) is some(pet)
+      and not pet.is_resting()
       and (meal == :cake or meal == pet.dinner or old @on_shelf(meal) > 0))
-  claim if succeeds {
-    every at, pet in old @pets {
-      has_only_new_dinner(pet, @pets[at], if pet.id == id { meal } else { pet.dinner })
-    }
-  }
+  claim if succeeds { has_one_new_dinner(old @pets, @pets, id, meal) }
 
   at = @position_of(id)
-  unwanted = @pets[at].dinner
+  unwanted = @pets[at].dinner else fail Refusal.resting
   if meal == unwanted { return }
   if meal != :cake {
     if @on_shelf(meal) == 0 { fail Refusal.none_left }
@@ -106,12 +114,52 @@ pub fn Meadow.serve(edit self, id: Int, meal: Meal) {
   @pets[at].dinner = meal
 }
 
-// Every pet eats what's in its bowl, and changes.
+// Puts a pet in a free hammock, and what was in its bowl back on the shelf.
+pub fn Meadow.rest(edit self, id: Int) {
+  claim every food: Meal { food == :cake or @owned(food) == old @owned(food) }
+  claim every known, _ in old @shelf { @shelf.has(known) }
+  claim succeeds == ((old self).pet(id)?.is_resting() == false and old @free_hammocks() > 0)
+  claim if fails {
+    identical(self, old self)
+  } else {
+    has_one_new_dinner(old @pets, @pets, id, none)
+  }
+
+  at = @position_of(id)
+  unwanted = @pets[at].dinner else fail Refusal.resting
+  if @free_hammocks() == 0 { fail Refusal.no_hammock }
+  if unwanted != :cake { @stock(unwanted, 1) }
+  @pets[at].dinner = none
+}
+
+pub fn Meadow.get_up(edit self, id: Int) {
+  claim every food: Meal { food == :cake or @owned(food) == old @owned(food) }
+  claim identical(@shelf, old @shelf)
+  claim succeeds == ((old self).pet(id)?.is_resting() == true)
+  claim if fails {
+    identical(self, old self)
+  } else {
+    has_one_new_dinner(old @pets, @pets, id, :cake)
+  }
+
+  at = @position_of(id)
+  if not @pets[at].is_resting() { fail Refusal.not_resting }
+  @pets[at].dinner = :cake
+}
+
+// That pet has this dinner now, and nothing else about any pet has changed.
+pub spec fn has_one_new_dinner(before: [Pet], after: [Pet], id: Int, dinner: Meal?) -> Bool {
+  after.size == before.size and every at, pet in before {
+    has_only_new_dinner(pet, after[at], if pet.id == id { dinner } else { pet.dinner })
+  }
+}
+
+// Every pet that's up eats what's in its bowl, and changes.
 pub fn Meadow.pass_night(edit self) {
   claim @pets.size == old @pets.size and @shelf == old @shelf
   claim every at in 0..@pets.size {
-    @pets[at].form == (old @pets[at].dinner).change(old @pets[at].form)
-      and @pets[at].dinner == :cake
+    @pets[at].form == after_night(old @pets[at].form, old @pets[at].dinner)
+      and @pets[at].dinner == if old @pets[at].is_resting() { none } else { some(Meal.cake) }
   }
 
   claim every at, pet in old @pets { has_grown(pet, @pets[at]) }
@@ -153,7 +201,7 @@ pub fn Meadow.say_goodbye(edit self, id: Int) {
   at = @position_of(id)
   if @pets.size == 1 { fail Refusal.last_pet }
   leaver = @pets.remove(at)
-  if leaver.dinner != :cake { @stock(leaver.dinner, 1) }
+  if leaver.dinner is some(food) and food != :cake { @stock(food, 1) }
 }
 
 fn Meadow.position_of(self, id: Int) -> Size {

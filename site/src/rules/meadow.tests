@@ -63,3 +63,41 @@ test "a saved pet whose form doesn't follow from its life can't be read" {
   expect json.try_decode<Meadow>(saved) == meadow
   expect json.try_decode<Meadow>(saved.replace("3087", "1111")) is none
 }
+
+test "a resting pet gives its food back, keeps its form as it ages, and gets up with cake" {
+  var meadow = meadow_with([1233, 9457], foods: [:cherry])
+  meadow.serve(0, :cherry)
+  meadow.rest(0)
+  expect meadow.on_shelf(:cherry) == 1 and meadow.free_hammocks() == 1
+  expect meadow.serve(0, each(:cake, :cherry)) fails Refusal.resting
+  for _ in 0..3 { meadow.pass_night() }
+  expect forms(meadow) == ["1233", "5355"] and meadow.pets[0].age() == 3
+  expect json.try_decode<Meadow>(json.encode(meadow)) == meadow
+  meadow.get_up(0)
+  expect meadow.pets[0].dinner == :cake and meadow.free_hammocks() == 2
+  meadow.pass_night()
+  expect forms(meadow) == ["2088", "1998"]
+}
+
+test "each hammock holds one pet, and a pet that can't rest keeps its dinner" {
+  var meadow = meadow_with([1, 2, 3], foods: [:berry])
+  meadow.rest(0)
+  expect meadow.rest(0) fails Refusal.resting
+  expect meadow.get_up(1) fails Refusal.not_resting
+  meadow.rest(1)
+  meadow.serve(2, :berry)
+  expect meadow.rest(2) fails Refusal.no_hammock
+  expect meadow.pets[2].dinner == :berry
+  meadow.say_goodbye(1)
+  meadow.rest(2)
+}
+
+test "a save can't be read if three pets rest, or if one has changed in its hammock" {
+  var meadow = meadow_with([1, 2, 3])
+  for id in 0..2 { meadow.rest(id) }
+  meadow.pass_night()
+  saved = json.encode(meadow)
+  expect json.try_decode<Meadow>(saved) == meadow
+  expect json.try_decode<Meadow>(saved.replace(`,"dinner":"cake"`, "")) is none
+  expect json.try_decode<Meadow>(saved.replace(`],"form":"0001"`, `],"form":"0999"`)) is none
+}

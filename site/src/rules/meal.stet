@@ -34,6 +34,11 @@ pub fn Meal.change(self, form: Form) -> Form {
   }
 }
 
+// The same for a night that may have no meal, which is a night's rest.
+pub fn after_night(form: Form, dinner: Meal?) -> Form {
+  if dinner is some(meal) { meal.change(form) } else { form }
+}
+
 // What the words on each label mean. This goes by the words, so a label can't be changed or given
 // to another food unless the arithmetic goes with it.
 spec fn does_as_labeled(label: Str, before: Form, after: Form) -> Bool {

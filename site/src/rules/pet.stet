@@ -2,29 +2,30 @@
 import json { Json }
 import ./breeding { Share, baby_of }
 import ./form { Form }
-import ./meal { Meal }
+import ./meal { Meal, after_night }
 
 // A parent as it was on the day of the birth.
 pub data Parent { name: Text, form: Form }
 
 pub type Origin = hatched(Form) | born(first: Parent, second: Parent, share: Share)
 
-// A day that's over: the form that the pet had, and what it ate.
-pub data Day { form: Form, meal: Meal }
+// A day that's over: the form that the pet had, and what it ate, which is none if it rested.
+pub data Day { form: Form, meal: Meal? }
 
+// A pet has no dinner just while it's resting in a hammock, so it can't both rest and eat.
 pub type Pet {
   pub readonly id: Int,
   pub readonly name: Text,
   pub readonly origin: Origin,
   pub readonly past: List<Day>,
   pub readonly form: Form,
-  pub dinner: Meal,
+  pub dinner: Meal?,
 }
   // A life has no gaps. It begins with the egg or the parents, and each form after that is what
-  // the last meal made of the one before.
+  // the last night made of the one before.
   claim form_at(@past, @form, 0) == @origin.first_form()
   claim every age in 0..@past.size {
-    form_at(@past, @form, age + 1) == @past[age].meal.change(@past[age].form)
+    form_at(@past, @form, age + 1) == after_night(@past[age].form, @past[age].meal)
   }
 
 pub Pet is Json
@@ -49,28 +50,39 @@ pub fn Pet.new(id: Int, name: Str, origin: Origin) -> Pet {
 
 pub fn Pet.age(self) -> Size { @past.size }
 
+pub fn Pet.is_resting(self) -> Bool { @dinner is none }
+
 pub fn Pet.as_parent(self) -> Parent { Parent { name: @name, form: @form } }
 
 // The pet eats its dinner and changes. A food only lasts a day, so tomorrow it's cake again.
+// A resting pet only gets a day older.
 pub fn Pet.grow(edit self) {
-  claim @form == (old @dinner).change(old @form)
-  claim @dinner == :cake and @id == old @id
+  claim if old @dinner is some(meal) {
+    @form == meal.change(old @form) and @dinner == :cake
+  } else {
+    @form == old @form and @dinner is none
+  }
+
+  claim @id == old @id
   claim has_grown(old self, self)
 
   @past.push(Day { form: @form, meal: @dinner })
-  @form = @dinner.change(@form)
-  @dinner = :cake
+  @form = after_night(@form, @dinner)
+  if not @is_resting() { @dinner = :cake }
 }
 
 // It's the same pet a day later, and its life records the meal that it really ate.
 pub spec fn has_grown(before: Pet, after: Pet) -> Bool {
   is_same_pet(before, after)
     and after.past == before.past + [Day { form: before.form, meal: before.dinner }]
-    and after.form == before.dinner.change(before.form)
-    and after.dinner == :cake
+    and if before.dinner is some(meal) {
+      after.form == meal.change(before.form) and after.dinner == :cake
+    } else {
+      after.form == before.form and after.dinner is none
+    }
 }
 
-pub spec fn has_only_new_dinner(before: Pet, after: Pet, dinner: Meal) -> Bool {
+pub spec fn has_only_new_dinner(before: Pet, after: Pet, dinner: Meal?) -> Bool {
   is_same_pet(before, after)
     and after.past == before.past
     and after.form == before.form
@@ -81,7 +93,7 @@ spec fn is_same_pet(before: Pet, after: Pet) -> Bool {
   after.id == before.id and after.name == before.name and after.origin == before.origin
 }
 
-// A run of days that were all alike, which happens once a pet has settled down.
+// A run of days that were all alike, which happens while a pet rests, or once it has settled down.
 pub data Chapter { day: Day, length: Int }
 
 pub fn chapters(days: [Day]) -> List<Chapter> {

@@ -64,6 +64,7 @@
 
 .answer { color: var(--sun); }
 .column small { display: block; font-size: 0.9rem; letter-spacing: 0; }
+.resting { font-size: 1.2rem; font-weight: 700; text-align: center; }
 .note { width: 100%; margin-top: 0.3rem; font-size: 0.8rem; text-align: center; }
 
 /* There's no room for anything beside a birthday's shuffles here. */

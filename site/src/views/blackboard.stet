@@ -4,12 +4,15 @@ import ../rules/meal { Meal }
 import ../rules/working { Sum, working }
 import ./tiles { Tiles }
 
-// The children go beside the sums.
-pub view Blackboard(form: Form, meal: Meal, children: view()) {
-  live lines = working(form, meal)
+// A night with no meal is a rest, which has no sum. The children go beside the sums.
+pub view Blackboard(form: Form, meal: Meal?, children: view()) {
+  live lines = meal.map(it => working(form, it)) else []
 
   <div class="blackboard">
-    <div class="chalk" key="{form} {meal.name}">
+    <div class="chalk" key={(form, meal)}>
+      if meal is none {
+        <p class="resting">"No sum tonight. It will stay as it is."</p>
+      }
       for index, line in @lines key index {
         match line {
           :shuffle(from, how, to) => <p class="shuffle" class.alone={@lines.size == 1}>

@@ -4,7 +4,7 @@ import widgets/dialog
 import ../art/creature { Creature }
 import ../art/food { Food }
 import ../rules/form { contented }
-import ../rules/meal { Meal }
+import ../rules/meal { Meal, after_night }
 import ../rules/pet { Pet }
 import ../state
 import ./blackboard { Blackboard }
@@ -29,7 +29,7 @@ pub view Care(pet: Pet) {
         }
       }
     </div>
-    <h3>"Tonight: " <span>{pet.dinner.effect}</span></h3>
+    <h3>"Tonight: " <span>{pet.dinner?.effect else "a rest"}</span></h3>
     <Blackboard form={pet.form} meal={pet.dinner}><Tomorrow pet={pet}/></Blackboard>
     if state.game.harvest is some(food) {
       <p class="harvest">
@@ -80,7 +80,7 @@ view Dish(pet: Pet, meal: Meal) {
     aria-label={meal.title}
     aria-description={if meal == :cake { meal.effect } else { "{meal.effect}, {@left} left" }}
     aria-pressed={@is_served}
-    disabled={meal != :cake and @left == 0 and not @is_served}
+    disabled={pet.is_resting() or (meal != :cake and @left == 0 and not @is_served)}
     on.click={state.play(:serve(pet.id, meal))}
   >
     <Food meal={meal} width="34"/>
@@ -90,7 +90,7 @@ view Dish(pet: Pet, meal: Meal) {
 }
 
 view Tomorrow(pet: Pet) {
-  live form = pet.dinner.change(pet.form)
+  live form = after_night(pet.form, pet.dinner)
   live is_new = not state.journal.met.has(@form)
 
   <figure class="tomorrow">

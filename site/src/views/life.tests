@@ -1,5 +1,7 @@
+import json
 import test_tabs { css, open_tab }
-import ./helpers { drawn_in_each }
+import ../rules/game { Game, Move }
+import ./helpers { drawn_in_each, open_saved }
 
 with test_tabs
 
@@ -24,6 +26,26 @@ test "a life story has every change, and folds up the days that were alike" {
   expect tab.texts(css(".story strong")).last() == "6 Birthday cakes"
   expect tab.texts(css(".story strong")).first() == "Born"
   expect tab.texts(css(".story strong:has(.food-cherry)")) == ["Double cherry"]
+}
+
+test "each run of rests is one entry, and isn't mixed up with birthdays that change nothing" {
+  var game = Game()
+  nights: List<Move> = [:next_day, :next_day]
+  for move in nights
+      + [Move.next_day, :rest(0)]
+      + nights
+      + [Move.get_up(0)]
+      + nights
+      + [Move.rest(0), :next_day] {
+    game.play(move, 0)
+  }
+
+  tab = open_saved(json.encode(game))
+  tab.click("Life story")
+  expect tab.texts(css(".story strong"))[4..]
+    == ["2 nights' rest", "2 Birthday cakes", "1 night's rest"]
+  expect tab.texts(css(".story small"))[4..] == ["Stayed 6174", "7641 − 1467 = 6174", "Stayed 6174"]
+  expect drawn_in_each(tab, ".story > li")[2..] == ["8532", "6174", "6174", "6174", "6174"]
 }
 
 test "a goodbye is asked about first, returns the pet's dinner, and can be undone" {

@@ -61,7 +61,7 @@ view Grazer(pet: Pet) {
   >
     <span class="spot">
       <Creature form={pet.form} class="picture lively"/>
-      <span class="bowl" key={pet.dinner}><Food meal={pet.dinner}/></span>
+      if pet.dinner is some(meal) { <span class="bowl" key={meal}><Food meal={meal}/></span> }
     </span>
     <span class="tag"><strong>{pet.name}</strong><Tiles form={pet.form}/></span>
   </button>
@@ -72,7 +72,11 @@ view Grazer(pet: Pet) {
 
 // How a pet came to have its form.
 fn last_change(pet: Pet) -> List<Text> {
-  if pet.past.last() is some(day) { return short_working(day.form, day.meal) }
+  if pet.past.last() is some(day) {
+    meal = day.meal else return ["Rested, and stayed {day.form}"]
+    return short_working(day.form, meal)
+  }
+
   match pet.origin {
     :hatched(_) => ["Just hatched"]
     :born(first, second, _) => ["Baby of {first.form} and {second.form}"]

@@ -2,6 +2,7 @@
 import ../art/creature { Creature }
 import ../art/food { Food }
 import ../rules/form { Form }
+import ../rules/meal { after_night }
 import ../rules/pet { Day, chapters }
 import ../rules/working { short_working }
 import ./tiles { Tiles }
@@ -14,14 +15,19 @@ pub view Story(first: Form, first_title: Str, first_detail: Str, days: [Day]) {
       <small>{first_detail}</small>
     </li>
     for index, chapter in chapters(days) key index {
-      Day { form, meal } = chapter.day
+      form = chapter.day.form
       <li>
-        <Portrait form={meal.change(form)}/>
-        <strong>
-          <Food meal={meal} width="22"/>
-          if chapter.length == 1 { {meal.title} } else { "{chapter.length} {meal.plural}" }
-        </strong>
-        for line in short_working(form, meal) { <small class="sum">{line}</small> }
+        <Portrait form={after_night(form, chapter.day.meal)}/>
+        if chapter.day.meal is some(meal) {
+          <strong>
+            <Food meal={meal} width="22"/>
+            if chapter.length == 1 { {meal.title} } else { "{chapter.length} {meal.plural}" }
+          </strong>
+          for line in short_working(form, meal) { <small class="sum">{line}</small> }
+        } else {
+          <strong>"{chapter.length.with_noun("night's", "nights'")} rest"</strong>
+          <small>"Stayed {form}"</small>
+        }
       </li>
     }
   </ol>
