@@ -122,3 +122,28 @@ test "nobody comes while nothing new can be made, and somebody does once the gar
   game.play(:next_day, 0)
   expect game.visitor?.wish.form == Form.of(6175)
 }
+
+test "nobody comes while the only pet rests, and somebody does once it's up" {
+  var game = Game()
+  for move in [Move.say_goodbye(1), :say_goodbye(2), :rest(0)] { game.play(move, 0) }
+  for move in [Move.ask_for_another, :next_day] {
+    game.play(move, 0)
+    expect game.visitor is none
+  }
+
+  game.play(:get_up(0), 0)
+  expect game.visitor is not none
+}
+
+test "when both pets rest, every new wish starts with their baby, and they stay as they are" {
+  var game = Game()
+  for move in [Move.say_goodbye(2), :rest(0), :rest(1), :ask_for_another] { game.play(move, 0) }
+  for round in 0..12 {
+    visitor = copy game.visitor else panic("nobody came")
+    expect visitor.wish.route.start is :baby(0, 1, _)
+    grant_wish(edit game, visitor, 0)
+    expect forms(game)[..2] == ["1233", "9457"] and game.meadow.free_hammocks() == 0
+    game.play(:say_goodbye(game.meadow.pets[2].id), 0)
+    game.play(:take_gift, round * 7919)
+  }
+}

@@ -12,7 +12,8 @@ part proofs/routes
 // A step is a birth or a night.
 pub const max_steps = 3
 
-// A route follows one creature, who is either a pet already or a baby to be born first.
+// A route follows one creature, who is either a pet that's up or a baby to be born first. So a
+// resting pet can only be a parent.
 pub type Start = pet(id: Int) | baby(first: Int, second: Int, share: Share)
 
 pub data Route { start: Start, meals: List<Meal> }
@@ -36,7 +37,10 @@ pub spec fn leads_to(meadow: Meadow, route: Route, form: Form) -> Bool {
 
 pub spec fn begins_as(meadow: Meadow, start: Start) -> Form? {
   match start {
-    :pet(id) => meadow.pet(id)?.form
+    :pet(id) => {
+      pet = try meadow.pet(id)
+      if pet.is_resting() { none } else { pet.form }
+    }
     :baby(first, second, share) => {
       if first == second or meadow.pets.size >= 6 { return none }
       baby_of(try meadow.pet(first)?.form, try meadow.pet(second)?.form, share)
@@ -73,7 +77,7 @@ spec fn are_short_routes(meadow: Meadow, routes: Map<Form, Route>) -> Bool {
 }
 
 // Each form that can be made within `max_steps`, with one of the shortest routes to it. A form that
-// a pet has now is there too, with a route of no steps.
+// a pet has now is there too, with a route of no steps, if that pet is up.
 pub fn short_routes(meadow: Meadow) -> Map<Form, Route> {
   claim are_short_routes(meadow, result)
   claim misses_nothing(meadow, result, 3)
@@ -129,7 +133,8 @@ fn pet_leads(meadow: Meadow) -> List<Lead> {
   claim are_sound(meadow, result, 0)
   claim are_complete(meadow, result, 0)
 
-  meadow.pets.map(pet => Lead { route: Route { start: :pet(pet.id), meals: [] }, form: pet.form })
+  up = meadow.pets.filter(pet => not pet.is_resting())
+  up.map(pet => Lead { route: Route { start: :pet(pet.id), meals: [] }, form: pet.form })
 }
 
 fn baby_leads(meadow: Meadow) -> List<Lead> {

@@ -30,6 +30,14 @@ test "a route only has a baby if there's room for one" {
   expect short_routes(meadow_with([1234, 5678, 0, 0, 0, 0])).get(baby) is none
 }
 
+test "a resting pet can only be a parent" {
+  var meadow = meadow_with([1234, 5678], foods: [:berry])
+  meadow.rest(0)
+  routes = short_routes(meadow)
+  expect routes.get(Form.of(1235)) is none and routes.get(Form.of(5679))?.start == Start.pet(1)
+  expect routes.get(Form.of(1279))?.start == Start.baby(0, 1, :head_and_body)
+}
+
 // Plays a route with the moves that a player has, and gives the form that it ends with.
 fn played(take meadow: Meadow, route: Route) -> Form {
   id = match route.start {
@@ -52,8 +60,10 @@ test "every route that's found can be played" (
   first: Number,
   others: List<Number>,
   foods: List<Meal>,
+  resters: List<Size>,
 ) {
   numbers = [first] + others[..min(others.size, max_pets - 1)]
-  meadow = meadow_with(numbers, foods: foods)
+  var meadow = meadow_with(numbers, foods: foods)
+  for id in Set.of(resters[..min(resters.size, 2)].map(it => it % numbers.size)) { meadow.rest(id) }
   for form, route in short_routes(meadow) { expect played(meadow, route) == form }
 }
