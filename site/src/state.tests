@@ -81,6 +81,8 @@ test "a goodbye doesn't take a new pet that was given the same name while the qu
 // The clicks for each kind of move. The last one makes it.
 const ways_to_move: List<List<Text>> = [
   ["Mirror melon"],
+  ["Rest"],
+  ["Momo, 9457", "Rest", "Get up"],
   ["Next day"],
   ["Hatch an egg"],
   ["Make a baby", "Parent Bean", "Baby 0238"],
@@ -91,12 +93,14 @@ const ways_to_move: List<List<Text>> = [
 
 test "a move is only made on the game that was showing when it was chosen" {
   set_time_limit(120s)
-  mine = ways_to_move[each(0..7)]
+  mine = ways_to_move[each(0..ways_to_move.size)]
 
   // A tab that hears of a change shows it, unless a question is in the way.
   is_heard = mine.has("Say goodbye") and each(false, true)
   tab = open_tab("/")
-  for theirs in [some(Move.serve(0, :cherry)), :next_day, :hatch_egg, :say_goodbye(0), none] {
+  for theirs in [
+    some(Move.serve(0, :cherry)), :rest(2), :next_day, :hatch_egg, :say_goodbye(0), none,
+  ] {
     tab.store(:unsent, "menagerie", json.encode(Game()))
     tab.press("escape")
     for step in mine[..mine.size - 1] { tab.click(step) }
@@ -158,6 +162,16 @@ test "a game from before the move to a safer area opens as it was, and gives way
   for step in ["How to play", "Start again", "Clear it all"] { tab.click(step) }
   tab.reload()
   expect tab.texts(css(".sun")) == ["Day 1"]
+}
+
+test "a game from before there were hammocks opens whole, with both free, and a pet can rest in it" {
+  tab = open_saved(day_21, area: each(:local, :unsent))
+  expect tab.texts(css(".sun, .free-hammocks")) == ["Day 21", "2 hammocks free"]
+  for step in ["Tofu, 5085", "Rest", "Undo"] { tab.click(step) }
+  expect tab.stored(:unsent, "menagerie") == day_21
+  for step in ["Rest", "Next day"] { tab.click(step) }
+  tab.reload()
+  expect tab.texts(css(".sun, .pet:has(.hammock) .tag")) == ["Day 22", "Tofu 5085"]
 }
 
 // What can happen to a saved game. An older version of the page may still be open in another tab.
@@ -306,6 +320,8 @@ test "each kind of move is saved where a crash can't take it, and undo takes bac
     ["Plus-one berry"],
     ["Next day"],
     ["Take 3 Roly-polies"],
+    ["Rest"],
+    ["Get up"],
     ["Another wish"],
     ["Hatch an egg"],
     ["Pip, 1234", "Make a baby", "Parent Momo", "Baby 1275"],

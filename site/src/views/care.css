@@ -2,7 +2,7 @@
 footer { display: flex; flex-wrap: wrap; gap: 0.6rem; margin-top: auto; }
 footer .toy { flex: 1; }
 
-header {
+header, .tonight {
   display: flex;
   align-items: center;
   justify-content: space-between;
@@ -11,7 +11,8 @@ header {
 
 h2 { font-size: 1.5rem; line-height: 1.2; }
 hgroup p { margin: 0; font-size: 0.85rem; }
-h3 { font-size: 1rem; }
+.tonight .toy { flex: none; }
+h3 { font-size: 0.95rem; line-height: 1.2; }
 h3 span { font-weight: 500; }
 .number { font-size: 1.7rem; }
 

@@ -3,6 +3,7 @@ import icons { Icon }
 import widgets/dialog
 import ../art/creature { Creature }
 import ../art/food { Food }
+import ../art/hammock { Hammock }
 import ../rules/form { contented }
 import ../rules/meal { Meal, after_night }
 import ../rules/pet { Pet }
@@ -29,7 +30,10 @@ pub view Care(pet: Pet) {
         }
       }
     </div>
-    <h3>"Tonight: " <span>{pet.dinner?.effect else "a rest"}</span></h3>
+    <div class="tonight">
+      <h3>"Tonight: " <span>{pet.dinner?.effect else "a rest"}</span></h3>
+      <RestButton pet={pet}/>
+    </div>
     <Blackboard form={pet.form} meal={pet.dinner}><Tomorrow pet={pet}/></Blackboard>
     if state.game.harvest is some(food) {
       <p class="harvest">
@@ -38,6 +42,17 @@ pub view Care(pet: Pet) {
     }
     <Keepsakes pet={pet}/>
   </section>
+}
+
+// It can be pressed even when both hammocks are taken, so that the player is told why not.
+view RestButton(pet: Pet) {
+  <button
+    class="toy slim"
+    on.click={state.play(if pet.is_resting() { :get_up(pet.id) } else { :rest(pet.id) })}
+  >
+    <Hammock width="34"/>
+    if pet.is_resting() { "Get up" } else { "Rest" }
+  </button>
 }
 
 view Keepsakes(pet: Pet) {

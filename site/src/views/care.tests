@@ -90,3 +90,23 @@ test "on a small phone, tomorrow's card covers none of a birthday's digits" {
   card = tab.bounding_box(css(".tomorrow"))
   expect not tab.bounding_boxes(css(".shuffle .tiles")).any(tiles => tiles.overlaps(card))
 }
+
+test "a resting pet gives back its cherry, can't be served, and stays as it is until it gets up" {
+  tab = open_tab("/")
+  for step in ["Double cherry", "Rest"] { tab.click(step) }
+  expect tab.texts(css(".left")) == ["3", "2", "1"]
+  expect tab.count(css(".dish:disabled")) == 4 and tab.count(css(".dish[aria-pressed=true]")) == 0
+  expect tab.texts(css(".chalk > *")) == ["No sum tonight. It will stay as it is."]
+  expect drawn_in(tab, ".tomorrow") == "1233"
+  for _ in 0..3 { tab.click("Next day") }
+  expect tab.texts(css(".pet .tiles")) == ["1233", "5355", "3087"] and tab.is_visible("3 days old")
+  expect tab.texts(css(".last-night"))[0] == "Rested, and stayed 1233"
+  tab.reload()
+  tab.click("Get up")
+  expect tab.attribute("Birthday cake", "aria-pressed") == "true"
+  tab.click("Next day")
+  expect tab.texts(css(".pet .tiles"))[0] == "2088"
+  tab.click("Life story")
+  expect tab.texts(css(".story strong")) == ["Hatched", "3 nights' rest", "Birthday cake"]
+  expect tab.texts(css(".story .sum")) == ["3321 − 1233 = 2088"]
+}

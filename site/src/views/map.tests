@@ -42,6 +42,15 @@ test "a night with another food draws no path" {
   expect tab.count(css("#trail-2088")) == 0 and tab.count(css("#trail-5175")) == 1
 }
 
+test "a night's rest draws no path, and is undone like any other" {
+  tab = open_tab("/")
+  for step in ["Next day", "Rest", "Next day", "Next day", "Map"] { tab.click(step) }
+  expect tab.is_visible("Stone 2088") and not tab.is_visible("Stone 8532")
+  expect tab.count(css("#trail-2088")) == 0 and tab.count(css("#trail-5175")) == 1
+  for step in ["Meadow", "Undo", "Undo", "Undo"] { tab.click(step) }
+  expect tab.texts(css(".sun, .free-hammocks")) == ["Day 2", "2 hammocks free"]
+}
+
 test "a path is drawn from its stone down to the next one" {
   tab = open_tab("/")
   for step in ["Next day", "Next day", "Map"] { tab.click(step) }

@@ -46,6 +46,21 @@
 .sun span { animation: rise 0.5s ease-out; }
 .sun b { display: block; font-size: 1.7rem; }
 
+.free-hammocks {
+  position: relative;
+  display: flex;
+  align-items: center;
+  align-self: flex-end;
+  gap: 0.3rem;
+  min-height: 1.7rem;
+  margin: -1.5rem 0.7rem -0.2rem;
+  padding-inline: 0.6rem;
+  border-radius: 0.8rem;
+  background: #fffdf7d8;
+  font-size: 0.85rem;
+  font-weight: 700;
+}
+
 .welcome {
   align-self: center;
   max-width: 36rem;
@@ -118,6 +133,9 @@ li {
 }
 
 .pet:hover .picture { scale: 1.05; }
+
+.bed { position: absolute; bottom: 0; left: 3%; width: 94%; animation: rise 0.3s ease-out; }
+.resting .picture { transform: translateY(-4%) scale(0.82); }
 
 .bowl {
   position: absolute;
@@ -218,6 +236,7 @@ footer {
   .sky { min-height: 0; padding: 0.5rem 0.5rem 1rem; }
   .sun { position: absolute; top: 0.4rem; left: 0.4rem; width: 3rem; box-shadow: none; font-size: 0.65rem; }
   .sun b { font-size: 1rem; }
+  .free-hammocks { margin: -0.6rem 0.5rem -0.4rem; }
   .welcome { font-size: 0.85rem; }
   .tag { flex-direction: column; padding-inline: 0.4rem; font-size: 0.95rem; line-height: 1.25; }
   .last-night { gap: 0.3rem; font-size: 0.74rem; }

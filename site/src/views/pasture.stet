@@ -2,6 +2,7 @@
 import icons { Icon }
 import ../art/creature { Creature }
 import ../art/food { Food }
+import ../art/hammock { Hammock }
 import ../art/scenery { Scenery }
 import ../rules/pet { Pet }
 import ../rules/working { short_working }
@@ -19,6 +20,7 @@ pub view Pasture() {
         <span key={state.game.day}>"Day " <b>{state.game.day}</b></span>
       </p>
     </div>
+    <FreeHammocks count={state.meadow.free_hammocks()}/>
     if state.game.day == 1 {
       <p class="welcome">
         "Each pet is made of four digits: its head, body, legs and tail. Every night it does a sum, and wakes up as the answer!"
@@ -30,6 +32,13 @@ pub view Pasture() {
     <Toolbar/>
     if state.game.day > 1 { <div class="night" key={state.game.day}></div> }
   </section>
+}
+
+view FreeHammocks(count: Size) {
+  <p class="free-hammocks" role="status">
+    for _ in 0..count { <Hammock width="38"/> }
+    if count == 0 { "No hammocks free" } else { "{count.with_noun("hammock", "hammocks")} free" }
+  </p>
 }
 
 view Toolbar() {
@@ -56,10 +65,12 @@ view Grazer(pet: Pet) {
   <button
     class="plain pet"
     aria-label="{pet.name}, {pet.form}"
+    aria-description={if pet.is_resting() { some("Resting in a hammock") } else { none }}
     aria-pressed={pet.id == state.chosen_pet.id}
     on.click={state.choose_pet(pet.id)}
   >
-    <span class="spot">
+    <span class="spot" class.resting={pet.is_resting()}>
+      if pet.is_resting() { <Hammock class="bed"/> }
       <Creature form={pet.form} class="picture lively"/>
       if pet.dinner is some(meal) { <span class="bowl" key={meal}><Food meal={meal}/></span> }
     </span>

@@ -1,4 +1,4 @@
-import test_tabs { css, open_tab }
+import test_tabs { BrowserTab, css, open_tab }
 import ./helpers { drawn_in_each }
 
 with test_tabs
@@ -75,4 +75,42 @@ test "a damaged save starts a new game" {
   tab.reload()
   tab.click("Next day")
   expect tab.texts(css(".sun")) == ["Day 2"]
+}
+
+fn in_hammocks(tab: BrowserTab) -> List<Text> { tab.texts(css(".pet:has(.hammock) strong")) }
+
+test "a resting pet is its usual picture in a hammock, with no bowl" {
+  tab = open_tab("/")
+  expect tab.texts(css(".free-hammocks")) == ["2 hammocks free"]
+  expect tab.count(css(".free-hammocks .hammock")) == 2
+  for step in ["Bean, 0748", "Rest"] { tab.click(step) }
+  expect tab.texts(css(".free-hammocks")) == ["1 hammock free"]
+  expect tab.count(css(".free-hammocks .hammock")) == 1
+  expect in_hammocks(tab) == ["Bean"]
+    and tab.texts(css(".pet:has(.bowl) strong")) == ["Pip", "Momo"]
+  expect drawn_in_each(tab, ".pets > li") == ["1233", "9457", "0748"]
+  expect tab.attribute("Bean, 0748", "aria-description") == "Resting in a hammock"
+}
+
+test "a third pet is told why it can't rest, resting pets can be parents, and a goodbye makes room" {
+  tab = open_tab("/")
+  for step in ["Rest", "Momo, 9457", "Rest", "Bean, 0748", "Rest"] { tab.click(step) }
+  expect tab.is_visible("Both hammocks are taken. Get a pet up to make room.")
+  expect tab.texts(css(".free-hammocks")) == ["No hammocks free"]
+  for step in ["Pip, 1233", "Make a baby", "Parent Momo", "Baby 1257"] { tab.click(step) }
+  expect in_hammocks(tab) == ["Pip", "Momo"]
+  expect tab.count(css("[aria-label='Ziggy, 1257'] .bowl .food-cake")) == 1
+  for step in ["Momo, 9457", "Say goodbye", "Wave goodbye", "Bean, 0748", "Rest"] {
+    tab.click(step)
+  }
+
+  expect in_hammocks(tab) == ["Pip", "Bean"]
+}
+
+test "two tabs can't both take the last hammock" {
+  (first, second) = (open_tab("/"), open_tab("/"))
+  for step in ["Rest", "Momo, 9457"] { first.click(step) }
+  second.click("Bean, 0748")
+  for tab in [first, second] { tab.click("Rest") }
+  expect in_hammocks(first) == ["Pip", "Momo"] and in_hammocks(second) == ["Pip", "Momo"]
 }
