@@ -2,8 +2,7 @@
 import ./breeding { baby_of }
 import ./meadow { Meadow }
 import ./meal { Meal }
-import ./pet { Pet }
-import ./ways { Step }
+import ./ways { Plan, Step, Treat }
 
 // Says how long a way is, without giving it away.
 pub fn promise(way: [Step]) -> Text {
@@ -19,27 +18,36 @@ pub fn hint(meadow: Meadow, way: [Step]) -> Text {
       (first, second) = (meadow.pets[first_at], meadow.pets[second_at])
       "{first.name} and {second.name} can have a baby who is {baby_of(first.form, second.form, share)}."
     }
-    :night(dinners) => dinner_hint(meadow, way, dinners)
+    :night(plans) => night_hint(meadow, way, plans)
   }
 }
 
+// A pet that's up, and what's in its bowl.
+data Diner { name: Str, dinner: Meal }
+
+// Pets lie down first. That may change the way, so the dinners wait until nobody else has to.
+fn night_hint(meadow: Meadow, way: [Step], plans: [Plan?]) -> Text {
+  at = plans.find(Plan.lie_down) else return dinner_hint(meadow, way, plans)
+  "Rest {meadow.pets[at].name} in a hammock, and then I'll tell you what's next."
+}
+
 // Food that the way can't spare is taken back first, and then each dinner is served once.
-fn dinner_hint(meadow: Meadow, way: [Step], dinners: [Meal?]) -> Text {
-  var others = List<Pet>(), served = List<Pet>(), waiting = List<(Pet, Meal)>()
+fn dinner_hint(meadow: Meadow, way: [Step], plans: [Plan?]) -> Text {
+  var others = List<Diner>(), served = List<Diner>(), waiting = List<(Diner, Meal)>()
   for at, pet in meadow.pets {
-    match dinners[at] {
-      none => others.push(pet)
-      some(meal) => if pet.dinner == meal { served.push(pet) } else { waiting.push((pet, meal)) }
+    dinner = pet.dinner else continue
+    diner = Diner { name: pet.name, dinner }
+    match plans[at]?.meal() {
+      none => others.push(diner)
+      some(meal) => if dinner == meal { served.push(diner) } else { waiting.push((diner, meal)) }
     }
   }
 
-  for other in others {
-    if other.dinner is some(food) and is_needed(meadow, way, others, food) {
-      return take_back(other)
-    }
+  if others.first_where(pet => is_needed(meadow, way, others, pet.dinner)) is some(other) {
+    return take_back(other)
   }
 
-  if waiting.is_empty() { return ready_for_night(served.map(pet => pet.name)) }
+  if waiting.is_empty() { return ready_for_night(served.map(pet => Text(pet.name))) }
   if waiting.first_where(((_, meal)) => meal == :cake or meadow.on_shelf(meal) > 0)
       is some((pet, meal)) {
     next = if waiting.size == 1 { "press Next day" } else { "I'll tell you the next dinner" }
@@ -51,14 +59,14 @@ fn dinner_hint(meadow: Meadow, way: [Step], dinners: [Meal?]) -> Text {
 }
 
 // Whether the way would run short of a food, if the other pets ate what's in their bowls.
-fn is_needed(meadow: Meadow, way: [Step], others: [Pet], food: Meal) -> Bool {
-  spare = meadow.owned(food) - way.sum(step => step.portions(food))
-  food != :cake and others.count(pet => pet.dinner == food) > spare
+fn is_needed(meadow: Meadow, way: [Step], others: [Diner], food: Meal) -> Bool {
+  treat = Treat.of(food) else return false
+  spare = meadow.owned(food) - way.sum(step => step.uses(:eat(treat)))
+  others.count(pet => pet.dinner == food) > spare
 }
 
-fn take_back(pet: Pet) -> Text {
-  food = pet.dinner else panic("a resting pet has nothing to take back")
-  "You'll need {pet.name}'s {food.title}, so give {pet.name} cake instead."
+fn take_back(pet: Diner) -> Text {
+  "You'll need {pet.name}'s {pet.dinner.title}, so give {pet.name} cake instead."
 }
 
 fn ready_for_night(names: [Text]) -> Text {

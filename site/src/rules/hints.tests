@@ -2,6 +2,7 @@ import random
 import ./breeding { Share, different_shares }
 import ./form { Form, Number }
 import ./meadow { meadow_with }
+import ./pet { Pet }
 import ./routes { short_routes }
 import ./ways { shortest_way }
 
@@ -47,7 +48,7 @@ test "a night may need three dinners, when a grandchild is wished for" {
 
   // Melons make them 4321, 8765 and 2109, whose baby 4725 has 4709.
   way: List<Step> = [
-    :night([Meal.melon, :melon, :melon]),
+    :night(List<Plan?>.filled(3, Plan.eat(:melon))),
     :birth(0, 1, :head_and_legs),
     :birth(3, 2, :head_and_body),
   ]
@@ -89,6 +90,10 @@ fn obey(edit meadow: Meadow, words: Str) -> Bool {
       meadow.serve(named(meadow, name).id, :cake)
       return false
     }
+    ["Rest", name, "in", "a", "hammock", ..] => {
+      meadow.rest(named(meadow, name).id)
+      return false
+    }
     ["Give", name, "a", ..] => {
       meal = Meal.all.first_where(it => words.contains(it.title)) else panic("no food is named")
       meadow.serve(named(meadow, name).id, meal)
@@ -112,7 +117,7 @@ fn obey_until(edit meadow: Meadow, wanted: Form, promised: Int) {
     // It can be fewer, since a pet that the way doesn't need may open a shorter one.
     expect 1 <= way.size <= steps_left
 
-    // No hint goes back to dinners that were tried that evening, or has to change many.
+    // No hint goes back to dinners or hammocks that were tried that evening, or has to change many.
     dinners = meadow.pets.map(pet => pet.dinner)
     expect not bowls.has(dinners) and bowls.size <= meadow.pets.size + 1
     bowls.push(dinners)
@@ -150,13 +155,16 @@ const orders: List<Text> = [
 ]
 
 // Takes steps at random, with the moves that a player has. Gives the meadow that they began in,
-// which has just the food that was eaten, and the form that the youngest pet ends with.
-fn wander(order: Str, edit luck: random.Rng) -> (Meadow, Form) {
+// which has just the food that was eaten, and the form that the youngest pet ends with. With
+// `has_rests`, pets may be resting at the start, and may lie down before any night.
+fn wander(order: Str, has_rests: Bool, edit luck: random.Rng) -> (Meadow, Form) {
   births = order.bytes.count(step => step == 'B')
   size = if births == 0 { 1 + luck.below(6) } else { 2 + luck.below(5 - births) }
   var numbers = List<Number>(), eaten = List<Meal>()
   for _ in 0..size { numbers.push(luck.below(10_000)) }
   var meadow = meadow_with(numbers)
+  if has_rests { rest_some(edit meadow, edit luck) }
+  var start = copy meadow
   for step in order.bytes {
     if step == 'B' {
       first = luck.below(meadow.pets.size)
@@ -165,9 +173,10 @@ fn wander(order: Str, edit luck: random.Rng) -> (Meadow, Form) {
       continue
     }
 
+    if has_rests { rest_some(edit meadow, edit luck) }
     for id in 0..meadow.pets.size {
       meal = Meal.all[luck.below(8)]
-      if meal == :cake { continue }
+      if meal == :cake or meadow.pets[id].is_resting() { continue }
       eaten.push(meal)
       meadow.stock(meal, 1)
       meadow.serve(id, meal)
@@ -176,14 +185,23 @@ fn wander(order: Str, edit luck: random.Rng) -> (Meadow, Form) {
     meadow.pass_night()
   }
 
-  (meadow_with(numbers, foods: eaten), meadow.pets[meadow.pets.size - 1].form)
+  for food in eaten { start.stock(food, 1) }
+  (start, meadow.pets[meadow.pets.size - 1].form)
+}
+
+fn rest_some(edit meadow: Meadow, edit luck: random.Rng) {
+  for pet in copy meadow.pets {
+    if luck.below(4) == 0 and not pet.is_resting() and meadow.free_hammocks() > 0 {
+      meadow.rest(pet.id)
+    }
+  }
 }
 
 test "whatever a player can make in three steps, the visitor promises in no more" (seed: u32) {
   set_time_limit(120s)
   var luck = random.new(seed)
-  for order in orders {
-    (meadow, made) = wander(order, edit luck)
+  for (order, has_rests) in orders.flat_map(order => [(order, false), (order, true)]) {
+    (meadow, made) = wander(order, has_rests, edit luck)
     expect shortest_way(meadow, made) is some(way) and way.size <= order.size
   }
 }
@@ -191,12 +209,12 @@ test "whatever a player can make in three steps, the visitor promises in no more
 test "the hints lead through nights and births in any order, whatever is in the bowls" (seed: u32) {
   set_time_limit(120s)
   var luck = random.new(seed)
-  for order in orders {
-    (start, made) = wander(order, edit luck)
+  for (order, has_rests) in orders.flat_map(order => [(order, false), (order, true)]) {
+    (start, made) = wander(order, has_rests, edit luck)
     var meadow = copy start
     for id in 0..meadow.pets.size {
       meal = luck.choice(meadow.shelf.keys()) else Meal.cake
-      if meadow.on_shelf(meal) > 0 { meadow.serve(id, meal) }
+      if meadow.on_shelf(meal) > 0 and not meadow.pets[id].is_resting() { meadow.serve(id, meal) }
     }
 
     way = shortest_way(start, made) else panic("it was just made")

@@ -4,244 +4,335 @@ import ./breeding { Share, baby_of, the_rest }
 import ./form { Form, Part }
 import ./meadow { Meadow, max_pets }
 import ./meal { Meal }
-import ./routes { after_meals, max_steps }
+import ./routes { max_steps }
 
 part proofs/ways
 
-// A pet is named by its position in the meadow, where a baby comes last. A night has a dinner for
-// each pet, which is none if the way doesn't depend on what that pet eats.
-pub type Step = night(dinners: List<Meal?>) | birth(first: Size, second: Size, share: Share)
+pub type Treat = Meal where it != :cake
 
-pub fn Step.portions(self, food: Meal) -> Int {
-  if self is :night(dinners) { dinners.count(dinner => dinner == food) } else { 0 }
+// What a way has one pet do for a night. The usual is cake for a pet that's up, and staying in its
+// hammock for one that's resting. There's no plan that gets a pet up.
+pub type Plan = usual | eat(Treat) | lie_down
+
+const every_plan: List<Plan> = [
+  :usual, :eat(:berry), :eat(:melon), :eat(:cherry), :eat(:roll), :eat(:cookie), :eat(:pepper),
+  :eat(:peas), :lie_down,
+]
+
+// A pet is named by its position in the meadow, where a baby comes last. A night has a plan for
+// each pet, which is none if the way doesn't depend on that pet.
+pub type Step = night(plans: List<Plan?>) | birth(first: Size, second: Size, share: Share)
+
+pub fn Step.uses(self, plan: Plan) -> Int {
+  if self is :night(plans) { plans.count(it => it == plan) } else { 0 }
+}
+
+fn hammocks_for(way: [Step]) -> Int { way.sum(step => step.uses(:lie_down)) }
+
+// All that a way needs to know about a pet.
+data Standing { form: Form, is_resting: Bool }
+
+fn newborn(form: Form) -> Standing { Standing { form, is_resting: false } }
+
+// A resting pet can't be served, or take a second hammock.
+fn Standing.can_follow(self, plan: Plan) -> Bool {
+  claim result == (plan == :usual or not @is_resting)
+
+  not @is_resting or plan is :usual
+}
+
+fn Standing.after(self, plan: Plan) -> Standing {
+  claim result.is_resting == (@is_resting or plan == :lie_down)
+  claim result.form == if result.is_resting { @form } else { plan.meal().change(@form) }
+
+  if @is_resting or plan is :lie_down { return Standing { form: @form, is_resting: true } }
+  Standing { form: plan.meal().change(@form), is_resting: false }
+}
+
+// What the plan puts in the bowl of a pet that stays up.
+pub fn Plan.meal(self) -> Meal {
+  if self is :eat(treat) { treat } else { :cake }
+}
+
+// What a way may use up: the food that the player owns, and this many hammocks.
+data Budget { meadow: read Meadow, hammocks: Int }
+
+// How often a way may use a plan. The usual costs nothing, so it's never counted.
+fn Budget.allows(self, plan: Plan) -> Int {
+  if plan is :eat(treat) { @meadow.owned(treat) } else { @hammocks }
 }
 
 // What it means for a way to lead to a form. Each step can be taken, a pet has that form at the
-// end, and all the dinners together need no more food than the player owns now.
-pub spec fn is_way_to(meadow: Meadow, forms: [Form], way: [Step], wanted: Form) -> Bool {
-  makes(forms, way, wanted) and can_afford(meadow, way)
+// end, and all the nights together need no more food or hammocks than the budget has.
+spec fn is_way_to(budget: Budget, pets: [Standing], way: [Step], wanted: Form) -> Bool {
+  makes(pets, way, wanted) and can_afford(budget, way)
 }
 
-spec fn can_afford(meadow: Meadow, way: [Step]) -> Bool {
-  every food: Meal {
-    food == :cake or way.sum(step => step.portions(food)) <= meadow.owned(food)
+spec fn can_afford(budget: Budget, way: [Step]) -> Bool {
+  every plan: Plan {
+    plan == :usual or way.sum(step => step.uses(plan)) <= budget.allows(plan)
   }
 }
 
-spec fn makes(forms: [Form], way: [Step], wanted: Form) -> Bool {
-  step = way.first() else return forms.has(wanted)
-  forms_after(forms, step) is some(later) and makes(later, way[1..], wanted)
+spec fn makes(pets: [Standing], way: [Step], wanted: Form) -> Bool {
+  step = way.first() else return has_form(pets, wanted)
+  pets_after(pets, step) is some(later) and makes(later, way[1..], wanted)
 }
 
-// Every pet changes each night, and each birth needs two parents and room.
-spec fn forms_after(forms: [Form], step: Step) -> [Form]? {
+spec fn has_form(pets: [Standing], wanted: Form) -> Bool {
+  any pet in pets { pet.form == wanted }
+}
+
+// Every pet follows its plan each night, and each birth needs two parents and room.
+spec fn pets_after(pets: [Standing], step: Step) -> [Standing]? {
   match step {
-    :night(dinners) => {
-      if dinners.size != forms.size { return none }
-      range_list(0, forms.size).map(pet => (dinners[pet] else Meal.cake).change(forms[pet]))
+    :night(plans) => {
+      if plans.size != pets.size { return none }
+      if any pet in 0..pets.size { not pets[pet].can_follow(plan_of(step, pet)) } { return none }
+      range_list(0, pets.size).map(pet => pets[pet].after(plan_of(step, pet)))
     }
     :birth(first, second, share) => {
-      if first == second or forms.size >= 6 { return none }
-      forms + [baby_of(try forms.get(first), try forms.get(second), share)]
+      if first == second or pets.size >= 6 { return none }
+      pets + [newborn(baby_of(try pets.get(first)?.form, try pets.get(second)?.form, share))]
     }
   }
 }
 
-// One of the shortest ways, if there's one within `max_steps`. It has no steps if a pet has that
-// form now.
+spec fn plan_of(step: Step, pet: Int) -> Plan {
+  if step is :night(plans) and plans.get(pet) is some(some(plan)) { plan } else { :usual }
+}
+
+// One of the shortest ways, if there's one within `max_steps`, and of those, one that needs the
+// fewest hammocks. It has no steps if a pet has that form now.
 pub fn shortest_way(meadow: Meadow, wanted: Form) -> List<Step>? {
-  spec now = meadow.pets.map(pet => pet.form)
-  claim if result is some(found) { is_way_to(meadow, now, found, wanted) and found.size <= 3 }
+  spec now = meadow.pets.map(pet => Standing { form: pet.form, is_resting: pet.dinner is none })
+  spec all = Budget { meadow, hammocks: 2 - meadow.pets.count(pet => pet.dinner is none) }
+  claim if result is some(found) { is_way_to(all, now, found, wanted) and found.size <= 3 }
   claim every way: List<Step> {
-    if is_way_to(meadow, now, way, wanted) and way.size <= 3 {
-      result is some(found) and found.size <= way.size
+    if is_way_to(all, now, way, wanted) and way.size <= 3 {
+      result is some(found)
+        and found.size <= way.size
+        and (found.size < way.size or hammocks_for(found) <= hammocks_for(way))
     }
   }
 
-  forms = meadow.pets.map(pet => pet.form)
+  pets = meadow.pets.map(pet => Standing { form: pet.form, is_resting: pet.is_resting() })
+  budget = Budget { meadow, hammocks: meadow.free_hammocks() }
   for steps in 0..max_steps + 1 {
-    invariant has_no_way(meadow, forms, wanted, steps - 1)
+    invariant has_no_way(budget, pets, wanted, steps - 1)
 
-    if way_within(meadow, forms, wanted, steps) is some(way) { return way }
-    proof no_way_is_missed(meadow, forms, wanted, steps)
+    if way_within(budget, pets, wanted, steps) is some(way) {
+      return with_fewest_hammocks(budget, pets, wanted, way)
+    }
+
+    proof no_way_is_missed(budget, pets, wanted, steps)
   }
 
   none
 }
 
-// Trying every dinner for every pet would take minutes. But only the wished-for pet and its
-// ancestors matter, so each kind of way is searched by itself, and feeds just those.
-fn way_within(meadow: Meadow, forms: [Form], wanted: Form, steps: Size) -> List<Step>? {
-  proved require steps <= 3
-  claim if result is some(way) { is_way_to(meadow, forms, way, wanted) and way.size <= steps }
-  claim if result is none { has_tried_each_kind(meadow, forms, wanted, steps) }
+// Searches again with fewer hammocks than this way needs, for one that's no longer.
+fn with_fewest_hammocks(
+  budget: Budget,
+  pets: [Standing],
+  wanted: Form,
+  way: List<Step>,
+) -> List<Step> {
+  proved require is_way_to(budget, pets, way, wanted) and way.size <= 3
+  claim is_way_to(budget, pets, result, wanted) and result.size <= way.size
+  claim has_no_way(Budget { ..budget, hammocks: hammocks_for(result) - 1 }, pets, wanted, way.size)
 
-  for nights in 0..steps + 1 {
-    invariant every tried in 0..nights { has_no_lead(meadow, forms, wanted, tried) }
+  for hammocks in 0..hammocks_for(way) {
+    invariant has_no_way(Budget { ..budget, hammocks: hammocks - 1 }, pets, wanted, way.size)
 
-    if nights_alone(meadow, forms, wanted, nights) is some(way) { return way }
+    fewer = Budget { ..budget, hammocks }
+    if way_within(fewer, pets, wanted, way.size) is some(other) { return other }
+    proof no_way_is_missed(fewer, pets, wanted, way.size)
   }
 
-  if steps == 0 or forms.size >= max_pets { return none }
-  if birth_first(meadow, forms, wanted, steps - 1) is some(way) { return way }
-  for nights in 1..steps {
-    invariant every tried in 1..nights { has_no_baby(meadow, forms, wanted, tried) }
-
-    if nights_then_birth(meadow, forms, wanted, nights) is some(way) { return way }
-  }
-
-  if steps < 3 { return none }
-  if night_birth_night(meadow, forms, wanted) is some(way) { return way }
-  if forms.size + 1 >= max_pets { return none }
-  night_then_two_births(meadow, forms, wanted)
-}
-
-fn nights_alone(meadow: Meadow, forms: [Form], wanted: Form, nights: Size) -> List<Step>? {
-  claim if result is some(way) { is_way_to(meadow, forms, way, wanted) and way.size == nights }
-  claim if result is none { has_no_lead(meadow, forms, wanted, nights) }
-
-  leads = leads_after(forms, nights)
-  lead = try leads.first_where(it => it.form == wanted and can_feed(meadow, [it]))
-  way = nights_for([lead], forms.size, nights)
-  proof nights_pass(forms, way, [], wanted)
-  prove after_nights(forms, way)[lead.pet] == wanted
   way
 }
 
-fn birth_first(meadow: Meadow, forms: [Form], wanted: Form, steps_after: Size) -> List<Step>? {
-  proved require steps_after <= 2 and forms.size < 6
-  claim if result is some(way) {
-    is_way_to(meadow, forms, way, wanted) and way.size <= steps_after + 1
+// Trying every plan for every pet would take minutes. But only the wished-for pet and its
+// ancestors matter, so each kind of way is searched by itself, and plans for just those.
+fn way_within(budget: Budget, pets: [Standing], wanted: Form, steps: Size) -> List<Step>? {
+  proved require steps <= 3
+  claim if result is some(way) { is_way_to(budget, pets, way, wanted) and way.size <= steps }
+  claim if result is none { has_tried_each_kind(budget, pets, wanted, steps) }
+
+  for nights in 0..steps + 1 {
+    invariant every tried in 0..nights { has_no_lead(budget, pets, wanted, tried) }
+
+    if nights_alone(budget, pets, wanted, nights) is some(way) { return way }
   }
 
-  claim if result is none { has_no_first_baby(meadow, forms, wanted, steps_after) }
+  if steps == 0 or pets.size >= max_pets { return none }
+  if birth_first(budget, pets, wanted, steps - 1) is some(way) { return way }
+  for nights in 1..steps {
+    invariant every tried in 1..nights { has_no_baby(budget, pets, wanted, tried) }
 
-  babies = babies_of(leads_after(forms, 0))
+    if nights_then_birth(budget, pets, wanted, nights) is some(way) { return way }
+  }
+
+  if steps < 3 { return none }
+  if night_birth_night(budget, pets, wanted) is some(way) { return way }
+  if pets.size + 1 >= max_pets { return none }
+  night_then_two_births(budget, pets, wanted)
+}
+
+fn nights_alone(budget: Budget, pets: [Standing], wanted: Form, nights: Size) -> List<Step>? {
+  claim if result is some(way) { is_way_to(budget, pets, way, wanted) and way.size == nights }
+  claim if result is none { has_no_lead(budget, pets, wanted, nights) }
+
+  leads = leads_after(pets, nights)
+  lead = try leads.first_where(it => it.morning.form == wanted and can_provide(budget, [it]))
+  way = nights_for([lead], pets.size, nights)
+  proof nights_pass(pets, way, [], wanted)
+  prove after_nights(pets, way)[lead.pet].form == wanted
+  way
+}
+
+fn birth_first(budget: Budget, pets: [Standing], wanted: Form, steps_after: Size) -> List<Step>? {
+  proved require steps_after <= 2 and pets.size < 6
+  claim if result is some(way) {
+    is_way_to(budget, pets, way, wanted) and way.size <= steps_after + 1
+  }
+
+  claim if result is none { has_no_first_baby(budget, pets, wanted, steps_after) }
+
+  babies = babies_of(leads_after(pets, 0))
   for tried, baby in babies {
     invariant every other in babies[..tried] {
-      has_no_way(meadow, forms + [other.form], wanted, steps_after)
+      has_no_way(budget, pets + [newborn(other.form)], wanted, steps_after)
     }
 
-    if way_within(meadow, forms + [baby.form], wanted, steps_after) is some(rest) {
+    if way_within(budget, pets + [newborn(baby.form)], wanted, steps_after) is some(rest) {
       return [baby.birth()] + rest
     }
 
-    proof no_way_is_missed(meadow, forms + [baby.form], wanted, steps_after)
+    proof no_way_is_missed(budget, pets + [newborn(baby.form)], wanted, steps_after)
   }
 
   none
 }
 
-fn nights_then_birth(meadow: Meadow, forms: [Form], wanted: Form, nights: Size) -> List<Step>? {
-  proved require forms.size < 6
+fn nights_then_birth(budget: Budget, pets: [Standing], wanted: Form, nights: Size) -> List<Step>? {
+  proved require pets.size < 6
   claim if result is some(way) {
-    is_way_to(meadow, forms, way, wanted) and way.size == nights + 1
+    is_way_to(budget, pets, way, wanted) and way.size == nights + 1
   }
 
-  claim if result is none { has_no_baby(meadow, forms, wanted, nights) }
+  claim if result is none { has_no_baby(budget, pets, wanted, nights) }
 
-  babies = babies_of(leads_after(forms, nights).filter(lead => is_half_alike(lead.form, wanted)))
-  baby = try babies.first_where(it => it.form == wanted and can_feed(meadow, [it.first, it.second]))
-  way = nights_for([baby.first, baby.second], forms.size, nights)
-  proof nights_pass(forms, way, [baby.birth()], wanted)
+  babies =
+    babies_of(leads_after(pets, nights).filter(lead => is_half_alike(lead.morning.form, wanted)))
+  baby =
+    try babies.first_where(it => it.form == wanted and can_provide(budget, [it.first, it.second]))
+  way = nights_for([baby.first, baby.second], pets.size, nights)
+  proof nights_pass(pets, way, [baby.birth()], wanted)
   way + [baby.birth()]
 }
 
-fn night_birth_night(meadow: Meadow, forms: [Form], wanted: Form) -> List<Step>? {
-  proved require forms.size < 6
-  claim if result is some(way) { is_way_to(meadow, forms, way, wanted) and way.size == 3 }
-  claim if result is none { has_no_grown_baby(meadow, forms, wanted) }
+fn night_birth_night(budget: Budget, pets: [Standing], wanted: Form) -> List<Step>? {
+  proved require pets.size < 6
+  claim if result is some(way) { is_way_to(budget, pets, way, wanted) and way.size == 3 }
+  claim if result is none { has_no_grown_baby(budget, pets, wanted) }
 
-  babies = babies_of(leads_after(forms, 1))
+  babies = babies_of(leads_after(pets, 1))
   for tried, baby in babies {
-    invariant every other in babies[..tried] { cannot_grow_into(meadow, forms, other, wanted) }
+    invariant every other in babies[..tried] { cannot_grow_into(budget, pets, other, wanted) }
 
-    meal = Meal.all.first_where(
-      it => it.change(baby.form) == wanted
-        and can_feed(meadow, [copy baby.first, copy baby.second, baby.fed(forms.size, it)])
+    plan = every_plan.first_where(
+      it => newborn(baby.form).after(it).form == wanted
+        and can_provide(budget, [copy baby.first, copy baby.second, baby.after(pets.size, it)])
     ) else continue
-    first_night = nights_for([baby.first, baby.second], forms.size, 1)
-    last_night = nights_for([baby.fed(forms.size, meal)], forms.size + 1, 1)
-    proof baby_grows(forms, first_night, baby, last_night, wanted)
+    first_night = nights_for([baby.first, baby.second], pets.size, 1)
+    last_night = nights_for([baby.after(pets.size, plan)], pets.size + 1, 1)
+    proof baby_grows(pets, first_night, baby, last_night, wanted)
     return first_night + ([baby.birth()] + last_night)
   }
 
   none
 }
 
-fn night_then_two_births(meadow: Meadow, forms: [Form], wanted: Form) -> List<Step>? {
-  proved require forms.size < 5
-  claim if result is some(way) { is_way_to(meadow, forms, way, wanted) and way.size == 3 }
-  claim if result is none { has_no_grandchild(meadow, forms, wanted) }
+fn night_then_two_births(budget: Budget, pets: [Standing], wanted: Form) -> List<Step>? {
+  proved require pets.size < 5
+  claim if result is some(way) { is_way_to(budget, pets, way, wanted) and way.size == 3 }
+  claim if result is none { has_no_grandchild(budget, pets, wanted) }
 
-  leads = leads_after(forms, 1)
-  mates = leads.filter(lead => is_half_alike(lead.form, wanted))
+  leads = leads_after(pets, 1)
+  mates = leads.filter(lead => is_half_alike(lead.morning.form, wanted))
   babies = babies_of(leads).filter(baby => is_half_alike(baby.form, wanted))
   for tried, baby in babies {
-    invariant every other in babies[..tried] { has_no_mate(meadow, other, mates, wanted) }
+    invariant every other in babies[..tried] { has_no_mate(budget, other, mates, wanted) }
 
     for mate in mates {
-      share = Share.all.first_where(it => baby_of(baby.form, mate.form, it) == wanted) else continue
-      diners = baby.family_with(mate) else continue
-      if not can_feed(meadow, diners) { continue }
-      night = nights_for(diners, forms.size, 1)
-      proof baby_mates(forms, night, baby, mate, share, wanted)
-      return night + [baby.birth(), :birth(forms.size, mate.pet, share)]
+      share = Share.all.first_where(it => baby_of(baby.form, mate.morning.form, it) == wanted)
+        else continue
+      family = baby.family_with(mate) else continue
+      if not can_provide(budget, family) { continue }
+      night = nights_for(family, pets.size, 1)
+      proof baby_mates(pets, night, baby, mate, share, wanted)
+      return night + [baby.birth(), :birth(pets.size, mate.pet, share)]
     }
   }
 
   none
 }
 
-// A pet as it would be after some meals.
-data Lead { pet: Size, meals: List<Meal>, form: Form }
+// A pet as it would be after some nights.
+data Lead { pet: Size, plans: List<Plan>, morning: Standing }
 
-// Each pet after every choice of meals, whether or not there's the food for it.
-fn leads_after(forms: [Form], nights: Size) -> List<Lead> {
-  claim every lead in result { is_lead(forms, nights, lead) }
-  claim every lead: Lead { not is_lead(forms, nights, lead) or result.has(lead) }
+// Each pet after every choice of plans, whether or not there's the food or a hammock for it.
+fn leads_after(pets: [Standing], nights: Size) -> List<Lead> {
+  claim every lead in result { is_lead(pets, nights, lead) }
+  claim every lead: Lead { not is_lead(pets, nights, lead) or result.has(lead) }
 
   if nights == 0 {
-    return List.filled_by(forms.size, pet => Lead { pet, meals: [], form: forms[pet] })
+    return List.filled_by(pets.size, pet => Lead { pet, plans: [], morning: pets[pet] })
   }
 
-  shorter = leads_after(forms, nights - 1)
+  shorter = leads_after(pets, nights - 1)
   var leads = List<Lead>()
   for lead in shorter {
-    for meal in Meal.all { leads.push(lead.fed(meal)) }
+    for plan in every_plan {
+      if lead.morning.can_follow(plan) { leads.push(lead.after(plan)) }
+    }
   }
 
   prove every lead in shorter {
-    every meal: Meal { leads.has(lead.fed(meal)) }
+    every plan: Plan {
+      not lead.morning.can_follow(plan) or leads.has(lead.after(plan))
+    }
   }
 
   prove every lead: Lead {
-    if is_lead(forms, nights, lead) { leads.has(lead) }
+    if is_lead(pets, nights, lead) { leads.has(lead) }
   } by {
-    meals = lead.meals[..nights - 1]
-    earlier = Lead { pet: lead.pet, meals, form: after_meals(forms[lead.pet], meals) }
-    prove is_lead(forms, nights - 1, earlier)
+    plans = lead.plans[..nights - 1]
+    earlier = Lead { pet: lead.pet, plans, morning: after_plans(pets[lead.pet], plans) }
+    prove is_lead(pets, nights - 1, earlier)
   }
 
   leads
 }
 
-fn Lead.fed(self, meal: Meal) -> Lead {
-  Lead { pet: @pet, meals: @meals + [meal], form: meal.change(@form) }
+fn Lead.after(self, plan: Plan) -> Lead {
+  Lead { pet: @pet, plans: @plans + [plan], morning: @morning.after(plan) }
 }
 
-fn Lead.portions(self, food: Meal) -> Int { @meals.count(meal => meal == food) }
+fn Lead.uses(self, plan: Plan) -> Int { @plans.count(it => it == plan) }
 
 data Baby { first: Lead, second: Lead, share: Share, form: Form }
 
 fn Baby.birth(self) -> Step { :birth(@first.pet, @second.pet, @share) }
 
 // The baby after its first night. `pet` is its position in the meadow.
-fn Baby.fed(self, pet: Size, meal: Meal) -> Lead {
-  Lead { pet, meals: [meal], form: meal.change(@form) }
+fn Baby.after(self, pet: Size, plan: Plan) -> Lead {
+  Lead { pet, plans: [plan], morning: newborn(@form).after(plan) }
 }
 
-// The parents and a mate for their baby. The mate may be one of them, if it has had the same meals.
+// The parents and a mate for their baby. The mate may be one of them, if it has had the same plans.
 fn Baby.family_with(self, mate: Lead) -> List<Lead>? {
   if mate == @first or mate == @second { return [@first, @second] }
   if mate.pet == @first.pet or mate.pet == @second.pet { return none }
@@ -262,7 +353,12 @@ fn babies_of(leads: [Lead]) -> List<Baby> {
     for second in leads {
       if first.pet >= second.pet { continue }
       for share in Share.all {
-        babies.push(Baby { first, second, share, form: baby_of(first.form, second.form, share) })
+        babies.push(Baby {
+          first,
+          second,
+          share,
+          form: baby_of(first.morning.form, second.morning.form, share),
+        })
       }
     }
   }
@@ -281,52 +377,55 @@ fn is_half_alike(parent: Form, baby: Form) -> Bool {
   Part.all.count(part => parent.digit(part) == baby.digit(part)) >= 2
 }
 
-fn can_feed(meadow: Meadow, diners: [Lead]) -> Bool {
-  claim result == has_food_for(meadow, diners)
+fn can_provide(budget: Budget, family: [Lead]) -> Bool {
+  claim result == has_enough_for(budget, family)
 
-  Meal.all.all(
-    food => food == :cake or diners.sum(lead => lead.portions(food)) <= meadow.owned(food)
+  every_plan.all(
+    plan => plan == :usual or family.sum(lead => lead.uses(plan)) <= budget.allows(plan)
   )
 }
 
-// The nights that give these pets their meals.
-fn nights_for(diners: [Lead], pet_count: Size, nights: Size) -> List<Step> {
-  proved require every lead in diners { lead.pet < pet_count and lead.meals.size == nights }
-  proved require are_different_pets(diners)
+// The nights that give these pets their plans.
+fn nights_for(family: [Lead], pet_count: Size, nights: Size) -> List<Step> {
+  proved require every lead in family { lead.pet < pet_count and lead.plans.size == nights }
+  proved require are_different_pets(family)
   claim result.size == nights and are_nights(result, pet_count)
-  claim every lead in diners { meals_of(result, lead.pet) == lead.meals }
-  claim every food: Meal {
-    result.sum(step => step.portions(food)) <= diners.sum(lead => lead.portions(food))
+  claim every lead in family { plans_of(result, lead.pet) == lead.plans }
+  claim every step in result { leaves_others_be(step, family) }
+  claim every plan: Plan {
+    result.sum(step => step.uses(plan)) <= family.sum(lead => lead.uses(plan))
   }
 
   var way = List<Step>()
   for night in 0..nights {
     invariant way.size == night and are_nights(way, pet_count)
-    invariant every lead in diners {
-      every done in 0..night { dinner_of(way[done], lead.pet) == lead.meals[done] }
+    invariant every step in way { leaves_others_be(step, family) }
+    invariant every lead in family {
+      every done in 0..night { plan_of(way[done], lead.pet) == lead.plans[done] }
     }
 
-    invariant every food: Meal {
-      way.sum(step => step.portions(food))
-        <= diners.sum(lead => lead.meals[..night].count(meal => meal == food))
+    invariant every plan: Plan {
+      way.sum(step => step.uses(plan))
+        <= family.sum(lead => lead.plans[..night].count(it => it == plan))
     }
 
-    way.push(night_for(diners, pet_count, night))
+    way.push(night_for(family, pet_count, night))
   }
 
   way
 }
 
-fn night_for(diners: [Lead], pet_count: Size, night: Size) -> Step {
-  proved require every lead in diners { lead.pet < pet_count and night < lead.meals.size }
-  proved require are_different_pets(diners)
-  claim result is :night(dinners) and dinners.size == pet_count
-  claim every lead in diners { dinner_of(result, lead.pet) == lead.meals[night] }
-  claim every food: Meal {
-    result.portions(food) <= diners.count(lead => lead.meals[night] == food)
+fn night_for(family: [Lead], pet_count: Size, night: Size) -> Step {
+  proved require every lead in family { lead.pet < pet_count and night < lead.plans.size }
+  proved require are_different_pets(family)
+  claim result is :night(plans) and plans.size == pet_count
+  claim every lead in family { plan_of(result, lead.pet) == lead.plans[night] }
+  claim leaves_others_be(result, family)
+  claim every plan: Plan {
+    result.uses(plan) <= family.count(lead => lead.plans[night] == plan)
   }
 
-  var dinners = List<Meal?>.filled(pet_count, none)
-  for lead in diners { dinners[lead.pet] = lead.meals[night] }
-  :night(dinners)
+  var plans = List<Plan?>.filled(pet_count, none)
+  for lead in family { plans[lead.pet] = lead.plans[night] }
+  :night(plans)
 }

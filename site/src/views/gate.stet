@@ -64,6 +64,7 @@ view Request(guest: Guest, visitor: Visitor) {
           "I can't see a short way there any more. You could "
           if state.can_undo { "undo, or " }
           "ask for another wish."
+          if state.meadow.pets.any(pet => pet.is_resting()) { " Getting a pet up might help." }
         }
         some(found) if @shows_hint => "{hint(state.meadow, found)}"
         some(found) => "{promise(found)}"

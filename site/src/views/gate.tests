@@ -96,6 +96,10 @@ fn obey(tab: BrowserTab, words: Str) -> Bool {
       for step in [css(".pet strong", text: name), "Birthday cake"] { tab.click(step) }
       return false
     }
+    ["Rest", name, "in", "a", "hammock", ..] => {
+      for step in [css(".pet strong", text: name), "Rest"] { tab.click(step) }
+      return false
+    }
     ["Give", name, "a", ..] => {
       tab.click(css(".pet strong", text: name))
       tab.click(words.cut_text(" a ").1?.cut(',').0 else panic("no food is named"))
@@ -209,6 +213,46 @@ test "each parent needs a cherry of its own, and the hints take one back from an
     "Give Bean a Double cherry, and then press Next day.",
     "Momo and Bean can have a baby who is 1916.",
   ]
+}
+
+test "with a hammock, the hints lead to 3333 in three steps, which earns All threes" {
+  tab = open_with_wish(first_meadow(), "3333")
+  expect grant_in(tab, 3).count(words => words.starts_with("Rest ")) == 1
+  expect tab.has_text(css(".toasts"), "All threes")
+}
+
+test "the hints say whom to rest before they say to press Next day" {
+  tab = open_with_wish(first_meadow(), "7533")
+  tab.click("Mirror melon")
+  expect grant_in(tab, 2) == [
+    "Rest Pip in a hammock, and then I'll tell you what's next.",
+    "Give Momo a Mirror melon, and then press Next day.",
+    "Pip and Momo can have a baby who is 7533.",
+  ]
+}
+
+test "when there's no short way and a pet is resting, getting one up might help" {
+  var meadow = first_meadow(pets: [6174, 6174])
+  for id in [3, 4] { meadow.rest(id) }
+  tab = open_with_wish(meadow, "7533")
+  expect tab.texts(css(".advice")) == ["{no_short_way} Getting a pet up might help."]
+  for step in ["Tofu, 6174", "Get up"] { tab.click(step) }
+  expect tab.texts(css(".advice")) == ["It can be done in 2 steps."]
+}
+
+test "the hints go the long way round, and leave a resting pet where it is" {
+  tab = open_with_wish(first_meadow(), "1234")
+  expect tab.texts(css(".advice")) == ["It can be done in 1 step."]
+  tab.click("Rest")
+  _ = grant_in(tab, 3)
+  expect tab.texts(css(".pet:has(.hammock) .tag")) == ["Pip 1233"]
+}
+
+test "the hints use a hammock if it saves a step, and not otherwise" {
+  (wish, free) = each(("2057", "1 hammock free"), ("1275", "2 hammocks free"))
+  tab = open_with_wish(first_meadow(), wish)
+  _ = grant_in(tab, 2)
+  expect tab.texts(css(".free-hammocks")) == [free]
 }
 
 test "a wish can be out of reach even with three of every food" {
