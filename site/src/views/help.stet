@@ -3,6 +3,7 @@ import widgets/dialog
 import ../art/creature { Creature }
 import ../art/food { Food }
 import ../art/guest { Portrait }
+import ../art/hammock { Hammock }
 import ../rules/form { Form, contented }
 import ../rules/routes { max_steps }
 import ../state
@@ -39,6 +40,14 @@ pub view Help(on.close) {
       <Tip title="Babies mix their parents">
         view picture() { <Creature form={Form.of(6134)}/> }
         "A baby gets two digits from each parent, and you choose which. There's a wild egg to hatch each day, too."
+      </Tip>
+      <Tip title="A hammock keeps a number">
+        view picture() { <Hammock/> }
+        "Pick a pet and press Rest. It eats nothing, and stays as it is until you press Get up. There are two hammocks."
+      </Tip>
+      <Tip title="Breed four of a kind">
+        view picture() { <Creature form={Form.of(7777)}/> }
+        "A resting pet can still be a parent. Rest a 7712 until an egg brings a 3577, and they can have the baby 7777!"
       </Tip>
       <Tip title="Visitors make fair wishes">
         view picture() { <Portrait guest={:katherine} is_cheering={true}/> }

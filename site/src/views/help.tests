@@ -1,4 +1,5 @@
 import test_tabs { css, open_tab }
+import ./helpers { open_with_pets }
 
 with test_tabs
 
@@ -22,4 +23,27 @@ test "the welcome is only there on the first day" {
   expect tab.count(css(".welcome")) == 1
   tab.click("Next day")
   expect tab.count(css(".welcome")) == 0
+}
+
+test "How to play explains hammocks, with an example that works" {
+  tab = open_with_pets(["7712", "3576"])
+  tab.click("How to play")
+  expect tab.has_text(
+    css("dialog"),
+    "stays as it is until you press Get up. There are two hammocks.",
+  )
+  expect tab.has_text(
+    css("dialog"),
+    "Rest a 7712 until an egg brings a 3577, and they can have the baby 7777!",
+  )
+
+  // A berry stands in for the lucky egg.
+  for step in [
+    "Let's play", "Rest", "Pet1, 3576", "Plus-one berry", "Next day", "Make a baby", "Parent Pet0",
+    "Baby 7777",
+  ] {
+    tab.click(step)
+  }
+
+  expect tab.texts(css(".pet .tiles")) == ["7712", "3577", "7777"]
 }
