@@ -8,7 +8,7 @@ import ./tiles { Tiles }
 pub view Blackboard(form: Form, meal: Meal?, children: view()) {
   live lines = meal.map(it => working(form, it)) else []
 
-  <div class="blackboard">
+  <div class="blackboard" class.birthday={meal == :cake}>
     <div class="chalk" key={(form, meal)}>
       if meal is none {
         <p class="resting">"No sum tonight. It will stay as it is."</p>

@@ -67,17 +67,17 @@ h3 span { font-weight: 500; }
 .tomorrow {
   display: grid;
   justify-items: center;
-  gap: 0.3rem;
-  width: 7rem;
-  margin: 0;
-  padding: 0.5rem 0.3rem;
+  gap: 0.2rem;
+  width: 7.6rem;
+  margin: 0.2rem 0 0;
+  padding: 0.35rem 0.3rem 0.45rem;
   border-radius: 0.5rem;
   background: var(--paper);
   color: var(--ink);
   rotate: 2deg;
 }
 
-.tomorrow > :global(svg) { width: 100%; }
+.tomorrow > :global(svg) { width: var(--card-picture, 100%); }
 figcaption { margin: 0; color: inherit; font-size: 0.76rem; font-weight: 700; text-align: center; }
 
 .harvest {
@@ -89,6 +89,6 @@ figcaption { margin: 0; color: inherit; font-size: 0.76rem; font-weight: 700; te
 
 @media (max-width: 1100px) {
   .care { padding: 0.7rem; }
-  .tomorrow { width: 5.8rem; font-size: 0.9rem; }
+  .tomorrow { width: 6.7rem; font-size: 0.9rem; }
   figcaption { font-size: 0.66rem; }
 }

@@ -1,4 +1,4 @@
-import test_tabs { css, open_tab }
+import test_tabs { css, open_tab, wait }
 import ../rules/meal { Meal }
 import ./helpers { drawn_in, open_with_pets }
 
@@ -109,4 +109,21 @@ test "a resting pet gives back its cherry, can't be served, and stays as it is u
   tab.click("Life story")
   expect tab.texts(css(".story strong")) == ["Hatched", "3 nights' rest", "Birthday cake"]
   expect tab.texts(css(".story .sum")) == ["3321 − 1233 = 2088"]
+}
+
+test "a birthday's shuffles are large, and tomorrow's card keeps clear of the frame" {
+  set_time_limit(120s)
+  tab = open_tab("/")
+  tab.resize(each(390, 1280), 800)
+  tab.click("Next day")
+  wait(1s)
+  expect tab.bounding_boxes(css(".shuffle .tiles")).count(tiles => tiles.height >= 26.0) == 4
+  for step in ["Birthday cake", "Mirror melon", "Double cherry", "Rest"] {
+    tab.click(step)
+    (board, card) = (tab.bounding_box(css(".blackboard")), tab.bounding_box(css(".tomorrow")))
+
+    // The frame is 5 pixels of these 15.
+    expect card.x + card.width + 15.0 <= board.x + board.width
+    expect board.y + 15.0 <= card.y and card.y + card.height + 15.0 <= board.y + board.height
+  }
 }
