@@ -16,6 +16,9 @@ h3 { font-size: 0.95rem; line-height: 1.2; }
 h3 span { font-weight: 500; }
 .number { font-size: 1.7rem; }
 
+/* The margin keeps these clear of the buttons at the foot of a narrow window. */
+#dinners { display: grid; gap: 0.6rem; scroll-margin-bottom: 5rem; }
+
 .menu {
   display: grid;
   grid-template-columns: repeat(2, minmax(0, 1fr));

@@ -21,18 +21,20 @@ pub view Care(pet: Pet) {
       </hgroup>
       <Tiles form={pet.form} class="number"/>
     </header>
-    <div class="menu" role="group" aria-label="Dinner for {pet.name}">
-      for meal in Meal.all {
-        if meal == :cake or state.meadow.shelf.has(meal) {
-          <Dish pet={pet} meal={meal}/>
-        } else {
-          <div class="mystery"><Icon name={icons.gift}/>"A visitor will bring it"</div>
+    <div id="dinners">
+      <div class="menu" role="group" aria-label="Dinner for {pet.name}">
+        for meal in Meal.all {
+          if meal == :cake or state.meadow.shelf.has(meal) {
+            <Dish pet={pet} meal={meal}/>
+          } else {
+            <div class="mystery"><Icon name={icons.gift}/>"A visitor will bring it"</div>
+          }
         }
-      }
-    </div>
-    <div class="tonight">
-      <h3>"Tonight: " <span>{pet.dinner?.effect else "a rest"}</span></h3>
-      <RestButton pet={pet}/>
+      </div>
+      <div class="tonight">
+        <h3>"Tonight: " <span>{pet.dinner?.effect else "a rest"}</span></h3>
+        <RestButton pet={pet}/>
+      </div>
     </div>
     <Blackboard form={pet.form} meal={pet.dinner}><Tomorrow pet={pet}/></Blackboard>
     if state.game.harvest is some(food) {
@@ -42,6 +44,11 @@ pub view Care(pet: Pet) {
     }
     <Keepsakes pet={pet}/>
   </section>
+}
+
+// In a narrow window this panel is below the meadow (see app.css), where it may be out of sight.
+pub fn show_dinners() {
+  if Window.matches_media("(max-width: 860px)") { Window.scroll_into_view("dinners") }
 }
 
 // It can be pressed even when both hammocks are taken, so that the player is told why not.

@@ -127,3 +127,20 @@ test "a birthday's shuffles are large, and tomorrow's card keeps clear of the fr
     expect board.y + 15.0 <= card.y and card.y + card.height + 15.0 <= board.y + board.height
   }
 }
+
+test "on a phone, tapping any of six pets brings its dinners and Rest into view" {
+  set_time_limit(120s)
+  tab = open_with_pets(List.filled(6, "9457"))
+  tab.resize(390, 800)
+  if each(false, true) { tab.click("Next day") }
+  for id in 0..6 {
+    // This is at the top of the page.
+    tab.click("Meadow")
+    expect tab.bounding_box("Rest").y > 800.0
+    tab.click(css(".pet strong", text: "Pet{id}"))
+    wait(1s)
+    toolbar = tab.bounding_box(css(".pasture footer"))
+    boxes = tab.bounding_boxes(css(".care h2, .dish")) + [tab.bounding_box("Rest")]
+    expect boxes.count(box => box.y >= 0.0 and box.y + box.height <= toolbar.y) == 10
+  }
+}

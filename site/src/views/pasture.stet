@@ -7,6 +7,7 @@ import ../art/scenery { Scenery }
 import ../rules/pet { Pet }
 import ../rules/working { short_working }
 import ../state
+import ./care { show_dinners }
 import ./gate { Gate }
 import ./nursery { Nursery }
 import ./tiles { Tiles }
@@ -67,7 +68,10 @@ view Grazer(pet: Pet) {
     aria-label="{pet.name}, {pet.form}"
     aria-description={if pet.is_resting() { some("Resting in a hammock") } else { none }}
     aria-pressed={pet.id == state.chosen_pet.id}
-    on.click={state.choose_pet(pet.id)}
+    on.click={
+      state.choose_pet(pet.id)
+      show_dinners()
+    }
   >
     <span class="spot" class.resting={pet.is_resting()}>
       if pet.is_resting() { <Hammock class="bed"/> }
