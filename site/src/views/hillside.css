@@ -43,7 +43,7 @@ text { fill: #2f6b3a80; font-size: 34px; font-weight: 800; text-anchor: middle; 
   border: 0.2cqw solid var(--ink);
   border-radius: 1.6cqw;
   background: var(--paper);
-  font-size: 1.5cqw;
+  font-size: 1.8cqw;
   line-height: 1.2;
   transition: scale 0.2s var(--bounce);
 }
@@ -51,16 +51,16 @@ text { fill: #2f6b3a80; font-size: 34px; font-weight: 800; text-anchor: middle; 
 .stone > :global(svg) { width: 100%; height: auto; }
 .stone:hover { scale: 1.1; }
 .stone[aria-pressed="true"] { background: #ffeaa0; box-shadow: 0 0 0 0.4cqw #6b46d9; }
-.settled { width: 9cqw; font-size: 2cqw; }
+.settled { width: 9cqw; font-size: 2.2cqw; }
 
 .flag {
   position: absolute;
-  top: -1.4cqw;
+  top: -1.6cqw;
   padding: 0 0.7cqw;
   border-radius: 1cqw;
   background: var(--ink);
   color: white;
-  font-size: 1.3cqw;
+  font-size: 1.5cqw;
   font-weight: 700;
   white-space: nowrap;
   pointer-events: none;

@@ -157,3 +157,16 @@ test "clicking a stone doesn't move a zoomed map, and dragging from one still do
   after = tab.bounding_box(css(".hillside"))
   expect (after.x - before.x - 80.0).abs() < 1.0 and (after.y - before.y).abs() < 1.0
 }
+
+test "the whole map fits in a laptop's window, with 6174 and the zoom buttons" {
+  tab = open_with_pets(["6174"], also_met: atlas.stones.map(stone => "{stone}"))
+  tab.resize(1280, 800)
+  tab.click("Map")
+  wait(1s)
+  for target in [css(".frame"), css(".hillside"), "Stone 6174", "Zoom in"] {
+    box = tab.bounding_box(target)
+    expect box.y >= 0.0 and box.y + box.height <= 800.0
+  }
+
+  expect tab.bounding_boxes(css(".stone b")).count(number => number.height >= 15.0) == 55
+}
