@@ -9,6 +9,9 @@ import ../state
 import ./hillside { Hillside, point_of }
 import ./tiles { Tiles }
 
+// In a window that's narrower than this, the whole map's numbers are too small to read.
+const readable_width = 700
+
 pub view PathMap() {
   live found = atlas.stones.filter(stone => state.journal.met.has(stone))
 
@@ -16,13 +19,15 @@ pub view PathMap() {
   var picked = state.chosen_pet.form
   live chosen = if @found.has(@picked) { some(@picked) } else { @found.last() }
 
-  var zoom = Zoom()
+  var zoom = if Window.size().0 < readable_width {
+    centered_on(@chosen else contented, 2.0)
+  } else {
+    Zoom()
+  }
 
   // The browser can't scroll a zoomed picture, so this moves the stone toward the frame's middle.
   fn bring_into_view(stone: Form) {
-    (x, y) = point_of(stone)
-    edge = 0.5 / @zoom.scale
-    @zoom = Zoom(scale: @zoom.scale, x: x.clamp(edge, 1.0 - edge), y: y.clamp(edge, 1.0 - edge))
+    @zoom = centered_on(stone, @zoom.scale)
     Window.scroll_into_view("stone-{stone}")
   }
 
@@ -48,6 +53,12 @@ pub view PathMap() {
       }
     </section>
   </div>
+}
+
+fn centered_on(stone: Form, scale: F64) -> Zoom {
+  (x, y) = point_of(stone)
+  edge = 0.5 / scale
+  Zoom(scale: scale, x: x.clamp(edge, 1.0 - edge), y: y.clamp(edge, 1.0 - edge))
 }
 
 view Notes(stone: Form) {

@@ -118,6 +118,9 @@ test "the keyboard can be seen on every stone, at every zoom, in a window of any
   (across, down) = each((320, 700), (1280, 500))
   tab.resize(across, down)
   tab.click("Map")
+
+  // The map opens zoomed in on a phone.
+  if across == 320 { tab.click("Zoom out") }
   for _ in 0..each(0, 1, 2) { tab.click("Zoom in") }
   wait(1s)
   width = tab.bounding_box(css(".hillside")).width
@@ -169,4 +172,21 @@ test "the whole map fits in a laptop's window, with 6174 and the zoom buttons" {
   }
 
   expect tab.bounding_boxes(css(".stone b")).count(number => number.height >= 15.0) == 55
+}
+
+test "on a phone, the map opens on the chosen pet's stone, with numbers that can be read" {
+  set_time_limit(120s)
+
+  // These are at the foot, in three corners, and at the far right.
+  form = each("6174", "0000", "4086", "8442", "9711")
+  tab = open_with_pets([form], also_met: atlas.stones.map(stone => "{stone}"))
+  tab.resize(390, 800)
+  tab.click("Map")
+  wait(1s)
+  expect is_in_frame(tab, "Stone {form}")
+  expect not tab.bounding_box("Stone {form}").overlaps(tab.bounding_box("Zoom in"))
+  expect tab.bounding_boxes(css(".stone b")).count(number => number.height >= 15.0) == 55
+  tab.click("Zoom out")
+  wait(1s)
+  expect ["4086", "9711", "6174"].all(stone => is_in_frame(tab, "Stone {stone}"))
 }
