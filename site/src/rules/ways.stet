@@ -27,12 +27,14 @@ pub fn Step.uses(self, plan: Plan) -> Int {
   if self is :night(plans) { plans.count(it => it == plan) } else { 0 }
 }
 
-fn hammocks_for(way: [Step]) -> Int { way.sum(step => step.uses(:lie_down)) }
-
 // All that a way needs to know about a pet.
 data Standing { form: Form, is_resting: Bool }
 
-fn newborn(form: Form) -> Standing { Standing { form, is_resting: false } }
+fn newborn(form: Form) -> Standing {
+  claim result.form == form and not result.is_resting
+
+  Standing { form, is_resting: false }
+}
 
 // A resting pet can't be served, or take a second hammock.
 fn Standing.can_follow(self, plan: Plan) -> Bool {
@@ -43,7 +45,11 @@ fn Standing.can_follow(self, plan: Plan) -> Bool {
 
 fn Standing.after(self, plan: Plan) -> Standing {
   claim result.is_resting == (@is_resting or plan == :lie_down)
-  claim result.form == if result.is_resting { @form } else { plan.meal().change(@form) }
+  claim result.form == match plan {
+    :usual if not @is_resting => @form.after_birthday()
+    :eat(treat) if not @is_resting => treat.change(@form)
+    else => @form
+  }
 
   if @is_resting or plan is :lie_down { return Standing { form: @form, is_resting: true } }
   Standing { form: plan.meal().change(@form), is_resting: false }
@@ -59,6 +65,9 @@ data Budget { meadow: read Meadow, hammocks: Int }
 
 // How often a way may use a plan. The usual costs nothing, so it's never counted.
 fn Budget.allows(self, plan: Plan) -> Int {
+  claim every treat: Treat { plan != :eat(treat) or result == @meadow.owned(treat) }
+  claim plan != :lie_down or result == @hammocks
+
   if plan is :eat(treat) { @meadow.owned(treat) } else { @hammocks }
 }
 
@@ -73,6 +82,8 @@ spec fn can_afford(budget: Budget, way: [Step]) -> Bool {
     plan == :usual or way.sum(step => step.uses(plan)) <= budget.allows(plan)
   }
 }
+
+spec fn hammocks_in(way: [Step]) -> Int { way.sum(step => step.uses(:lie_down)) }
 
 spec fn makes(pets: [Standing], way: [Step], wanted: Form) -> Bool {
   step = way.first() else return has_form(pets, wanted)
@@ -112,7 +123,7 @@ pub fn shortest_way(meadow: Meadow, wanted: Form) -> List<Step>? {
     if is_way_to(all, now, way, wanted) and way.size <= 3 {
       result is some(found)
         and found.size <= way.size
-        and (found.size < way.size or hammocks_for(found) <= hammocks_for(way))
+        and (found.size < way.size or hammocks_in(found) <= hammocks_in(way))
     }
   }
 
@@ -122,7 +133,16 @@ pub fn shortest_way(meadow: Meadow, wanted: Form) -> List<Step>? {
     invariant has_no_way(budget, pets, wanted, steps - 1)
 
     if way_within(budget, pets, wanted, steps) is some(way) {
-      return with_fewest_hammocks(budget, pets, wanted, way)
+      best = with_fewest_hammocks(budget, pets, wanted, way)
+      prove every other: List<Step> {
+        if is_way_to(budget, pets, other, wanted) and other.size <= way.size {
+          hammocks_in(best) <= hammocks_in(other)
+        }
+      } by {
+        fits_fewer_hammocks(budget, other, hammocks_in(best) - 1)
+      }
+
+      return best
     }
 
     proof no_way_is_missed(budget, pets, wanted, steps)
@@ -140,9 +160,9 @@ fn with_fewest_hammocks(
 ) -> List<Step> {
   proved require is_way_to(budget, pets, way, wanted) and way.size <= 3
   claim is_way_to(budget, pets, result, wanted) and result.size <= way.size
-  claim has_no_way(Budget { ..budget, hammocks: hammocks_for(result) - 1 }, pets, wanted, way.size)
+  claim has_no_way(Budget { ..budget, hammocks: hammocks_in(result) - 1 }, pets, wanted, way.size)
 
-  for hammocks in 0..hammocks_for(way) {
+  for hammocks in 0..way.sum(step => step.uses(:lie_down)) {
     invariant has_no_way(Budget { ..budget, hammocks: hammocks - 1 }, pets, wanted, way.size)
 
     fewer = Budget { ..budget, hammocks }
@@ -294,8 +314,13 @@ fn leads_after(pets: [Standing], nights: Size) -> List<Lead> {
 
   shorter = leads_after(pets, nights - 1)
   var leads = List<Lead>()
-  for lead in shorter {
-    for plan in every_plan {
+  for done, lead in shorter {
+    invariant every other in shorter[..done] { has_followed(leads, other, every_plan) }
+
+    for tried, plan in every_plan {
+      invariant every other in shorter[..done] { has_followed(leads, other, every_plan) }
+      invariant has_followed(leads, lead, every_plan[..tried])
+
       if lead.morning.can_follow(plan) { leads.push(lead.after(plan)) }
     }
   }

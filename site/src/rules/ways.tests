@@ -95,7 +95,8 @@ test "in a small meadow, the search agrees with trying every move" {
   // All 10,000 forms would take minutes, so these are samples of them, and of those that were made.
   for form in every_form().chunks(97).map(some_forms => some_forms[0])
       + best.keys().chunks(5).map(some_forms => some_forms[0]) {
-    expect shortest_way(meadow, form).map(way => (way.size, resting + hammocks_for(way)))
+    expect shortest_way(meadow, form)
+        .map(way => (way.size, resting + way.sum(step => step.uses(:lie_down))))
       == best.get(form)
   }
 }

@@ -25,6 +25,13 @@ spec fn can_follow_all(pet: Standing, plans: [Plan]) -> Bool {
   can_follow_all(pet, earlier) and after_plans(pet, earlier).can_follow(last)
 }
 
+// The longer leads follow this one with each of these plans that's open to it.
+spec fn has_followed(longer: [Lead], lead: Lead, plans: [Plan]) -> Bool {
+  every plan in plans {
+    not lead.morning.can_follow(plan) or longer.has(lead.after(plan))
+  }
+}
+
 spec fn is_born(baby: Baby) -> Bool {
   baby.first.pet < baby.second.pet
     and baby.form == baby_of(baby.first.morning.form, baby.second.morning.form, baby.share)
@@ -552,5 +559,11 @@ proof fn no_way_is_missed(budget: Budget, pets: [Standing], wanted: Form, steps:
     if way.size <= steps and can_afford(budget, way) { not makes(pets, way, wanted) }
   } by {
     no_kind_is_missed(budget, pets, wanted, steps, way)
+  }
+}
+
+proof fn fits_fewer_hammocks(budget: Budget, way: [Step], hammocks: Int) {
+  claim if can_afford(budget, way) and hammocks_in(way) <= hammocks {
+    can_afford(Budget { ..budget, hammocks }, way)
   }
 }
