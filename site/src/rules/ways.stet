@@ -268,6 +268,10 @@ fn night_birth_night(budget: Budget, pets: [Standing], wanted: Form) -> List<Ste
     ) else continue
     first_night = nights_for([baby.first, baby.second], pets.size, 1)
     last_night = nights_for([baby.after(pets.size, plan)], pets.size + 1, 1)
+    proof family_can_pass(pets, first_night, [baby.first, baby.second])
+    proof family_can_pass(after_nights(pets, first_night) + [newborn(baby.form)], last_night, [
+      baby.after(pets.size, plan),
+    ])
     proof baby_grows(pets, first_night, baby, last_night, wanted)
     return first_night + ([baby.birth()] + last_night)
   }
@@ -292,6 +296,7 @@ fn night_then_two_births(budget: Budget, pets: [Standing], wanted: Form) -> List
       family = baby.family_with(mate) else continue
       if not can_provide(budget, family) { continue }
       night = nights_for(family, pets.size, 1)
+      proof family_can_pass(pets, night, family)
       proof baby_mates(pets, night, baby, mate, share, wanted)
       return night + [baby.birth(), :birth(pets.size, mate.pet, share)]
     }

@@ -170,6 +170,16 @@ proof fn nights_pass(pets: [Standing], nights: [Step], rest: [Step], wanted: For
   }
 }
 
+// The other pets do the usual, which is always open to them.
+proof fn family_can_pass(pets: [Standing], nights: [Step], family: [Lead]) {
+  require are_nights(nights, pets.size) and every step in nights { leaves_others_be(step, family) }
+  require every lead in family {
+    is_lead(pets, nights.size, lead) and plans_of(nights, lead.pet) == lead.plans
+  }
+
+  claim can_pass(pets, nights)
+}
+
 proof fn baby_is_born(pets: [Standing], nights: [Step], baby: Baby, rest: [Step], wanted: Form) {
   require can_pass(pets, nights) and is_baby(pets, nights.size, baby) and pets.size < 6
   require plans_of(nights, baby.first.pet) == baby.first.plans
