@@ -65,6 +65,20 @@ test "a night may need three dinners, when a grandchild is wished for" {
   expect hint(meadow, way) == "Pip, Momo and Bean have the right dinners. Now press Next day."
 }
 
+test "a pet isn't told to rest until the night that it has to" {
+  var meadow = meadow_with([1234, 5678], foods: [:berry, :melon])
+
+  // A melon makes Pip 4321 in one night, while Momo needs a berry and a birthday to be 4086.
+  expect hint_for(meadow, 4386)
+    == "Give Pip a Mirror melon, and then I'll tell you the next dinner."
+  meadow.serve(0, :melon)
+  meadow.serve(1, :berry)
+  meadow.pass_night()
+  expect hint_for(meadow, 4386) == "Rest Pip in a hammock, and then I'll tell you what's next."
+  meadow.rest(0)
+  expect hint_for(meadow, 4386) == "Momo has the right dinner. Now press Next day."
+}
+
 test "a promise counts a baby as a step" {
   meadow = meadow_with([1234, 5678], foods: [:berry])
   expect shortest_way(meadow, Form.of(1235)).map(way => promise(way)) == "It can be done in 1 step."

@@ -255,6 +255,22 @@ test "the hints use a hammock if it saves a step, and not otherwise" {
   expect tab.texts(css(".free-hammocks")) == [free]
 }
 
+test "the gate stays empty while the only pet rests, and somebody comes when it gets up" {
+  tab = open_tab("/")
+  for pet in ["Momo, 9457", "Bean, 0748"] {
+    for step in [pet, "Say goodbye", "Wave goodbye"] { tab.click(step) }
+  }
+
+  tab.click("Rest")
+  for step in ["Another wish", "Next day"] {
+    tab.click(step)
+    expect tab.has_text(css(".gate"), "No visitor just now.")
+  }
+
+  tab.click("Get up")
+  expect tab.has_text(css(".gate h2"), "would love to meet")
+}
+
 test "a wish can be out of reach even with three of every food" {
   pets = List<Number>.filled(each(3, 4, 5, 6), 6174)
   tab = open_with_wish(meadow_with(pets, foods: Meal.all[1..].repeat(3)), "0978")
