@@ -21,7 +21,7 @@ The proofs are about the game's rules, and stop where a view begins. That a scre
 
 **Every change is exact arithmetic, shown in full with leading zeros kept.**
 - Proved: a birthday subtracts the same four digits in rising order from those in falling order. Each of the other seven foods does what the words on its label say, for every form. A baby has exactly two digits from each parent, each in its own place.
-- Proved: each night, every pet changes by the meal in its bowl, has that meal added to its life, and goes back to cake. No other move changes a pet's form. A pet's recorded life has no gaps, from its egg or its parents to its present form, and folding up the days that were alike loses none.
+- Proved: each night, every pet that's up changes by the meal in its bowl, has that meal added to its life, and goes back to cake. No other move changes a pet's form. A pet's recorded life has no gaps, from its egg or its parents to its present form, and folding up the days that were alike loses none.
 - Proved: every sum in the working is true, and is the one on the food's label, followed by one that takes away 10000 just if the answer has five digits. Each shuffle is what its name says. The working starts from the pet's form and ends with its new one. The short working leaves out only a birthday's two shuffles.
 - Proved: a form is written as all four of its digits. So is each number in a sum, with a fifth if it has one, apart from a remainder and the 2 that doubles or halves.
 - Only tested: that the screens show this working. For each food, sums that were worked by hand, with leading zeros, are read back from the blackboard, from under the pet and from its life story. None of its digits is covered or cut off, in windows from 320 pixels wide.
@@ -31,27 +31,26 @@ The proofs are about the game's rules, and stop where a view begins. That a scre
 - Nothing else about drawing is proved. Tests count the features of all forty parts, and check where each sits. They read the digits back from the pictures in the meadow, on the blackboard, at the gate, and in the nursery, the life story, the album, the map and the guide.
 
 **A resting pet never changes until the player gets it up, and at most two rest.**
-- Rest and Get up cost nothing, and are saved and undone like any move. A pet's food goes back on the shelf as it lies down. It can't be served, and it gets up with cake.
-- A resting pet counts among the six, and can be a parent. Its baby is up, and a goodbye frees its hammock.
-- Days pass as usual, even if every pet rests. A night's rest is in the pet's life story, but it isn't a birthday, and adds no path to the map.
-- In a new wish's route, a resting pet can only be a parent, and no pet lies down.
-- The visitor's advice may put pets in free hammocks, which isn't a step, and never gets one up. Of the shortest ways, the hints follow one that needs the fewest hammocks, and say whom to rest first. If there's no short way and a pet is resting, the visitor adds that getting one up might help.
-- Older saves open with both hammocks free.
+- Proved: whatever the move, a resting pet keeps its form and its hammock, unless that move gets it up or says goodbye to it. No more than two rest, and Rest is refused for a pet that's up just when two do.
+- Proved: Rest and Get up change only that pet, and make or lose no food. What was in its bowl goes back on the shelf. It can't be served, and it gets up with cake.
+- Proved: a resting pet counts among the six, and can be a parent. Its baby is up, and a goodbye frees its hammock.
+- Proved: days, eggs and the garden go on as usual, even if every pet rests. A night's rest is added to the pet's life, and isn't a birthday, so it adds no path to what has been discovered.
+- Only tested: the hammocks' pictures and count, the words for a rest, and that a third pet's refusal is shown; that both moves are saved, undone and shared between tabs like any other; and that older saves open whole, with both hammocks free.
 
 **A visitor requests a form only after a short route to it has been found.**
-- Proved: a visitor keeps the same wish and gift until the gift is taken or the wish is turned down. Every new wish, including the one after Take gift or Another wish, is for a form that no pet has, and comes with a route of one to three steps. A step is a night or a birth, and only the first can be a birth. The route starts from the pets that the player has then, needs no more food than they own, only has a baby if there's room, and works out at the wished-for form.
-- Proved: that route can be played with the real moves, whatever is in the bowls. None of them is refused, and the visitor is delighted within three nights. The shelf never counts a food that the player has never had.
+- Proved: a visitor keeps the same wish and gift until the gift is taken or the wish is turned down. Every new wish, including the one after Take gift or Another wish, is for a form that no pet has, and comes with a route of one to three steps. A step is a night or a birth, and only the first can be a birth. The route starts from the pets that the player has then, needs no more food than they own, only has a baby if there's room, and works out at the wished-for form. A resting pet can only be a parent in it.
+- Proved: that route can be played with the real moves, whatever is in the bowls. None of them is refused, no pet gets up or lies down, and the visitor is delighted within three nights. The shelf never counts a food that the player has never had.
 - Proved: a visitor is delighted just when a pet takes that form, and stays so until the gift is taken. Another wish never brings the same one straight back.
 - Proved: the search for wishes misses no route of that kind, and finds one of the shortest. After a move, the gate is only empty if no form has such a route, other than one that was just turned down.
 - Only tested: that a new game has a visitor.
 - The promise is about the moment of the wish. A player can wander out of reach, and the visitor then says so and offers another.
 
 **The visitor sees a short way just when there is one, and the hints lead along it.**
-- A way is up to three nights and births, in any order, from the pets that the player has now. Every pet changes each night, each birth needs room, and all the dinners together need no more food than the player owns, on the shelf or in bowls. A way uses no egg, goodbye, or food that has yet to grow, so a player who uses those may beat the visitor.
-- Proved: the search behind the advice finds such a way to the wished-for form whenever there is one, and what it finds is one of the shortest.
-- Only tested: that those ways are the ones that the real moves can play, and that the visitor says how many steps were found.
-- Only tested: that obeying the hints' words grants the wish in no more steps than were promised, whatever is in the bowls. They take back food that the way needs, get every parent's dinner right before they say to press Next day, and never return to dinners that were tried that evening.
-- Measured in Chromium: with three of every food and a wish that's out of reach, a click takes under 30 ms.
+- A way is up to three nights and births, in any order, from the pets that the player has now. Before a night, pets may lie down in free hammocks, which isn't a step, but none ever gets up. Every pet that's up changes each night, each birth needs room, and all the dinners together need no more food than the player owns, on the shelf or in bowls. A way uses no egg, goodbye, or food that has yet to grow, so a player who uses those may beat the visitor.
+- Proved: the search behind the advice finds such a way to the wished-for form whenever there is one, and what it finds is one of the shortest. Of those, it needs the fewest hammocks.
+- Only tested: that those ways are the ones that the real moves can play, and that the visitor says how many steps were found. If there's no way and a pet is resting, the visitor adds that getting one up might help.
+- Only tested: that obeying the hints' words grants the wish in no more steps than were promised, whatever is in the bowls. They say whom to rest, then take back food that the way needs, and get every parent's dinner right before they say to press Next day. They never get a pet up, or return to dinners that were tried that evening.
+- Measured in Chromium: with three of every food and a wish that's three steps away or out of reach, a click usually takes 10 to 25 ms. The slowest of about 500 took 54 ms.
 
 **A saved game is never lost, or replaced by an older one.** All of this is only tested.
 - After the browser is killed, the game comes back with every move that was made more than two seconds before. A script kills Chromium three seconds after the last move. The page may show an earlier game for a moment as it opens, and a move that's made in that moment gives way to the latest game.
@@ -69,8 +68,8 @@ The proofs are about the game's rules, and stop where a view begins. That a scre
 **Other things that it tells its players.**
 - Proved, by trying all 10,000 forms as the page is built: four of a kind becomes 0000, and everything else is 6174 within seven birthdays.
 - Proved: a move adds the pets' forms, and the birthdays that they've just had, to what has been discovered. It adds nothing else and loses nothing, though Undo and Start again do go back. A sticker is earned just when a form that fits it has been met.
-- Checked each time that a saved game is read: it has one to six pets, and each life follows from its meals. If not, it counts as unreadable. Its wish and its food are taken on trust, though the gate looks for a way afresh.
-- Only tested: which forms fit each sticker and how rare it is, for all 10,000 forms; how the map is laid out; that a stone which the keyboard reaches comes into view, at the same zoom; Undo, playing in two tabs, and fitting a phone.
+- Checked each time that a saved game is read: it has one to six pets, no more than two are resting, and each life follows from its meals and rests. If not, it counts as unreadable. Its wish and its food are taken on trust, though the gate looks for a way afresh.
+- Only tested: which forms fit each sticker and how rare it is, for all 10,000 forms; how the map is laid out; that a stone which the keyboard reaches comes into view, at the same zoom; that the whole map fits at 1280 by 800; Undo, playing in two tabs, and fitting a phone.
 
 ## Choices where the brief is silent
 
@@ -81,7 +80,11 @@ The proofs are about the game's rules, and stop where a view begins. That a scre
 - A new wish's route follows one pet, or one baby that's born first. The visitor's advice may know a shorter way.
 - A wish that's out of reach stays until the player turns it down, since a child may have a longer plan.
 - Nothing is rescued from an unreadable save. Changing a food's arithmetic would make every game unreadable that has a pet who ate it.
+- A hint only says to rest a pet on the evening that it has to lie down. The pet stays there after the wish is granted.
+- Rest can be pressed when both hammocks are taken, so that the player is told why not.
+- A page from before there were hammocks can't read a game in which a pet is resting or has rested. It warns the player, as for any unreadable save.
 - The map shows only birthdays. The other nights are in a pet's life story.
+- In a window under 700 pixels wide, the map opens at twice the size, on the chosen stone. Where the dinners are below the meadow, tapping a pet scrolls just far enough to show them and Rest.
 - An egg that's undone and hatched again may differ.
 - Tabs share one game, and one that was frozen catches up when it's looked at. If another tab changes the game after a move was chosen, as while a goodbye is being asked about, the move is refused. Undo doesn't go back past another tab's move, even one that was made while this tab was frozen.
 
