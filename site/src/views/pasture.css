@@ -53,7 +53,7 @@
   align-self: flex-end;
   gap: 0.3rem;
   min-height: 1.7rem;
-  margin: -1.5rem 0.7rem -0.2rem;
+  margin: -1rem 0.7rem -0.5rem;
   padding-inline: 0.6rem;
   border-radius: 0.8rem;
   background: #fffdf7d8;
