@@ -36,6 +36,9 @@ pub fn Meal.change(self, form: Form) -> Form {
 
 // The same for a night that may have no meal, which is a night's rest.
 pub fn after_night(form: Form, dinner: Meal?) -> Form {
+  claim dinner is not none or result == form
+  claim if dinner is some(meal) { does_as_labeled(meal.effect, form, result) }
+
   if dinner is some(meal) { meal.change(form) } else { form }
 }
 
