@@ -184,6 +184,7 @@ fn one_night_on(meadow: Meadow, leads: [Lead], steps: Size) -> List<Lead> {
       eaten = lead.route.meals.count(it => it == meal)
       if meal != :cake and eaten >= meadow.owned(meal) { continue }
       route = Route { ..lead.route, meals: lead.route.meals + [meal] }
+      prove leads_to(meadow, route, meal.change(lead.form)) and route.steps() == steps + 1
       longer.push(Lead { route, form: meal.change(lead.form) })
     }
   }
