@@ -4,7 +4,7 @@ A web page for children who like number patterns. Each pet is four digits, which
 
 - **Meadow.** Pick a pet, choose its dinner, and press Next day. Cake means a birthday, and seven other foods each do another sum for one night. Make babies, hatch eggs, and grant visitors' wishes to get more food. There are hints, and Undo.
 - **Hammocks.** Two pets at a time can rest, and keep their numbers until a mate is ready.
-- **Album.** Thirty stickers for rare forms. Ten are for four of a kind, which is the only way to escape 6174 on cake alone.
+- **Album.** Thirty stickers for rare forms. Ten are for four of a kind, which is the only way to escape 6174 on cake alone. Ask a visitor for one that's missing, and the hints lead to it.
 - **Map.** The 55 forms that a birthday can land on, and the paths between them that your pets have walked. Each pet has a life story too, with every sum.
 - **Guide.** Try any four digits. Each part has as many things to count as its digit.
 
@@ -14,6 +14,10 @@ The game is saved in the browser. It's written in Stet, whose pages are experime
     stet prove --thorough
     stet test --thorough --scripts     # the script in test/ needs Python and Chromium
     stet release                       # writes the site to site/dist
+
+## An open question
+
+What should Ask a visitor do for a sticker that has no short route, such as All sevens in a new game? The ticket has the visitor wish for it, but SPEC.md says that a visitor only requests a form after a short route has been found. That rule is kept: the child stays in the album, is told that the sticker is too far away just now, and keeps the present wish.
 
 ## The rules that it keeps
 
@@ -44,6 +48,12 @@ The proofs are about the game's rules, and stop where a view begins. That a scre
 - Proved: the search for wishes misses no route of that kind, and finds one of the shortest. After a move, the gate is only empty if no form has such a route, other than one that was just turned down.
 - Only tested: that a new game has a visitor.
 - The promise is about the moment of the wish. A player can wander out of reach, and the visitor then says so and offers another.
+
+**A wish from an album space earns that sticker, and asking changes nothing but the wish.**
+- Ask a visitor brings a wish for the nearest form that earns the sticker, counting steps as for any new wish. Of equally near ones, it's the smallest number. If that's already the wish, it stays.
+- Asking never changes a pet, a bowl, the food, the day, the album or the map.
+- Asking is refused while a gift is waiting, since the gift would be lost. It's also refused if no form that earns the sticker has a short route, unless the present wish earns it, which then stays.
+- The visitor's bubble names the missing stickers that a wish would earn, whether or not the child asked.
 
 **The visitor sees a short way just when there is one, and the hints lead along it.**
 - A way is up to three nights and births, in any order, from the pets that the player has now. Before a night, pets may lie down in free hammocks, which isn't a step, but none ever gets up. Every pet that's up changes each night, each birth needs room, and all the dinners together need no more food than the player owns, on the shelf or in bowls. A way uses no egg, goodbye, or food that has yet to grow, so a player who uses those may beat the visitor.
@@ -79,6 +89,8 @@ The proofs are about the game's rules, and stop where a view begins. That a scre
 - Cake never runs out. Each night the garden grows one of the scarcest food, unless there are three of each already. The first four visitors each bring a new food.
 - A new wish's route follows one pet, or one baby that's born first. The visitor's advice may know a shorter way.
 - A wish that's out of reach stays until the player turns it down, since a child may have a longer plan.
+- Ask a visitor can be pressed for a sticker that's too far away, or while a gift is waiting, so that the player is told why not. The album then stays open.
+- A wish from the album has its gift chosen afresh, as after Another wish. It may be one that was just turned down, and it brings a visitor to an empty gate.
 - Nothing is rescued from an unreadable save. Changing a food's arithmetic would make every game unreadable that has a pet who ate it.
 - A hint only says to rest a pet on the evening that it has to lie down. The pet stays there after the wish is granted.
 - Rest can be pressed when both hammocks are taken, so that the player is told why not.
