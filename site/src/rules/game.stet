@@ -7,7 +7,10 @@ import ./meadow { Meadow, Refusal, has_one_new_dinner }
 import ./meal { Meal, after_night }
 import ./pet { Origin, Parent, Pet, has_grown }
 import ./routes { Start, after_meals, begins_as }
-import ./visitor { Visitor, choose_wish, has_nothing_to_wish, is_fair }
+import ./stickers { Sticker }
+import ./visitor {
+  Visitor, choose_wish, has_nothing_to_wish, is_fair, is_nearest, is_too_far, nearest_wish,
+}
 
 part proofs/wishes
 
@@ -26,6 +29,7 @@ pub type Move =
   | say_goodbye(id: Int)
   | take_gift
   | ask_for_another
+  | ask_for_sticker(Sticker)
 
 // `harvest` is what the garden grew last night, and `helped` counts the gifts that were taken.
 pub type Game {
@@ -96,10 +100,11 @@ pub fn Game.play(edit self, move: Move, luck: Size) {
     @has_egg == (move == :next_day or (old @has_egg and move != :hatch_egg))
   }
 
-  // A visitor stays, with the same wish and gift, until the gift is taken or the wish is turned
-  // down. Whoever is there after that is new, so their route starts from the meadow as it is now.
+  // A visitor stays, with the same wish and gift, until the gift is taken, or the wish is turned
+  // down or gives way to one from the album. Whoever is there after that is new, so their route
+  // starts from the meadow as it is now.
   claim if succeeds {
-    if old @visitor is some(waiting) and not sends_away(move, waiting) {
+    if old @visitor is some(waiting) and not sends_away(move, waiting, @visitor) {
       @visitor == Visitor {
         ..waiting,
         is_delighted: waiting.is_delighted or @meadow.has_form(waiting.wish.form),
@@ -111,6 +116,23 @@ pub fn Game.play(edit self, move: Move, luck: Size) {
         and (move != :ask_for_another or newcomer.wish.form != old @visitor?.wish.form)
     }
   }
+
+  // Asking for a sticker leaves a wish that earns it. That's for the nearest form that does, or if
+  // they're all too far, it's the wish that was there already.
+  claim if succeeds and move is :ask_for_sticker(sticker) {
+    wish_earns(self, sticker)
+      and if is_too_far(@meadow, sticker) {
+        @visitor?.wish == old @visitor?.wish
+      } else {
+        @visitor is some(visitor) and is_nearest(@meadow, sticker, visitor.wish.form)
+      }
+  }
+
+  // Asking changes nothing but the visitor.
+  claim if move is :ask_for_sticker(_) { identical(self, Game { ..old self, visitor: @visitor }) }
+
+  // Whatever the move, a gift that has been earned is never lost.
+  claim if old @visitor?.is_delighted == true and move != :take_gift { @visitor == old @visitor }
 
   // Somebody comes whenever there's a fair wish to make.
   claim if succeeds and @visitor is none {
@@ -147,14 +169,17 @@ pub fn Game.play(edit self, move: Move, luck: Size) {
 
   claim @meadow.pets.count(pet => pet.is_resting()) <= 2
 
-  // Nothing that has been discovered is lost, and every pet's form is in the journal.
+  // Nothing that has been discovered is lost, and every pet's form is in the journal. Asking for a
+  // sticker leaves both the pets and the journal as they were.
   claim every form in old @journal.met { @journal.met.has(form) }
-  claim if succeeds {
+  claim if succeeds and move is not :ask_for_sticker(_) {
     every pet in @meadow.pets { @journal.met.has(pet.form) }
   }
 
   // The journal gains just what the pets have done, so the album and the map show nothing else.
-  claim if succeeds { has_noted(old @journal, @journal, @meadow.pets) }
+  claim if succeeds and move is not :ask_for_sticker(_) {
+    has_noted(old @journal, @journal, @meadow.pets)
+  }
 
   declined = if move == :ask_for_another { @visitor?.wish.form } else { none }
   match move {
@@ -167,9 +192,10 @@ pub fn Game.play(edit self, move: Move, luck: Size) {
     :say_goodbye(id) => @meadow.say_goodbye(id)
     :take_gift => @take_gift()
     :ask_for_another => if @visitor?.is_delighted == false { @visitor = none }
+    :ask_for_sticker(sticker) => @ask_for_sticker(sticker)
   }
 
-  @note_pets()
+  if move is not :ask_for_sticker(_) { @note_pets() }
   if edit @visitor is some(visitor) {
     if @meadow.has_form(visitor.wish.form) { visitor.is_delighted = true }
   } else {
@@ -209,6 +235,16 @@ fn Game.take_gift(edit self) {
   @visitor = none
 }
 
+fn Game.ask_for_sticker(edit self, sticker: Sticker) {
+  if @visitor?.is_delighted == true { fail Refusal.gift_waiting }
+  if nearest_wish(@meadow, sticker) is some(wish) {
+    if wish.form != @visitor?.wish.form { @visitor = Visitor { wish, gift: @next_gift() } }
+  } else {
+    // A wish that earns the sticker can stay, since the advice may still know a way to it.
+    if not (@visitor is some(visitor) and sticker.fits(visitor.wish.form)) { fail Refusal.too_far }
+  }
+}
+
 fn Game.note_pets(edit self) {
   claim has_noted(old @journal, @journal, @meadow.pets)
 
@@ -228,8 +264,11 @@ fn Game.welcome_visitor(edit self, declined: Form?, luck: Size) {
   }
 
   wish = choose_wish(@meadow, @journal, @helped, declined, luck) else return
-  new_food = Meal.all.first_where(meal => meal != :cake and not @meadow.shelf.has(meal))
-  @visitor = Visitor { wish, gift: new_food else @scarcest_food() }
+  @visitor = Visitor { wish, gift: @next_gift() }
+}
+
+fn Game.next_gift(self) -> Meal {
+  Meal.all.first_where(meal => meal != :cake and not @meadow.shelf.has(meal)) else @scarcest_food()
 }
 
 fn Game.scarcest_food(self) -> Meal {
@@ -255,8 +294,14 @@ spec fn is_allowed(game: Game, move: Move) -> Bool {
     :hatch_egg => game.has_egg and meadow.pets.size < 6
     :say_goodbye(id) => meadow.pet(id) is not none and meadow.pets.size > 1
     :take_gift => game.visitor?.is_delighted == true
+    :ask_for_sticker(sticker) => game.visitor?.is_delighted != true
+      and (not is_too_far(meadow, sticker) or wish_earns(game, sticker))
     :next_day | :ask_for_another => true
   }
+}
+
+spec fn wish_earns(game: Game, sticker: Sticker) -> Bool {
+  game.visitor is some(visitor) and sticker.fits(visitor.wish.form)
 }
 
 spec fn pets_follow(meadow: Meadow, pets: [Pet], move: Move, luck: Size) -> Bool {
@@ -279,7 +324,7 @@ spec fn pets_follow(meadow: Meadow, pets: [Pet], move: Move, luck: Size) -> Bool
       )
     :hatch_egg => has_one_more(before, pets, :hatched(Form.of(luck % 10_000)))
     :say_goodbye(id) => pets == before.filter(pet => pet.id != id)
-    :take_gift | :ask_for_another => pets == before
+    :take_gift | :ask_for_another | :ask_for_sticker(_) => pets == before
   }
 }
 
@@ -311,9 +356,11 @@ spec fn grown(harvest: Meal?, food: Meal) -> Int {
   if harvest == food { 1 } else { 0 }
 }
 
-// A gift that has been earned can't be lost by asking for another wish.
-spec fn sends_away(move: Move, visitor: Visitor) -> Bool {
-  move == if visitor.is_delighted { Move.take_gift } else { :ask_for_another }
+// A gift that has been earned can't be lost by asking for another wish. Asking for a sticker only
+// makes a new wish if that's for a different form.
+spec fn sends_away(move: Move, visitor: Visitor, next: Visitor?) -> Bool {
+  if visitor.is_delighted { return move == :take_gift }
+  move == :ask_for_another or (move is :ask_for_sticker(_) and next?.wish.form != visitor.wish.form)
 }
 
 // The gift is a food that the player has never had, for as long as there is one.

@@ -147,3 +147,67 @@ test "when both pets rest, every new wish starts with their baby, and they stay 
     game.play(:take_gift, round * 7919)
   }
 }
+
+fn ask(edit game: Game, sticker: Sticker) -> Text {
+  game.play(:ask_for_sticker(sticker), 0)
+  "{game.visitor?.wish.form else panic("nobody came")}"
+}
+
+test "asking for a sticker brings the nearest form that earns it, and of those the smallest" {
+  var game = Game()
+  expect ask(edit game, :downstairs) == "4321" and game.visitor?.gift == Meal.roll
+  expect ask(edit game, :all_even) == "2088"
+  expect ask(edit game, :magic) == "1089" and game.visitor?.wish.route.steps() == 3
+  expect ask(edit game, :square) == "6084" and game.visitor?.wish.route.steps() == 2
+  game.play(:rest(0), 0)
+  expect ask(edit game, :all_even) == "8262"
+}
+
+test "asking for any sticker changes only the visitor, or is refused and changes nothing" {
+  sticker = Sticker.all[each(0..30)]
+  var game = Game()
+  for move in [Move.serve(0, :cherry), :rest(2)] { game.play(move, 0) }
+  before = copy game
+  game.play(:ask_for_sticker(sticker), 0) catch refusal {
+    expect refusal == Refusal.too_far and game == before
+    expect not short_routes(game.meadow).any((form, _) => sticker.fits(form))
+    return
+  }
+
+  expect game == Game { ..before, visitor: game.visitor }
+  grant_wish(edit game, copy game.visitor else panic("nobody came"), 0)
+  expect game.journal.stickers().has(sticker)
+}
+
+test "a sticker with no short route is refused, even if the advice would know a way" {
+  var game = Game()
+  expect game.play(:ask_for_sticker(each(Sticker.sevens, :eights)), 0) fails Refusal.too_far
+  expect game == Game()
+}
+
+test "a wish that earns the sticker stays if it's the nearest, or if they're all too far" {
+  var game = Game()
+  if each(false, true) {
+    game.play(:next_day, 0)
+    expect nearest_wish(game.meadow, :upstairs) is none
+  }
+
+  before = copy game
+  expect ask(edit game, :upstairs) == "1234" and game == before
+}
+
+test "asking can't lose a gift that has been earned" {
+  var game = Game()
+  grant_first_wish(edit game)
+  expect game.play(:ask_for_sticker(:triangle), 0) fails Refusal.gift_waiting
+  game.play(:take_gift, 0)
+  expect ask(edit game, :triangle) == "1275" and game.visitor?.gift == Meal.cookie
+}
+
+test "asking brings a visitor to an empty gate, even for the wish that was just turned down" {
+  // A melon makes 4716, and cake then leads straight back to 6174.
+  var game = json.decode<Game>(stuck.replace(`"berry",0`, `"melon",1`))
+  for _ in 0..2 { game.play(:ask_for_another, 0) }
+  expect game.visitor is none
+  expect ask(edit game, :disguise) == "4716"
+}

@@ -24,6 +24,8 @@ pub table Refusal | message: Str {
   last_pet        | "Your last pet wants to stay with you."
   no_egg          | "Today's egg has hatched. There will be another tomorrow."
   no_gift         | "There's no gift to take just now."
+  gift_waiting    | "Your visitor has a gift for you in the meadow. Take it, and then ask again."
+  too_far         | "That sticker is too far away just now. Ask again when you have new pets or food."
   out_of_date     | "The game has changed in another tab. Take a look, and try again."
 }
 

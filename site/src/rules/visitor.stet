@@ -16,14 +16,39 @@ pub Visitor is Json
 // A fair wish is for a form that no pet has yet, and has a short route. The steps are counted
 // afresh here, so that a slip in the search's own count or limit can't make a long route fair.
 pub spec fn is_fair(meadow: Meadow, wish: Wish) -> Bool {
-  births = if wish.route.start is :baby(..) { 1 } else { 0 }
   leads_to(meadow, wish.route, wish.form)
-    and 1 <= births + wish.route.meals.size <= 3
+    and 1 <= steps_to(wish) <= 3
     and every pet in meadow.pets { pet.form != wish.form }
+}
+
+spec fn steps_to(wish: Wish) -> Int {
+  wish.route.meals.size + if wish.route.start is :baby(..) { 1 } else { 0 }
 }
 
 pub spec fn has_nothing_to_wish(meadow: Meadow, declined: Form?) -> Bool {
   every wish: Wish { not is_fair(meadow, wish) or wish.form == declined }
+}
+
+// No form that earns this sticker can be fairly wished for.
+pub spec fn is_too_far(meadow: Meadow, sticker: Sticker) -> Bool {
+  every wish: Wish { not is_fair(meadow, wish) or not sticker.fits(wish.form) }
+}
+
+// Of the fair wishes that earn this sticker, one with the fewest steps is for this form, and none
+// that's as near is for a smaller number.
+pub spec fn is_nearest(meadow: Meadow, sticker: Sticker, form: Form) -> Bool {
+  any wish: Wish {
+    wish.form == form and is_fair(meadow, wish) and comes_first(meadow, sticker, wish)
+  }
+}
+
+spec fn comes_first(meadow: Meadow, sticker: Sticker, wish: Wish) -> Bool {
+  sticker.fits(wish.form) and every other: Wish {
+    if is_fair(meadow, other) and sticker.fits(other.form) {
+      steps_to(wish) < steps_to(other)
+        or (steps_to(wish) == steps_to(other) and wish.form.number() <= other.form.number())
+    }
+  }
 }
 
 // Picks a wish from the forms that have a short route, or none if there aren't any. `helped` is how
@@ -45,18 +70,28 @@ pub fn choose_wish(
   finalists[luck % finalists.size]
 }
 
+// The wish for the nearest form that earns a sticker, or none if no such form has a short route.
+pub fn nearest_wish(meadow: Meadow, sticker: Sticker) -> Wish? {
+  claim if result is some(wish) { is_fair(meadow, wish) and comes_first(meadow, sticker, wish) }
+  claim (result is none) == is_too_far(meadow, sticker)
+
+  earners = fair_wishes(meadow).filter(wish => sticker.fits(wish.form))
+  earners.min_by(wish => (wish.route.steps(), wish.form.number()))
+}
+
 fn fair_wishes(meadow: Meadow) -> List<Wish> {
   claim every wish in result { is_fair(meadow, wish) }
   claim every wish: Wish {
-    not is_fair(meadow, wish) or result.any(found => found.form == wish.form)
+    not is_fair(meadow, wish)
+      or result.any(found => found.form == wish.form and steps_to(found) <= steps_to(wish))
   }
 
   routes = short_routes(meadow)
   prove every wish: Wish { not is_fair(meadow, wish) or routes.has(wish.form) }
   var wishes = List<Wish>()
   for form, route in routes {
-    invariant every done, _ in routes {
-      _rest.has(done) or meadow.has_form(done) or wishes.any(found => found.form == done)
+    invariant every done, found in routes {
+      _rest.has(done) or meadow.has_form(done) or wishes.has(Wish { form: done, route: found })
     }
 
     if not meadow.has_form(form) { wishes.push(Wish { form, route }) }
