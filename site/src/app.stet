@@ -8,6 +8,7 @@ import ./rules/form { contented }
 import ./state
 import ./views/album { Album }
 import ./views/care { Care }
+import ./views/gate { show_gate }
 import ./views/guide { Guide }
 import ./views/help { Help }
 import ./views/map { PathMap }
@@ -29,6 +30,11 @@ claim before toasts.show(_, kind, duration) { kind is :info | :success and durat
 
 var screen = Screen.meadow
 var is_helping = false
+
+fn show_wish() {
+  @screen = :meadow
+  show_gate()
+}
 
 view Page() {
   <div class="app">
@@ -56,7 +62,7 @@ view Page() {
       <tabs.Panel id="screens">
         match @screen {
           :meadow => <div class="meadow"><Pasture/><Care pet={state.chosen_pet}/></div>
-          :album => <Album/>
+          :album => <Album on.wish={show_wish()}/>
           :map => <PathMap/>
           :guide => <Guide/>
         }

@@ -1,7 +1,7 @@
 import json
 import test_tabs { BrowserTab, TabStorageArea, css, open_blank_tab, open_tab, wait }
 import ./rules/form { Digit }
-import ./views/helpers { open_saved }
+import ./views/helpers { ask_for, open_saved }
 
 with test_tabs
 
@@ -67,6 +67,14 @@ test "a tab that was left behind doesn't make a different baby from the one on t
   tab = tab_left_behind()
   for step in ["Make a baby", "Parent Bean", "Baby 2062"] { tab.click(step) }
   expect tab.texts(css(".pet .tiles")) == ["6174", "8082", "6174"]
+}
+
+test "a tab that was left behind doesn't ask for a sticker, and stays in the album" {
+  tab = tab_left_behind()
+  latest = tab.stored(:unsent, "menagerie")
+  ask_for(tab, "Contented")
+  expect tab.is_visible("The game has changed in another tab. Take a look, and try again.")
+  expect tab.stored(:unsent, "menagerie") == latest and tab.count(css(".album")) == 1
 }
 
 test "a goodbye doesn't take a new pet that was given the same name while the question was open" {
@@ -323,6 +331,7 @@ test "each kind of move is saved where a crash can't take it, and undo takes bac
     ["Rest"],
     ["Get up"],
     ["Another wish"],
+    ["Album", "Ask a visitor for Taxicab"],
     ["Hatch an egg"],
     ["Pip, 1234", "Make a baby", "Parent Momo", "Baby 1275"],
     ["Say goodbye", "Wave goodbye"],

@@ -41,9 +41,9 @@ ul {
 }
 
 li {
-  display: grid;
-  align-content: start;
-  justify-items: center;
+  display: flex;
+  flex-direction: column;
+  align-items: center;
   gap: 0.1rem;
   margin: 0;
   text-align: center;
@@ -82,7 +82,10 @@ li:nth-child(even) .sticker { rotate: 4deg; }
 
 h3 { font-size: 1rem; }
 li p { font-size: 0.82rem; line-height: 1.3; }
-small { font-size: 0.75rem; }
+small { margin-bottom: 0.2rem; font-size: 0.75rem; }
+
+/* The buttons in a row line up, however long the clues are. */
+li .toy { margin-top: auto; }
 
 @media (max-width: 860px) {
   ul { grid-template-columns: repeat(auto-fill, minmax(8.8rem, 1fr)); }

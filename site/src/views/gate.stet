@@ -13,7 +13,7 @@ import ./tiles { Tiles }
 pub view Gate() {
   live guest = Guest.all[state.game.helped % Guest.all.size]
 
-  <aside class="gate" aria-label="Visitor" tabindex="-1">
+  <aside id="gate" class="gate" aria-label="Visitor" tabindex="-1">
     if state.game.visitor is some(visitor) {
       <Portrait guest={@guest} is_cheering={visitor.is_delighted} class="portrait" key={@guest}/>
       <div class="bubble" class.delighted={visitor.is_delighted} key={visitor.wish.form}>
@@ -30,6 +30,12 @@ pub view Gate() {
       </p>
     }
   </aside>
+}
+
+// The keyboard and a screen reader go on from the visitor, however far the page had been scrolled.
+pub fn show_gate() {
+  Window.focus("gate")
+  Window.scroll_to("gate")
 }
 
 view Thanks(guest: Guest, visitor: Visitor) {

@@ -3,7 +3,7 @@ import test_tabs { BrowserTab, css, open_tab }
 import ../rules/form { Number }
 import ../rules/meadow { Meadow, meadow_with }
 import ../rules/meal { Meal }
-import ./helpers { drawn_in, open_saved, open_with_pets }
+import ./helpers { ask_for, drawn_in, open_saved, open_with_pets }
 
 with test_tabs
 
@@ -291,4 +291,29 @@ test "a visitor comes to an empty gate, and each new wish is drawn from its own 
     turned_down = wish
     tab.click("Another wish")
   }
+}
+
+test "a child asks for Downstairs, and the hints earn it in two steps" {
+  tab = open_tab("/")
+  ask_for(tab, "Downstairs")
+  expect tab.texts(css(".gate h2")) == ["Ada would love to meet 4321"]
+  expect tab.attribute(css(".gift"), "aria-label") == "Gift: 3 Roly-polies"
+  for _ in 0..2 { _ = take_step(tab) }
+  expect tab.texts(css(".gate h2")) == ["You made 4321!"]
+  tab.click("Album")
+  expect tab.texts(css("#sticker-downstairs.earned .tiles")) == ["4321"]
+  expect tab.count(css("#sticker-downstairs button")) == 0
+}
+
+test "a later visitor can be asked too, and the hint waits for Hint" {
+  tab = open_tab("/")
+  for step in ["Plus-one berry", "Next day", "Take 3 Roly-polies"] { tab.click(step) }
+  expect tab.texts(css(".pet .tiles")) == ["1234", "5175", "8262"]
+  ask_for(tab, "Triangle")
+  expect tab.texts(css(".gate h2")) == ["Srinivasa would love to meet 1275"]
+  tab.click("Hint")
+  ask_for(tab, "Taxicab")
+  expect tab.texts(css(".gate h2")) == ["Srinivasa would love to meet 1729"]
+  _ = grant_in(tab, 3)
+  expect tab.has_text(css(".toasts"), "Taxicab")
 }

@@ -46,6 +46,10 @@ pub fn open_with_pets(forms: [Text], also_met: [Text] = []) -> BrowserTab {
   tab
 }
 
+pub fn ask_for(tab: BrowserTab, sticker: Str) {
+  for step in ["Album", "Ask a visitor for {sticker}"] { tab.click(step) }
+}
+
 // Older versions of the page saved the game in `:local`.
 pub fn open_saved(saved: Str, area: TabStorageArea = :unsent) -> BrowserTab {
   tab = open_tab("/")
