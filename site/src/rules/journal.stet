@@ -2,7 +2,7 @@
 import json { Json }
 import ./form { Form }
 import ./pet { Day, Pet }
-import ./stickers { Sticker }
+import ./stickers { Sticker, stickers_for }
 
 // `met` has each form that a pet has had, and `birthdays` each one that a pet has had a birthday
 // in. Both are in the order of discovery.
@@ -48,4 +48,13 @@ pub fn Journal.stickers(self) -> List<Sticker> {
   }
 
   Sticker.all.filter(sticker => @earner(sticker) is not none)
+}
+
+// The stickers that are still missing, and that meeting this form would earn.
+pub fn Journal.would_earn(self, form: Form) -> List<Sticker> {
+  claim every sticker: Sticker {
+    result.has(sticker) == (sticker.fits(form) and every known in @met { not sticker.fits(known) })
+  }
+
+  stickers_for(form).filter(sticker => @earner(sticker) is none)
 }

@@ -54,6 +54,8 @@
 .words { display: grid; flex: 1; gap: 0.35rem; min-width: 0; }
 h2 { font-size: 1.1rem; }
 .words p { font-size: 0.92rem; line-height: 1.3; }
+.earns { color: #5a35c8; }
+.earns :global(svg) { display: inline; margin-right: 0.3em; vertical-align: -0.2em; }
 
 .buttons {
   display: flex;

@@ -61,9 +61,17 @@ view Request(guest: Guest, visitor: Visitor) {
   // The player may have wandered since the wish was made, so this looks from where they are now.
   live way = shortest_way(state.meadow, visitor.wish.form)
   live shows_hint = state.game.helped == 0 or @hinted_at == @moment
+  live earns = state.journal.would_earn(visitor.wish.form).map(sticker => Text(sticker.title))
 
   <div class="words">
     <h2>"{guest.title} would love to meet " <Tiles form={visitor.wish.form}/></h2>
+    if not @earns.is_empty() {
+      <p class="earns">
+        <Icon name={icons.sticker}/>
+        if @earns.size == 1 { "Earns a sticker: " } else { "Earns {@earns.size} stickers: " }
+        <strong>{@earns.join(", ")}</strong>
+      </p>
+    }
     <p class="advice" aria-live="polite">
       match @way {
         none => {

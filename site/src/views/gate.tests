@@ -297,6 +297,7 @@ test "a child asks for Downstairs, and the hints earn it in two steps" {
   tab = open_tab("/")
   ask_for(tab, "Downstairs")
   expect tab.texts(css(".gate h2")) == ["Ada would love to meet 4321"]
+  expect tab.texts(css(".earns")) == ["Earns a sticker: Downstairs"]
   expect tab.attribute(css(".gift"), "aria-label") == "Gift: 3 Roly-polies"
   for _ in 0..2 { _ = take_step(tab) }
   expect tab.texts(css(".gate h2")) == ["You made 4321!"]
@@ -316,4 +317,28 @@ test "a later visitor can be asked too, and the hint waits for Hint" {
   expect tab.texts(css(".gate h2")) == ["Srinivasa would love to meet 1729"]
   _ = grant_in(tab, 3)
   expect tab.has_text(css(".toasts"), "Taxicab")
+}
+
+test "the bubble names every missing sticker that the wish would earn, asked for or not" {
+  tab = open_tab("/")
+  expect tab.texts(css(".bubble .earns")) == ["Earns a sticker: Upstairs"]
+  ask_for(tab, "Magic trick")
+  expect tab.texts(css(".gate .tiles")) == ["1089"]
+  expect tab.texts(css(".earns")) == ["Earns 2 stickers: Square, Magic trick"]
+  ask_for(tab, "Square")
+  expect tab.texts(css(".gate .tiles")) == ["6084"]
+  expect tab.texts(css(".earns")) == ["Earns 2 stickers: Even Stevens, Square"]
+
+  // Pip becomes 2088, which earns Even Stevens first.
+  tab.click("Next day")
+  expect tab.texts(css(".earns")) == ["Earns a sticker: Square"]
+}
+
+test "the bubble names no sticker if the wish earns none, or none that's missing" {
+  expect open_with_wish(first_meadow(), "0738").count(css(".earns")) == 0
+  tab = open_with_wish(first_meadow(), "2466")
+  expect tab.count(css(".earns")) == 1
+  tab.click("Next day")
+  expect tab.texts(css(".gate h2")) == ["Srinivasa would love to meet 2466"]
+  expect tab.count(css(".earns")) == 0
 }
