@@ -57,6 +57,10 @@ pub view Help(on.close) {
         view picture() { <Creature form={Form.of(8888)}/> }
         "Rare numbers earn stickers, and each birthday adds a path to your map. It's all saved in this browser."
       </Tip>
+      <Tip title="Ask for a sticker">
+        view picture() { <Creature form={Form.of(4321)}/> }
+        "Press Ask a visitor under an empty space in the album. If that sticker is near enough, the visitor wishes for it, and the hints show the way."
+      </Tip>
     </ul>
     <footer>
       <button class="toy slim" on.click={await start_again()}>"Start again"</button>

@@ -47,3 +47,9 @@ test "How to play explains hammocks, with an example that works" {
 
   expect tab.texts(css(".pet .tiles")) == ["7712", "3577", "7777"]
 }
+
+test "How to play mentions the album's buttons" {
+  tab = open_tab("/")
+  tab.click("How to play")
+  expect tab.has_text(css("dialog"), "Press Ask a visitor under an empty space in the album.")
+}
