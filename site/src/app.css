@@ -60,6 +60,12 @@ main :global([role="tabpanel"]) { margin: 0; padding: 0; }
   .meadow { grid-template-columns: minmax(0, 1fr) 24rem; }
 }
 
+/* The title, the tabs and the "?" still share one row here. */
+@media (860px < width <= 1024px) {
+  h1 { font-size: 1.15rem; }
+  header :global([role="tab"]) { padding: 0 0.6rem; }
+}
+
 @media (max-width: 860px) {
   .app { padding-inline: 0.5rem; }
   .meadow { grid-template-columns: minmax(0, 1fr); gap: 0.6rem; min-height: 0; padding-bottom: 4rem; }

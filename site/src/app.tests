@@ -55,6 +55,36 @@ test "no digit of any food's working is covered or cut off, however wide the win
   expect not tab.overflows_horizontally(css("dialog, .cards button"))
 }
 
+test "a small window with six pets keeps its top row, its sun and its buttons tidy" {
+  set_time_limit(120s)
+  tab = open_tab("/")
+  for step in [
+    "Hatch an egg", "Pip, 1233", "Make a baby", "Parent Momo", "Baby 1257", "Pip, 1233",
+    "Make a baby", "Parent Bean", "Baby 0238",
+  ] {
+    tab.click(step)
+  }
+
+  if each(false, true) { tab.click("Next day") }
+  for width in [860, 861, 870, 940, 1024, 1025, 1100] {
+    tab.resize(width, 700)
+    wait(1s)
+    (title, help) = (tab.bounding_box(css("h1")), tab.bounding_box("How to play"))
+    expect help.y < title.y + title.height
+    bubble = tab.bounding_box(css(".bubble"))
+    expect not bubble.overlaps(tab.bounding_box(css(".sun"))) and bubble.width > 2.0 * bubble.height
+    buttons = tab.bounding_boxes(css(".pasture footer button"))
+    expect buttons.size == 4 and buttons.all(button => button.y == buttons[0].y)
+    expect not tab.overflows_horizontally(css("html, .pasture footer"))
+
+    // At 860 the dinners are below the meadow, and the pets scroll behind a bar of buttons.
+    if width > 860 {
+      toolbar = tab.bounding_box(css(".pasture footer"))
+      expect tab.bounding_boxes(css(".pet")).count(pet => pet.y + pet.height <= toolbar.y) == 6
+    }
+  }
+}
+
 test "no run of clicks breaks the page" {
   set_time_limit(120s)
   open_tab("/").run_random_steps(80)

@@ -87,7 +87,8 @@ h2 { font-size: 1.1rem; }
   .wanted { width: 5.4rem; }
 }
 
-@media (max-width: 600px) {
+/* The meadow is this narrow on a phone, and beside the dinners in a small window. */
+@media (max-width: 600px), (860px < width <= 1100px) {
   .gate { gap: 0.6rem; }
   .portrait { width: 3rem; }
   .bubble { display: flow-root; min-height: 0; padding: 0.5rem 0.6rem; }

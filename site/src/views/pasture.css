@@ -232,16 +232,32 @@ footer {
   }
 }
 
-@media (max-width: 600px) {
+/* The meadow is this narrow on a phone, and beside the dinners in a small window. */
+@media (max-width: 600px), (860px < width <= 1100px) {
   .sky { min-height: 0; padding: 0.5rem 0.5rem 1rem; }
   .sun { position: absolute; top: 0.4rem; left: 0.4rem; width: 3rem; box-shadow: none; font-size: 0.65rem; }
   .sun b { font-size: 1rem; }
   .free-hammocks { margin: -0.6rem 0.5rem -0.4rem; }
   .welcome { font-size: 0.85rem; }
-  .tag { flex-direction: column; padding-inline: 0.4rem; font-size: 0.95rem; line-height: 1.25; }
-  .last-night { gap: 0.3rem; font-size: 0.74rem; }
-  .last-night span { max-width: 7rem; padding: 0; }
+  .last-night { font-size: 0.74rem; }
+  .last-night span { padding: 0; }
   footer .toy { flex: auto; padding-inline: 0.3rem; font-size: 0.78rem; line-height: 1.1; white-space: normal; }
   footer .toy :global(svg) { display: none; }
   footer .next-day { margin: 0; font-size: 1rem; }
+}
+
+/* Six pets fit above the buttons in a window that's 700 high, unless the visitor has a lot to say. */
+@media (860px < width <= 1100px) {
+  .welcome { margin-top: 0.6rem; padding-block: 0.2rem; }
+  .pets { --picture: clamp(5rem, 50dvh - 16.5rem, 9rem); padding: 0.4rem 0.3rem 0; }
+  .few { --picture: 13vw; }
+  .tag { column-gap: 0.25rem; padding-inline: 0.25rem; font-size: 0.85rem; }
+  .last-night { font-size: min(1.27vw, 0.85rem); }
+  footer { flex-wrap: nowrap; padding-block: 0.4rem 0.7rem; background: var(--grass); }
+}
+
+@media (max-width: 600px) {
+  .tag { flex-direction: column; padding-inline: 0.4rem; font-size: 0.95rem; line-height: 1.25; }
+  .last-night { gap: 0.3rem; }
+  .last-night span { max-width: 7rem; }
 }
