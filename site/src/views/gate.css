@@ -8,7 +8,7 @@
   min-width: 0;
   max-width: 44rem;
   outline: none;
-  scroll-margin-top: 8rem; /* Scrolling to the gate shows the tabs above it too. */
+  scroll-margin-top: 10rem; /* Scrolling to the gate shows the tabs above it too. */
 }
 
 .portrait {

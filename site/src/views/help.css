@@ -16,6 +16,7 @@ li {
   background: var(--sand);
 }
 
+li:last-child { grid-column: 1 / -1; }
 .picture { flex: none; }
 .picture :global(svg) { display: block; width: 4.6rem; height: 4.6rem; }
 h3 { font-size: 1.05rem; }
