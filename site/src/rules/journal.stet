@@ -2,7 +2,7 @@
 import json { Json }
 import ./form { Form }
 import ./pet { Day, Pet }
-import ./stickers { Sticker, stickers_for }
+import ./stickers { Sticker }
 
 // `met` has each form that a pet has had, and `birthdays` each one that a pet has had a birthday
 // in. Both are in the order of discovery.
@@ -56,5 +56,5 @@ pub fn Journal.would_earn(self, form: Form) -> List<Sticker> {
     result.has(sticker) == (sticker.fits(form) and every known in @met { not sticker.fits(known) })
   }
 
-  stickers_for(form).filter(sticker => @earner(sticker) is none)
+  Sticker.all.filter(sticker => sticker.fits(form) and @earner(sticker) is none)
 }
