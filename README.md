@@ -17,7 +17,7 @@ The game is saved in the browser. It's written in Stet, whose pages are experime
 
 ## An open question
 
-What should Ask a visitor do for a sticker that has no short route, such as All sevens in a new game? The ticket has the visitor wish for it, but SPEC.md says that a visitor only requests a form after a short route has been found. That rule is kept: the child stays in the album, is told that the sticker is too far away just now, and keeps the present wish.
+What should Ask a visitor do for a sticker that has no short route, such as All sevens in a new game? The ticket has the visitor wish for it, but SPEC.md says that a visitor only requests a form after a short route has been found. That rule is kept: the child stays in the album, is told that the sticker is too far away just now, and keeps the present wish. A route is counted as for any new wish, so All eights is too far in a new game as well, though the visitor's advice would know a way of three steps.
 
 ## The rules that it keeps
 
@@ -42,7 +42,7 @@ The proofs are about the game's rules, and stop where a view begins. That a scre
 - Only tested: the hammocks' pictures and count, the words for a rest, and that a third pet's refusal is shown; that both moves are saved, undone and shared between tabs like any other; and that older saves open whole, with both hammocks free.
 
 **A visitor requests a form only after a short route to it has been found.**
-- Proved: a visitor keeps the same wish and gift until the gift is taken or the wish is turned down. Every new wish, including the one after Take gift or Another wish, is for a form that no pet has, and comes with a route of one to three steps. A step is a night or a birth, and only the first can be a birth. The route starts from the pets that the player has then, needs no more food than they own, only has a baby if there's room, and works out at the wished-for form. A resting pet can only be a parent in it.
+- Proved: a visitor keeps the same wish and gift until the gift is taken, or the wish is turned down or gives way to one from the album. Every new wish, including the one after Take gift, Another wish or Ask a visitor, is for a form that no pet has, and comes with a route of one to three steps. A step is a night or a birth, and only the first can be a birth. The route starts from the pets that the player has then, needs no more food than they own, only has a baby if there's room, and works out at the wished-for form. A resting pet can only be a parent in it.
 - Proved: that route can be played with the real moves, whatever is in the bowls. None of them is refused, no pet gets up or lies down, and the visitor is delighted within three nights. The shelf never counts a food that the player has never had.
 - Proved: a visitor is delighted just when a pet takes that form, and stays so until the gift is taken. Another wish never brings the same one straight back.
 - Proved: the search for wishes misses no route of that kind, and finds one of the shortest. After a move, the gate is only empty if no form has such a route, other than one that was just turned down.
@@ -50,10 +50,12 @@ The proofs are about the game's rules, and stop where a view begins. That a scre
 - The promise is about the moment of the wish. A player can wander out of reach, and the visitor then says so and offers another.
 
 **A wish from an album space earns that sticker, and asking changes nothing but the wish.**
-- Ask a visitor brings a wish for the nearest form that earns the sticker, counting steps as for any new wish. Of equally near ones, it's the smallest number. If that's already the wish, it stays.
-- Asking never changes a pet, a bowl, the food, the day, the album or the map.
-- Asking is refused while a gift is waiting, since the gift would be lost. It's also refused if no form that earns the sticker has a short route, unless the present wish earns it, which then stays.
-- The visitor's bubble names the missing stickers that a wish would earn, whether or not the child asked.
+- Proved: after asking, unless that's refused, the wish is for a form that earns the sticker. It's the nearest one that has a short route, counting steps as for any new wish, and of equally near ones it's the smallest number. If that's already the wish, it stays, with its gift. Otherwise it's a new wish, with all that's proved of those above.
+- Proved: asking never changes a pet, a bowl, the food, the day, the album or the map.
+- Proved: asking is refused in just two cases. One is while a gift is waiting, and no move but Take gift ever removes such a gift. The other is when no form that earns the sticker has a short route, unless the present wish earns it, which then stays.
+- Proved: the stickers that are worked out for the bubble are just those that the form fits and that are still missing.
+- Only tested: that the bubble shows them, whether or not the child asked; that just the empty spaces have a button, which asks for its own sticker and names it for a screen reader; that the meadow then shows, with the keyboard at the visitor; the words of a refusal; and Undo, saving and two tabs. Which forms fit each sticker is only tested too, for all 10,000.
+- Measured in Chromium: with five or six pets and three of every food, the slowest of 57 asks took 46 ms, including the meadow and its advice.
 
 **The visitor sees a short way just when there is one, and the hints lead along it.**
 - A way is up to three nights and births, in any order, from the pets that the player has now. Before a night, pets may lie down in free hammocks, which isn't a step, but none ever gets up. Every pet that's up changes each night, each birth needs room, and all the dinners together need no more food than the player owns, on the shelf or in bowls. A way uses no egg, goodbye, or food that has yet to grow, so a player who uses those may beat the visitor.
@@ -77,9 +79,9 @@ The proofs are about the game's rules, and stop where a view begins. That a scre
 
 **Other things that it tells its players.**
 - Proved, by trying all 10,000 forms as the page is built: four of a kind becomes 0000, and everything else is 6174 within seven birthdays.
-- Proved: a move adds the pets' forms, and the birthdays that they've just had, to what has been discovered. It adds nothing else and loses nothing, though Undo and Start again do go back. A sticker is earned just when a form that fits it has been met.
+- Proved: every move but asking for a sticker adds the pets' forms, and the birthdays that they've just had, to what has been discovered. It adds nothing else and loses nothing, though Undo and Start again do go back. A sticker is earned just when a form that fits it has been met.
 - Checked each time that a saved game is read: it has one to six pets, no more than two are resting, and each life follows from its meals and rests. If not, it counts as unreadable. Its wish and its food are taken on trust, though the gate looks for a way afresh.
-- Only tested: which forms fit each sticker and how rare it is, for all 10,000 forms; how the map is laid out; that a stone which the keyboard reaches comes into view, at the same zoom; that the whole map fits at 1280 by 800; Undo, playing in two tabs, and fitting a phone.
+- Only tested: which forms fit each sticker and how rare it is, for all 10,000 forms; how the map is laid out; that a stone which the keyboard reaches comes into view, at the same zoom; that the whole map fits at 1280 by 800; that six pets leave the top row, the sun and the meadow's buttons tidy in windows from 860 to 1100 wide; Undo, playing in two tabs, and fitting a phone.
 
 ## Choices where the brief is silent
 
@@ -97,6 +99,7 @@ The proofs are about the game's rules, and stop where a view begins. That a scre
 - A page from before there were hammocks can't read a game in which a pet is resting or has rested. It warns the player, as for any unreadable save.
 - The map shows only birthdays. The other nights are in a pet's life story.
 - In a window under 700 pixels wide, the map opens at twice the size, on the chosen stone. Where the dinners are below the meadow, tapping a pet scrolls just far enough to show them and Rest.
+- In a window from 861 to 1100 pixels wide, the dinners stay beside the meadow, which has the phone's smaller bubble, sun and buttons.
 - An egg that's undone and hatched again may differ.
 - Tabs share one game, and one that was frozen catches up when it's looked at. If another tab changes the game after a move was chosen, as while a goodbye is being asked about, the move is refused. Undo doesn't go back past another tab's move, even one that was made while this tab was frozen.
 
