@@ -118,6 +118,29 @@ test "a child is told when a sticker is too far away, and stays in the album" {
   expect wish_in(tab) == "1234" and tab.is_disabled("Undo")
 }
 
+test "while a pet is resting, that refusal says that getting one up might help" {
+  tab = open_tab("/")
+  tab.click("Rest")
+  for sticker in ["Magic trick", "All sevens"] {
+    ask_for(tab, sticker)
+    expect tab.texts(css(".toast")).size == 1
+    expect tab.is_visible(
+      "That sticker is too far away just now. Getting a pet up might help, or ask again when you have new pets or food."
+    )
+    wait(1m)
+  }
+
+  tab.click("Meadow")
+  expect wish_in(tab) == "1234" and tab.texts(css(".pet:has(.hammock) strong")) == ["Pip"]
+  tab.click("Get up")
+  ask_for(tab, "All sevens")
+  expect tab.is_visible(
+    "That sticker is too far away just now. Ask again when you have new pets or food."
+  )
+  ask_for(tab, "Magic trick")
+  expect wish_in(tab) == "1089"
+}
+
 test "a child is told to take a waiting gift before asking" {
   tab = open_tab("/")
   for step in ["Plus-one berry", "Next day"] { tab.click(step) }
