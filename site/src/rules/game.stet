@@ -128,6 +128,9 @@ pub fn Game.play(edit self, move: Move, luck: Size) {
       }
   }
 
+  // The player is only told to wait for new pets or food if there's nobody to get up.
+  claim if fails Refusal.too_far { every pet in @meadow.pets { not pet.is_resting() } }
+
   // Asking changes nothing but the visitor.
   claim if move is :ask_for_sticker(_) { identical(self, Game { ..old self, visitor: @visitor }) }
 
