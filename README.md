@@ -58,6 +58,7 @@ A *form* is a pet's four digits. A *move* is one thing that the player does in t
 - Proved: unless asking is refused, the wish is then for a form that earns the sticker. It's the one with the shortest route, and of equally near ones, the smallest number. If that's already the wish, it stays, with its gift. Otherwise it's a new wish like any other.
 - Proved: asking never changes a pet, a bowl, the food, the day, the album or the map.
 - Proved: asking is refused just when a gift is waiting, or when no form that earns the sticker has a short route. In the second case, a present wish that earns the sticker simply stays.
+- Proved: a refusal for being too far away suggests getting a pet up just when one is resting. It doesn't work out whether that would help.
 - Proved: whatever the move, a gift that's waiting stays until it's taken.
 - Proved: the list of stickers for the visitor's bubble has just the missing ones that the wish would earn.
 - Only tested: that the bubble shows that list, whether or not the child asked; that just the empty spaces have a button, which asks for its own sticker and names it for a screen reader; that the meadow then shows, with the keyboard at the visitor; and the words of a refusal.

@@ -128,8 +128,12 @@ pub fn Game.play(edit self, move: Move, luck: Size) {
       }
   }
 
-  // The player is only told to wait for new pets or food if there's nobody to get up.
+  // When a sticker is too far away, getting a pet up is suggested just if one is resting.
   claim if fails Refusal.too_far { every pet in @meadow.pets { not pet.is_resting() } }
+  claim if fails Refusal.too_far_resting { any pet in @meadow.pets { pet.is_resting() } }
+  claim if fails and move is :ask_for_sticker(_) and @visitor?.is_delighted != true {
+    fails Refusal.too_far or fails Refusal.too_far_resting
+  }
 
   // Asking changes nothing but the visitor.
   claim if move is :ask_for_sticker(_) { identical(self, Game { ..old self, visitor: @visitor }) }
@@ -244,7 +248,9 @@ fn Game.ask_for_sticker(edit self, sticker: Sticker) {
     if wish.form != @visitor?.wish.form { @visitor = Visitor { wish, gift: @next_gift() } }
   } else {
     // A wish that earns the sticker can stay, since the advice may still know a way to it.
-    if not (@visitor is some(visitor) and sticker.fits(visitor.wish.form)) { fail Refusal.too_far }
+    if @visitor is some(visitor) and sticker.fits(visitor.wish.form) { return }
+    if @meadow.pets.any(pet => pet.is_resting()) { fail Refusal.too_far_resting }
+    fail Refusal.too_far
   }
 }
 

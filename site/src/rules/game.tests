@@ -169,7 +169,7 @@ test "asking for any sticker changes only the visitor, or is refused and changes
   for move in [Move.serve(0, :cherry), :rest(2)] { game.play(move, 0) }
   before = copy game
   game.play(:ask_for_sticker(sticker), 0) catch refusal {
-    expect refusal == Refusal.too_far and game == before
+    expect refusal == Refusal.too_far_resting and game == before
     expect not short_routes(game.meadow).any((form, _) => sticker.fits(form))
     return
   }

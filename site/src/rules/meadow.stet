@@ -26,6 +26,7 @@ pub table Refusal | message: Str {
   no_gift         | "There's no gift to take just now."
   gift_waiting    | "Your visitor has a gift for you in the meadow. Take it, and then ask again."
   too_far         | "That sticker is too far away just now. Ask again when you have new pets or food."
+  too_far_resting | "That sticker is too far away just now. Getting a pet up might help, or ask again when you have new pets or food."
   out_of_date     | "The game has changed in another tab. Take a look, and try again."
 }
 
