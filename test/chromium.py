@@ -12,6 +12,9 @@ import time
 
 CHROMIUM = os.environ.get("CHROME") or os.environ.get("CHROME_PATH") or shutil.which("chromium")
 
+# With this media feature, nothing on the page moves while it's being measured.
+STILL = {"name": "prefers-reduced-motion", "value": "reduce"}
+
 
 class Site(http.server.SimpleHTTPRequestHandler):
     def log_message(self, *_):
