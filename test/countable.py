@@ -3,6 +3,7 @@
 
 A page test can count the shapes, but can't tell what's drawn over them.
 """
+import statistics
 import time
 from collections import namedtuple
 
@@ -39,6 +40,16 @@ SHAPES = """
     return [things.indexOf(shape.closest('.counted')), squares.toString(16)]
   })]
 })
+"""
+
+# Has the Guide's creature nod, breathe and wag like a pet, and holds it this far through each swing.
+POSE = """
+document.querySelector('.specimen .creature').classList.add('lively')
+for (const animation of document.getAnimations()) {
+  const { delay, duration, iterations } = animation.effect.getTiming()
+  animation.pause()
+  animation.currentTime = delay + duration * (iterations == 1 ? 1 : SHARE)
+}
 """
 
 # The outline and each thing are sets of squares, as the bits of a number. A thing leaves out what
@@ -84,6 +95,11 @@ def count_in(parts):
     return "".join(str(counts[name]) for name in PARTS)
 
 
+def are_alike(parts):
+    """Whether each thing looks at least half as large as is usual among its fellows."""
+    return all(2 * min(areas) >= statistics.median(areas) for areas in in_view(parts) if areas)
+
+
 def five_spikes_show_behind_frills_and_a_mane(address, profile):
     with Browser(profile) as browser:
         browser.call("Emulation.setEmulatedMedia", features=[STILL])
@@ -98,4 +114,34 @@ def five_spikes_show_behind_frills_and_a_mane(address, profile):
         assert counted == ["8532", "9531", "9599", "0588"], counted
 
 
-run_checks(five_spikes_show_behind_frills_and_a_mane)
+def every_form_can_be_counted(address, profile):
+    # A part only depends on its own digit, so ten creatures have all forty between them.
+    drawn = {}
+    with Browser(profile) as browser:
+        browser.open(address, day=1)
+        browser.click("Guide")
+        for digit in "0123456789":
+            choose(browser, digit * 4)
+            for share in [0, 0.5, 0.999]:
+                browser.run(POSE.replace("SHARE", str(share)))
+                parts = parts_in(browser, ".specimen")
+                for part in parts:
+                    drawn.setdefault((part.name, digit), []).append(part)
+
+    assert drawn["head", "9"][0] != drawn["head", "9"][-1], "the head should nod"
+
+    # The parts swing at different speeds, so each hides whatever it does at any point in its swing.
+    for poses in drawn.values():
+        sweep = poses[0].outline | poses[1].outline | poses[2].outline
+        poses[:] = [pose._replace(outline=sweep) for pose in poses]
+
+    back_to_front = [part.name for part in parts]
+    hard_to_count = []
+    for form in (f"{number:04}" for number in range(10_000)):
+        poses = zip(*(drawn[name, form[PARTS.index(name)]] for name in back_to_front))
+        if not all(count_in(pose) == form and are_alike(pose) for pose in poses):
+            hard_to_count.append(form)
+    assert not hard_to_count, f"{len(hard_to_count)} forms, such as {hard_to_count[::47]}"
+
+
+run_checks(five_spikes_show_behind_frills_and_a_mane, every_form_can_be_counted)
