@@ -36,6 +36,7 @@ A *form* is a pet's four digits. A *move* is one thing that the player does in t
 **The same four digits always make the same creature.**
 - One view draws every creature, and its shapes and colors come from the digits alone, though one that hasn't been met may be shown as its shadow. The compiler refuses a drawing that reads the game's state, even by way of a view, or random numbers or the clock (see package.stet).
 - Nothing else about drawing is proved. Tests count the features of all forty parts, and check where each sits. They read the digits back from the pictures in the meadow, on the blackboard, at the gate, and in the nursery, the life story, the album, the map and the guide.
+- Only tested, for all 10,000 forms: each thing to count is at least half in view, and at least half the usual size of its fellows, even as a pet nods and wags. What its own part hides, such as the root of a spike, isn't counted as missing.
 
 **A resting pet never changes until the player gets it up, and at most two rest.**
 - Proved: whatever the move, a resting pet keeps its form and its hammock, unless that move gets it up or says goodbye to it. No more than two rest, and any pet that's up can rest if a hammock is free.

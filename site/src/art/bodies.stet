@@ -49,7 +49,7 @@ pub view Body(digit: Digit) {
 }
 
 view Camel() {
-  <Scatter places={[(-2, 0), (27, 6)]}><path class="deep" d="M-17-12q0-38 16-38t16 38z"/></Scatter>
+  <Scatter places={[(2, 0), (27, 6)]}><path class="deep" d="M-17-12q0-38 16-38t16 38z"/></Scatter>
   <ellipse cy="3" rx="47" ry="30"/>
   <path class="pale bare" d="M-28 24q28-22 56 0q-28 14-56 0z"/>
 }
@@ -63,8 +63,8 @@ view Bee() {
 }
 
 view Stegosaurus() {
-  <g transform="translate(2 8) rotate(26)">
-    <Fan count={5} reach={42.0}><path class="deep" d="M-10-34L0-60L10-34z"/></Fan>
+  <g transform="translate(4 8) rotate(28)">
+    <Fan count={5} reach={30.0}><path class="deep" d="M-9-34L0-60L9-34z"/></Fan>
   </g>
   <path d="M-46 12q0-44 46-44t46 44q0 20-46 20t-46-20z"/>
   <path class="pale bare" d="M-30 25q30-22 60 0q-30 10-60 0z"/>
@@ -80,7 +80,7 @@ view Tortoise() {
 
 view Fish() {
   <path class="deep" d="M-8-28q12-24 36-20q-4 12 2 28z"/>
-  <path d="M-48 0q10-33 46-33t52 30q-14 36-52 36t-46-33z"/>
+  <path d="M-48 0q10-33 46-33t49 30q-12 36-49 36t-46-33z"/>
   <Scatter places={[(-10, -17), (-12, 0), (-10, 17), (7, -16), (5, 0), (7, 16), (23, -9), (23, 8)]}>
     <path class="pale thin" d="M0-7q11 0 11 7t-11 7q3-7 0-14z"/>
   </Scatter>
