@@ -1,4 +1,4 @@
-import test_tabs { BrowserTab, css, open_tab, wait }
+import test_tabs { BoundingBox, BrowserTab, css, open_blank_tab, open_tab, wait }
 import ../rules/atlas
 import ./helpers { drawn_in, open_with_pets }
 
@@ -189,4 +189,70 @@ test "on a phone, the map opens on the chosen pet's stone, with numbers that can
   tab.click("Zoom out")
   wait(1s)
   expect ["4086", "9711", "6174"].all(stone => is_in_frame(tab, "Stone {stone}"))
+}
+
+fn open_map_by_touch(across: Int, down: Int) -> BrowserTab {
+  tab = open_blank_tab()
+  tab.add_touch_screen()
+  tab.resize(across, down)
+  tab.visit("/")
+  for step in ["Next day", "Map"] { tab.tap(step) }
+  wait(1s)
+  tab
+}
+
+// Both points are measured from the window's top left corner. The finger stops before it lifts.
+fn swipe(tab: BrowserTab, from: (F64, F64), to: (F64, F64)) {
+  page = tab.bounding_box(css("html"))
+  tab.finger_down(css("html"), from.0 - page.x, from.1 - page.y)
+  tab.finger_move(css("html"), to.0 - page.x, to.1 - page.y)
+  wait(1s)
+  tab.finger_up()
+  wait(1s)
+}
+
+// Swipes until all of the target is in the window, keeping well inside its edges. The finger starts
+// beside the map, or above or below it, if there's any such place.
+fn swipe_to(tab: BrowserTab, target: Str, across: F64, down: F64) {
+  starts = [0.5, 0.25, 0.75].flat_map(y => [0.5, 0.25, 0.75].map(x => (x * across, y * down)))
+  for _ in 0..12 {
+    box = tab.bounding_box(target)
+    if box.y >= 0.0 and box.y + box.height <= down { return }
+    map = tab.bounding_box(css(".frame"))
+    (x, y) = starts.first_where(((x, y)) => not map.overlaps(BoundingBox {
+      x: x - 20.0,
+      y: y - 20.0,
+      width: 40.0,
+      height: 40.0,
+    })) else starts[0]
+
+    swipe(tab, (x, y), (x, if box.y < 0.0 { y + 0.24 * down } else { y - 0.24 * down }))
+  }
+
+  panic("no swipe reaches {target}")
+}
+
+test "on a phone that's held sideways, one finger gets to the stone's sums and back to the tabs" {
+  set_time_limit(120s)
+  (across, down) = each((667, 375), (640, 360), (568, 320))
+  tab = open_map_by_touch(across, down)
+  for target in [css(".arrivals .sum"), "Meadow"] { swipe_to(tab, target, F64(across), F64(down)) }
+  expect tab.texts(css(".arrivals .sum")) == ["3321 − 1233 = 2088"]
+}
+
+test "one finger drags the map to 6174, whichever way up the phone is" {
+  set_time_limit(120s)
+  (across, down) = each((667, 375), (640, 360), (568, 320), (390, 800))
+  tab = open_map_by_touch(across, down)
+  pond = css(".pond")
+  expect not is_in_frame(tab, pond)
+  frame = tab.bounding_box(css(".frame"))
+  (x, y) = (frame.x + frame.width / 2.0, frame.y + 150.0)
+  for _ in 0..4 { swipe(tab, (x, y), (x, y - 130.0)) }
+  expect tab.bounding_box(css(".frame")) == frame
+
+  // 6174 hasn't been found yet, so its stone is the question mark in the pond.
+  home = tab.bounding_boxes(css(".unknown")).filter(stone => stone.overlaps(tab.bounding_box(pond)))
+  expect home.size == 1 and home[0].y + home[0].height <= frame.y + frame.height
+  expect frame.x <= home[0].x and home[0].x + home[0].width <= frame.x + frame.width
 }
