@@ -256,3 +256,17 @@ test "one finger drags the map to 6174, whichever way up the phone is" {
   expect home.size == 1 and home[0].y + home[0].height <= frame.y + frame.height
   expect frame.x <= home[0].x and home[0].x + home[0].width <= frame.x + frame.width
 }
+
+// A zoomed map takes every swipe that starts on it, and the page may be scrolled to anywhere.
+test "in a window of any shape, the map leaves a wide band for a finger to scroll the page by" {
+  set_time_limit(120s)
+  tab = open_map_by_touch(390, 800)
+  down = each(280, 320, 390, 500, 600, 800, 1100)
+  for across in [320, 400, 479, 480, 568, 699, 700, 799, 844, 860, 861, 932, 1100, 1400] {
+    tab.resize(across, down)
+    map = tab.bounding_box(css(".frame"))
+    beside = max(map.x, F64(across) - map.x - map.width)
+    expect beside >= 150.0 or map.height <= 0.75 * F64(down)
+    expect map.width >= 220.0 and not tab.overflows_horizontally(css("html, .map .sheet"))
+  }
+}
