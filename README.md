@@ -90,7 +90,7 @@ A *form* is a pet's four digits. A *move* is one thing that the player does in t
 - Proved, by trying all 10,000 forms as the page is built: four of a kind becomes 0000, and everything else is 6174 within seven birthdays.
 - Proved: each form that a move gives a pet, and each birthday, is recorded for the album and the map. No move records anything else, or loses a record. The album has a sticker just when a form that earns it has been met.
 - Checked each time that a saved game is read: it has one to six pets, no more than two are resting, and each life follows from its meals and rests. If not, it counts as unreadable. Its wish, its food and its discoveries are taken on trust, though the visitor's advice is worked out afresh.
-- Only tested: how rare each sticker is; how the map is laid out; that a stone which the keyboard reaches comes into view, at the same zoom; that the whole map fits at 1280 by 800; that six pets leave the top row, the sun and the meadow's buttons tidy in windows from 860 to 1100 wide; and fitting a phone.
+- Only tested: how rare each sticker is; how the map is laid out; that a stone which the keyboard reaches comes into view, at the same zoom; that the whole map fits at 1280 by 800; that one finger can pan it, and get past it to the sums and back to the tabs; that six pets leave the top row, the sun and the meadow's buttons tidy in windows from 860 to 1100 wide; and fitting a phone.
 
 ## Choices where the brief is silent
 
@@ -107,7 +107,8 @@ A *form* is a pet's four digits. A *move* is one thing that the player does in t
 - Rest can be pressed when both hammocks are taken, so that the player is told why not.
 - A page from before there were hammocks can't read a game in which a pet is resting or has rested. It warns the player, as for any unreadable save.
 - The map shows only birthdays. The other nights are in a pet's life story.
-- In a window under 700 pixels wide, the map opens at twice the size, on the chosen stone. Where the dinners are below the meadow, tapping a pet scrolls just far enough to show them and Rest.
+- The map never fills the window, so that a finger can always scroll the page. On a phone that's held sideways, the stone's sums are beside it. In a window under 700 pixels wide, or a sideways one up to 860, it opens at twice the size, on the chosen stone.
+- Where the dinners are below the meadow, tapping a pet scrolls just far enough to show them and Rest.
 - In a window from 861 to 1100 pixels wide, the dinners stay beside the meadow, which has the phone's smaller bubble, sun and buttons.
 - Undo goes back up to 100 moves, and also takes back Start again, but only until the page is reloaded. An egg that's undone and hatched again may differ.
 - Tabs share one game, and one that was frozen catches up when it's looked at. If another tab changes the game after a move was chosen, as while a goodbye is being asked about, the move is refused. Undo doesn't go back past another tab's move, even one that was made while this tab was frozen.

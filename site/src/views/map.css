@@ -21,6 +21,7 @@ h3 { font-size: 1rem; }
 
 .chosen {
   display: flex;
+  flex-wrap: wrap;
   align-items: center;
   gap: 0.6rem;
   padding: 0.5rem;
@@ -30,6 +31,7 @@ h3 { font-size: 1rem; }
 }
 
 .chosen > :global(svg) { flex: none; width: 6rem; }
+.chosen > div { flex: 1; }
 .number { margin-bottom: 0.3rem; font-size: 1.5rem; }
 
 ul {
@@ -43,6 +45,13 @@ ul {
 li { display: flex; align-items: center; gap: 0.7rem; margin: 0; }
 li > :global(svg) { flex: none; width: 4rem; }
 
+/* A zoomed map takes every swipe that starts on it, so it must never be able to fill the window. */
 @media (max-width: 860px) {
   .map { grid-template-columns: minmax(0, 1fr); }
+  .frame { justify-self: center; width: min(100%, 70dvh * 1120 / 930); }
+}
+
+@media (30em <= width <= 860px) and (orientation: landscape) {
+  .map { grid-template-columns: minmax(0, 4fr) minmax(14rem, 3fr); gap: 0.6rem; }
+  .frame { width: 100%; }
 }

@@ -9,8 +9,8 @@ import ../state
 import ./hillside { Hillside, point_of }
 import ./tiles { Tiles }
 
-// In a window that's narrower than this, the whole map's numbers are too small to read.
-const readable_width = 700
+// In these windows, the whole map's numbers are too small to read (see map.css).
+const small_windows = "(width < 700px), (width <= 860px) and (orientation: landscape)"
 
 pub view PathMap() {
   live found = atlas.stones.filter(stone => state.journal.met.has(stone))
@@ -19,7 +19,7 @@ pub view PathMap() {
   var picked = state.chosen_pet.form
   live chosen = if @found.has(@picked) { some(@picked) } else { @found.last() }
 
-  var zoom = if Window.size().0 < readable_width {
+  var zoom = if Window.matches_media(small_windows) {
     centered_on(@chosen else contented, 2.0)
   } else {
     Zoom()
