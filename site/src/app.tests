@@ -1,6 +1,6 @@
-import test_tabs { css, open_tab, wait }
+import test_tabs { BrowserTab, css, open_tab, wait }
 import ./rules/meal { Meal }
-import ./views/helpers { drawn_in, open_with_pets }
+import ./views/helpers { ask_for, drawn_in, open_with_pets }
 
 with test_tabs
 
@@ -55,8 +55,7 @@ test "no digit of any food's working is covered or cut off, however wide the win
   expect not tab.overflows_horizontally(css("dialog, .cards button"))
 }
 
-test "a small window with six pets keeps its top row, its sun and its buttons tidy" {
-  set_time_limit(120s)
+fn open_with_six_pets() -> BrowserTab {
   tab = open_tab("/")
   for step in [
     "Hatch an egg", "Pip, 1233", "Make a baby", "Parent Momo", "Baby 1257", "Pip, 1233",
@@ -65,6 +64,12 @@ test "a small window with six pets keeps its top row, its sun and its buttons ti
     tab.click(step)
   }
 
+  tab
+}
+
+test "a small window with six pets keeps its top row, its sun and its buttons tidy" {
+  set_time_limit(120s)
+  tab = open_with_six_pets()
   if each(false, true) { tab.click("Next day") }
   for width in [860, 861, 870, 940, 1024, 1025, 1100] {
     tab.resize(width, 700)
@@ -83,6 +88,43 @@ test "a small window with six pets keeps its top row, its sun and its buttons ti
       expect tab.bounding_boxes(css(".pet")).count(pet => pet.y + pet.height <= toolbar.y) == 6
     }
   }
+}
+
+// How many of these elements are wholly in the window, and above the meadow's buttons.
+fn count_above_buttons(tab: BrowserTab, selector: Str) -> Int {
+  toolbar = tab.bounding_box(css(".pasture footer"))
+  tab.bounding_boxes(css(selector)).count(box => box.y >= 0.0 and box.y + box.height <= toolbar.y)
+}
+
+test "a laptop shows six pets with their numbers and sums, and the buttons, with no scrolling" {
+  set_time_limit(120s)
+  tab = open_with_six_pets()
+  ask_for(tab, "Magic trick")
+  tab.click("Next day")
+  expect tab.texts(css(".last-night span"))[0] == "3321 − 1233 = 2088"
+  for (across, down) in [(1366, 650), (1280, 700)] {
+    tab.resize(across, down)
+    wait(1s)
+    expect tab.bounding_box(css("html")).y == 0.0
+    expect count_above_buttons(tab, ".pet .creature, .pet .tiles, .last-night span") == 18
+    buttons = tab.bounding_boxes(css(".pasture footer button"))
+    expect buttons.count(button => button.y + button.height <= F64(down)) == 4
+  }
+}
+
+test "in a smaller window the buttons are in one row, and the last sums scroll clear of them" {
+  set_time_limit(120s)
+  tab = open_with_six_pets()
+  ask_for(tab, "Magic trick")
+  tab.click("Next day")
+  (across, down) = each((1110, 800), (870, 700))
+  tab.resize(across, down)
+  wait(1s)
+  buttons = tab.bounding_boxes(css(".pasture footer button"))
+  expect buttons.count(button => button.y == buttons[0].y) == 4
+  tab.scroll_by(css(".sun"), 0.0, 1000.0)
+  wait(1s)
+  expect count_above_buttons(tab, ".pet .tiles, .last-night span") == 12
 }
 
 test "no run of clicks breaks the page" {
