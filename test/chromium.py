@@ -82,6 +82,12 @@ class Browser:
         )
         time.sleep(0.2)
 
+    def resize(self, width, height):
+        self.call(
+            "Emulation.setDeviceMetricsOverride",
+            width=width, height=height, deviceScaleFactor=1, mobile=False,
+        )
+
     def open(self, address, day):
         """What a crash took comes back a moment after the page opens, so this waits for it."""
         self.call("Page.navigate", url=address)

@@ -1,0 +1,122 @@
+#!/usr/bin/env python3
+"""Looks for anything that hides a pet's number, its sum or the wish, in many games and windows.
+
+A page test can't ask what's on top at a point.
+"""
+import functools
+import json
+
+from chromium import STILL, Browser, run_checks
+
+# The widths are on both sides of each change of layout.
+WIDTHS = [320, 390, 600, 601, 860, 861, 870, 1100, 1101, 1110, 1200, 1280, 1366, 1440, 1920]
+HEIGHTS = [320, 500, 650, 700, 800, 1080]
+
+NAMES = ["Pip", "Noodle", "Pickle", "Mango", "Ziggy", "Momo"]
+
+# Gives what's wrong with the meadow in the present window.
+FAULTS = """
+(() => {
+  const all = selector => [...document.querySelectorAll(selector)]
+  const box = element => element.getBoundingClientRect()
+  const page = document.documentElement, faults = []
+  const [meadow, strip, pets] = ['.pasture', '.pasture footer', '.pets'].map(it => all(it)[0])
+
+  // Whether each line of an element's text is in the window, with nothing over it.
+  function isOnTop(element) {
+    const texts = document.createTreeWalker(element, NodeFilter.SHOW_TEXT), range = new Range()
+    const points = []
+    while (texts.nextNode()) {
+      range.selectNode(texts.currentNode)
+      for (const { x, y, width, height } of range.getClientRects()) {
+        for (let across = 1; across < width; across += 8) {
+          points.push([x + across, y + 0.2 * height], [x + across, y + 0.8 * height])
+        }
+      }
+    }
+    return points.length > 0 && points.every(it => element.contains(document.elementFromPoint(...it)))
+  }
+
+  scrollTo(0, 0)
+  if (page.scrollWidth > page.clientWidth) faults.push('the page scrolls sideways')
+  const buttons = all('.pasture footer button')
+  if (new Set(buttons.map(it => box(it).y)).size > 1) faults.push('the buttons wrap')
+  if (strip.scrollWidth > strip.clientWidth) faults.push('the buttons are cut off')
+
+  if (box(strip).top < box(pets).bottom - 1) {
+    const { backgroundColor, borderTopWidth } = getComputedStyle(strip)
+    const isStrip = backgroundColor.startsWith('rgb(') && borderTopWidth != '0px'
+      && box(strip).width >= meadow.clientWidth - 1 && box(strip).bottom >= innerHeight - 1
+    if (!isStrip) faults.push('the buttons float among the pets')
+  }
+
+  if (innerWidth >= 1280 && innerHeight >= 650) {
+    const isAbove = it => box(it).bottom <= box(strip).top
+    if (!all('.pet, .last-night span').every(isAbove)) faults.push('a laptop has to scroll')
+  }
+
+  const wanted = '.pet .tiles, .last-night span, .words :is(.tiles, p, button, .gift), .nobody'
+  for (const element of all(wanted)) {
+    scrollBy(0, box(element).top - 1)
+    if (!isOnTop(element) || element.scrollWidth > element.clientWidth + 1) {
+      faults.push(`"${element.textContent}" can't be seen whole`)
+    }
+  }
+
+  return faults
+})()
+"""
+
+
+def saved_game(forms, wish, resting=0):
+    """A first day, with plenty of food. Each pet that's up has a Double cherry in its bowl."""
+    pets = [
+        {"id": id, "name": NAMES[id], "origin": {"hatched": form}, "past": [], "form": form,
+         "dinner": None if id < resting else "cherry"}
+        for id, form in enumerate(forms)
+    ]
+    meadow = {"pets": pets, "shelf": [["berry", 3], ["cherry", 3]], "next_id": 6}
+    route = {"start": {"pet": 0}, "meals": []}
+    visitor = {"wish": {"form": wish, "route": route}, "gift": "cookie"}
+    return {"day": 1, "meadow": meadow, "journal": {}, "visitor": visitor}
+
+
+# Each is a save, if any, and what to press. Doubling 9457 takes two sums, and 0001 earns the most
+# stickers.
+GAMES = {
+    "a new game": (None, []),
+    "a gift": (None, ["Plus-one berry", "Next day"]),
+    "an empty gate": (saved_game(["9457"], "0001", resting=1), ["Another wish"]),
+    "three long sums": (saved_game(["9457"] * 3, "0001"), ["Next day"]),
+    "two babies on the first day": (
+        saved_game(["9457", "1233", "0748", "6174"], "0001", resting=1),
+        ["Pip, 9457", "Make a baby", "Parent Noodle", "Baby 1257"] * 2,
+    ),
+    "six long sums": (saved_game(["9457"] * 6, "0001", resting=1), ["Next day"]),
+}
+
+
+def nothing_is_hidden(name, address, profile):
+    saved, presses = GAMES[name]
+    faults = []
+    with Browser(profile) as browser:
+        browser.call("Emulation.setEmulatedMedia", features=[STILL])
+        browser.open(address, day=1)
+        if saved:
+            browser.run(f"localStorage.setItem('menagerie', {json.dumps(json.dumps(saved))})")
+            browser.open(address, day=1)
+        for label in presses:
+            browser.click(label)
+        assert not browser.texts(".unreadable")
+
+        # Notices go away by themselves.
+        browser.run("document.querySelector('.toasts').style.display = 'none'")
+        for width in WIDTHS:
+            for height in HEIGHTS:
+                browser.resize(width, height)
+                faults += [f"{width} by {height}: {fault}" for fault in browser.run(FAULTS)]
+
+    assert not faults, "\n".join([f"{len(faults)} faults in {name}, such as:", *faults[:20]])
+
+
+run_checks(*(functools.partial(nothing_is_hidden, name) for name in GAMES))
