@@ -9,6 +9,13 @@
   background: var(--grass) url(./tufts.svg) 0 0 / 15rem;
 }
 
+/* This fills the window down to the buttons. If the dinners are taller, the spare grass is below it. */
+.field {
+  display: flex;
+  flex-direction: column;
+  min-height: calc(min(100dvh - 5.3rem, 58rem) - 4.4rem);
+}
+
 .sky {
   position: relative;
   display: flex;
@@ -72,8 +79,10 @@
   text-align: center;
 }
 
+/* The room is the height that's left for pets, below the sky and above the buttons. */
 .pets {
-  --picture: clamp(7rem, 50dvh - 17rem, 13rem);
+  --room: calc(100dvh - 24rem);
+  --picture: clamp(5rem, var(--room) / 2 - 5rem, 13rem);
   display: flex;
   flex: 1;
   flex-wrap: wrap;
@@ -84,7 +93,8 @@
   list-style: none;
 }
 
-.few { --picture: 14rem; }
+.welcome + .pets { --room: calc(100dvh - 27.5rem); }
+.few { --picture: clamp(7rem, var(--room) - 4.5rem, 14rem); }
 
 li {
   width: 33.3%;
@@ -198,38 +208,45 @@ li {
 
 @keyframes dawn { from { opacity: 0.45; } }
 
+/* If the window is too short for the meadow, the pets scroll behind this strip. */
 footer {
   position: sticky;
   bottom: 0;
   display: flex;
-  flex-wrap: wrap;
   gap: 0.6rem;
-  padding: 0.2rem 1rem 1rem;
+  margin-top: auto;
+  padding: 0.5rem 1rem 0.7rem;
+  border-top: var(--outline);
+  background: var(--paper);
 }
 
 .next-day { margin-left: auto; padding-inline: 1.5rem; font-size: 1.2rem; }
+
+/* A laptop's window is too short for two rows of pets, but wide enough for one. */
+@media (width >= 1248px) and (height < 768px) {
+  .pets:not(.few) { --picture: clamp(7rem, var(--room) - 7rem, 13rem); }
+  .pets:not(.few) li { flex: 1; width: 0; }
+  .pets:not(.few) .tag { flex-direction: column; line-height: 1.25; }
+  .last-night { gap: 0.15rem; }
+}
+
+@media (max-width: 1160px) {
+  footer { gap: 0.4rem; padding-inline: 0.6rem; }
+  footer .toy { padding-inline: 0.55rem; }
+}
 
 @media (max-width: 1100px) {
   .sky { padding-right: 0.7rem; }
   .sun { width: 4rem; font-size: 0.8rem; }
   .sun b { font-size: 1.3rem; }
-  footer { gap: 0.4rem; padding-inline: 0.6rem; }
-  footer .toy { padding-inline: 0.55rem; font-size: 0.85rem; }
+  footer .toy { font-size: 0.85rem; }
 }
 
 /* The dinners are below the meadow here, so the buttons stay at the foot of the window. */
 @media (max-width: 860px) {
+  .field { min-height: 0; }
   .pets { --picture: 9rem; padding: 0.4rem 0.3rem; }
-
-  footer {
-    position: fixed;
-    inset: auto 0 0;
-    z-index: 1;
-    flex-wrap: nowrap;
-    padding: 0.5rem 0.6rem 0.7rem;
-    border-top: var(--outline);
-    background: var(--paper);
-  }
+  footer { position: fixed; inset: auto 0 0; z-index: 1; }
 }
 
 /* The meadow is this narrow on a phone, and beside the dinners in a small window. */
@@ -253,7 +270,7 @@ footer {
   .few { --picture: 13vw; }
   .tag { column-gap: 0.25rem; padding-inline: 0.25rem; font-size: 0.85rem; }
   .last-night { font-size: min(1.27vw, 0.85rem); }
-  footer { flex-wrap: nowrap; padding-block: 0.4rem 0.7rem; background: var(--grass); }
+  footer { padding-block: 0.35rem 0.6rem; }
 }
 
 @media (max-width: 600px) {

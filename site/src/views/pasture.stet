@@ -14,22 +14,24 @@ import ./tiles { Tiles }
 
 pub view Pasture() {
   <section class="pasture" aria-label="The meadow">
-    <div class="sky">
-      <Scenery class="scenery"/>
-      <Gate/>
-      <p class="sun" role="status">
-        <span key={state.game.day}>"Day " <b>{state.game.day}</b></span>
-      </p>
+    <div class="field">
+      <div class="sky">
+        <Scenery class="scenery"/>
+        <Gate/>
+        <p class="sun" role="status">
+          <span key={state.game.day}>"Day " <b>{state.game.day}</b></span>
+        </p>
+      </div>
+      <FreeHammocks count={state.meadow.free_hammocks()}/>
+      if state.game.day == 1 {
+        <p class="welcome">
+          "Each pet is made of four digits: its head, body, legs and tail. Every night it does a sum, and wakes up as the answer!"
+        </p>
+      }
+      <ul class="pets" class.few={state.meadow.pets.size <= 3}>
+        for pet in state.meadow.pets key pet.id { <li><Grazer pet={pet}/></li> }
+      </ul>
     </div>
-    <FreeHammocks count={state.meadow.free_hammocks()}/>
-    if state.game.day == 1 {
-      <p class="welcome">
-        "Each pet is made of four digits: its head, body, legs and tail. Every night it does a sum, and wakes up as the answer!"
-      </p>
-    }
-    <ul class="pets" class.few={state.meadow.pets.size <= 3}>
-      for pet in state.meadow.pets key pet.id { <li><Grazer pet={pet}/></li> }
-    </ul>
     <Toolbar/>
     if state.game.day > 1 { <div class="night" key={state.game.day}></div> }
   </section>
