@@ -88,6 +88,11 @@ class Browser:
             width=width, height=height, deviceScaleFactor=1, mobile=False,
         )
 
+    def set_font_size(self, pixels):
+        """This is the browser's own setting, which media queries follow too."""
+        self.call("Page.setFontSizes", fontSizes={"standard": pixels})
+        assert self.run("getComputedStyle(document.documentElement).fontSize") == f"{pixels}px"
+
     def open(self, address, day):
         """What a crash took comes back a moment after the page opens, so this waits for it."""
         self.call("Page.navigate", url=address)

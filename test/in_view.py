@@ -1,7 +1,7 @@
 #!/usr/bin/env python3
 """Looks for anything that hides a pet's number, its sum or the wish, in many games and windows.
 
-A page test can't ask what's on top at a point.
+A page test can't ask what's on top at a point, or change the browser's font size.
 """
 import functools
 import json
@@ -20,6 +20,7 @@ FAULTS = """
   const all = selector => [...document.querySelectorAll(selector)]
   const box = element => element.getBoundingClientRect()
   const page = document.documentElement, faults = []
+  const fontSize = parseFloat(getComputedStyle(page).fontSize)
   const [meadow, strip, pets] = ['.pasture', '.pasture footer', '.pets'].map(it => all(it)[0])
 
   // Whether each line of an element's text is in the window, with nothing over it.
@@ -50,7 +51,13 @@ FAULTS = """
     if (!isStrip) faults.push('the buttons float among the pets')
   }
 
-  if (innerWidth >= 1280 && innerHeight >= 650) {
+  const speech = all('.bubble, .nobody')[0], bubble = box(speech), sun = box(all('.sun')[0])
+  if (sun.left < bubble.right && bubble.left < sun.right) faults.push('the sun is on the bubble')
+  if (bubble.right > box(meadow).right || speech.scrollWidth > speech.clientWidth) {
+    faults.push('the bubble is cut off')
+  }
+
+  if (fontSize == 16 && innerWidth >= 1280 && innerHeight >= 650) {
     const isAbove = it => box(it).bottom <= box(strip).top
     if (!all('.pet, .last-night span').every(isAbove)) faults.push('a laptop has to scroll')
   }
@@ -119,4 +126,21 @@ def nothing_is_hidden(name, address, profile):
     assert not faults, "\n".join([f"{len(faults)} faults in {name}, such as:", *faults[:20]])
 
 
-run_checks(*(functools.partial(nothing_is_hidden, name) for name in GAMES))
+def larger_text_leaves_the_first_wish_clear(address, profile):
+    with Browser(profile) as browser:
+        browser.call("Emulation.setEmulatedMedia", features=[STILL])
+        browser.open(address, day=1)
+        assert browser.texts(".words .tiles") == ["1234"]
+        for font_size, width, height in [
+            (24, 1280, 800), (24, 1440, 900), (24, 390, 800), (20, 1120, 800), (20, 1200, 800),
+        ]:
+            browser.set_font_size(font_size)
+            browser.resize(width, height)
+            faults = browser.run(FAULTS)
+            assert not faults, (font_size, width, height, faults)
+
+
+run_checks(
+    larger_text_leaves_the_first_wish_clear,
+    *(functools.partial(nothing_is_hidden, name) for name in GAMES),
+)
