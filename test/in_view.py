@@ -12,6 +12,18 @@ from chromium import STILL, Browser, run_checks
 WIDTHS = [320, 390, 600, 601, 860, 861, 870, 1100, 1101, 1110, 1200, 1280, 1366, 1440, 1920]
 HEIGHTS = [320, 500, 650, 700, 800, 1080]
 
+# With larger text, the layout may change at the same widths or at ones that have grown with it.
+LARGER = [
+    (font_size, width)
+    for font_size in [20, 24]
+    for width in [390, 601, 861, 1101] + [edge * font_size // 16 + 1 for edge in [360, 600, 860, 1100]]
+]
+
+# Each is a font size, a width and a height.
+WINDOWS = [(16, width, height) for width in WIDTHS for height in HEIGHTS] + [
+    (font_size, width, height) for font_size, width in LARGER for height in [375, 800]
+]
+
 NAMES = ["Pip", "Noodle", "Pickle", "Mango", "Ziggy", "Momo"]
 
 # Gives what's wrong with the meadow in the present window.
@@ -62,7 +74,13 @@ FAULTS = """
     if (!all('.pet, .last-night span').every(isAbove)) faults.push('a laptop has to scroll')
   }
 
-  const wanted = '.pet .tiles, .last-night span, .words :is(.tiles, p, button, .gift), .nobody'
+  const board = all('.blackboard')[0]
+  if (board.scrollWidth > board.clientWidth || board.scrollHeight > board.clientHeight) {
+    faults.push('the blackboard is too small for its sum')
+  }
+
+  const wanted = `:is(.pet, .care) .tiles, .last-night span, .column,
+    .words :is(.tiles, p, button, .gift), .nobody`
   for (const element of all(wanted)) {
     scrollBy(0, box(element).top - 1)
     if (!isOnTop(element) || element.scrollWidth > element.clientWidth + 1) {
@@ -72,6 +90,18 @@ FAULTS = """
 
   return faults
 })()
+"""
+
+OVERFLOWING = """
+[...document.querySelectorAll('html, [role=tablist], .sheet')]
+  .filter(it => it.scrollWidth > it.clientWidth).map(it => it.className || it.tagName)
+"""
+
+# The map's numbers and the blackboard's are left out, since they're sized by their frames.
+TEXT_SIZES = """
+[...document.querySelectorAll('main :is(h2, h3, p, strong, small, button, .tiles)')]
+  .filter(it => !it.closest('.hillside, .chalk'))
+  .map(it => [it.textContent, parseFloat(getComputedStyle(it).fontSize)])
 """
 
 
@@ -118,12 +148,36 @@ def nothing_is_hidden(name, address, profile):
 
         # Notices go away by themselves.
         browser.run("document.querySelector('.toasts').style.display = 'none'")
-        for width in WIDTHS:
-            for height in HEIGHTS:
-                browser.resize(width, height)
-                faults += [f"{width} by {height}: {fault}" for fault in browser.run(FAULTS)]
+        for font_size, width, height in WINDOWS:
+            browser.set_font_size(font_size)
+            browser.resize(width, height)
+            faults += [f"{width} by {height} at {font_size}px: {it}" for it in browser.run(FAULTS)]
 
     assert not faults, "\n".join([f"{len(faults)} faults in {name}, such as:", *faults[:20]])
+
+
+def every_screen_grows_with_the_text_and_fits_across(address, profile):
+    faults = []
+    with Browser(profile) as browser:
+        browser.call("Emulation.setEmulatedMedia", features=[STILL])
+        browser.open(address, day=1)
+        browser.click("Next day")
+        for screen in ["Meadow", "Album", "Map", "Guide"]:
+            browser.click(screen)
+            for font_size, width in LARGER:
+                browser.resize(width, 800)
+                browser.set_font_size(16)
+                usual = browser.run(TEXT_SIZES)
+                browser.set_font_size(font_size)
+                place = f"{screen}, {width} wide at {font_size}px"
+                faults += [f"{place}: {it} overflows" for it in browser.run(OVERFLOWING)]
+                faults += [
+                    f'{place}: "{text}" has grown too little'
+                    for (text, before), (_, after) in zip(usual, browser.run(TEXT_SIZES))
+                    if after < 0.99 * before * font_size / 16
+                ]
+
+    assert not faults, "\n".join([f"{len(faults)} faults, such as:", *faults[:20]])
 
 
 def larger_text_leaves_the_first_wish_clear(address, profile):
@@ -142,5 +196,6 @@ def larger_text_leaves_the_first_wish_clear(address, profile):
 
 run_checks(
     larger_text_leaves_the_first_wish_clear,
+    every_screen_grows_with_the_text_and_fits_across,
     *(functools.partial(nothing_is_hidden, name) for name in GAMES),
 )
