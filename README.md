@@ -32,7 +32,8 @@ A *form* is a pet's four digits. A *move* is one thing that the player does in t
 - Proved: the working starts from the pet's form and ends with its new one. Its sum is true, and is the one on the food's label. A second sum takes away 10000 just when the answer has five digits. Each shuffle of the digits, such as "largest first", is what its name says. The short working, as under a pet, leaves out only a birthday's two shuffles.
 - Proved: a form is written as all four of its digits. So is each number in a sum, with a fifth if it has one, apart from a remainder and the 2 that doubles or halves.
 - Only tested: that the screens show this working. For each food, sums that were worked by hand, with leading zeros, are read back from the blackboard, from under the pet and from its life story. No digit is cut off, or covered on the blackboard, in windows from 320 pixels wide.
-- Only tested, for six games in windows from 320 to 1920 wide: each pet's number and sum, and all of the wish, can be brought into view with nothing over them. From 1280 by 650 up, the pets, their sums and the buttons all show without scrolling.
+- Only tested, for six games in windows from 320 to 1920 wide: each pet's number and sum, and all of the wish, can be brought into view with nothing over them. At the usual font size, from 1280 by 650 up, the pets, their sums and the buttons all show without scrolling.
+- Only tested, with the browser's font size at up to 24 pixels, in windows from 390 wide: those can still be brought into view, the sun is clear of the bubble, and no screen scrolls sideways. The screens' text grows with the setting, apart from what's on the map and the blackboard, which is fitted to them.
 
 **The same four digits always make the same creature.**
 - One view draws every creature, and its shapes and colors come from the digits alone, though one that hasn't been met may be shown as its shadow. The compiler refuses a drawing that reads the game's state, even by way of a view, or random numbers or the clock (see package.stet).
@@ -112,6 +113,7 @@ A *form* is a pet's four digits. A *move* is one thing that the player does in t
 - Where the dinners are below the meadow, tapping a pet scrolls just far enough to show them and Rest.
 - The meadow's buttons are in one row, on a strip of their own. If the window is too short for the meadow, the strip stays at its foot. In a laptop's wide, short window, four to six pets stand in one row.
 - In a window from 861 to 1100 pixels wide, the dinners stay beside the meadow, which has the phone's smaller bubble, sun and buttons.
+- These widths are for the usual font size. Larger text brings the layout of a window that's narrower in proportion, so at 24 pixels the dinners are below the meadow up to 1290 wide.
 - Undo goes back up to 100 moves, and also takes back Start again, but only until the page is reloaded. An egg that's undone and hatched again may differ.
 - Tabs share one game, and one that was frozen catches up when it's looked at. If another tab changes the game after a move was chosen, as while a goodbye is being asked about, the move is refused. Undo doesn't go back past another tab's move, even one that was made while this tab was frozen.
 

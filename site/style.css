@@ -1,5 +1,8 @@
 @import "stet/look";
 
+/* Queries that arrange the page are in em, so that larger text gets a narrower window's layout.
+   Those that size text are in px, so that it always grows with the browser's setting. */
+
 @palette { color: #6b46d9; gray: warm }
 
 :root {

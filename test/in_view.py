@@ -13,10 +13,10 @@ WIDTHS = [320, 390, 600, 601, 860, 861, 870, 1100, 1101, 1110, 1200, 1280, 1366,
 HEIGHTS = [320, 500, 650, 700, 800, 1080]
 
 # With larger text, the layout may change at the same widths or at ones that have grown with it.
-LARGER = [
+LARGER = [(18, 392)] + [
     (font_size, width)
     for font_size in [20, 24]
-    for width in [390, 601, 861, 1101] + [edge * font_size // 16 + 1 for edge in [360, 600, 860, 1100]]
+    for width in [390, 601, 861, 1101] + [at * font_size // 16 + 1 for at in [360, 600, 860, 1100]]
 ]
 
 # Each is a font size, a width and a height.
@@ -47,7 +47,8 @@ FAULTS = """
         }
       }
     }
-    return points.length > 0 && points.every(it => element.contains(document.elementFromPoint(...it)))
+    const shows = ([x, y]) => element.contains(document.elementFromPoint(x, y))
+    return points.length > 0 && points.every(shows)
   }
 
   scrollTo(0, 0)

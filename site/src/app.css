@@ -15,9 +15,9 @@ header {
 
 h1 {
   display: flex;
+  flex: 1;
   align-items: center;
   gap: 0.5rem;
-  margin-right: auto;
   font-size: clamp(1.15rem, 2.4vw, 1.6rem);
 }
 
@@ -56,25 +56,34 @@ main :global([role="tabpanel"]) { margin: 0; padding: 0; }
   min-height: min(100dvh - 5.3rem, 58rem);
 }
 
-@media (max-width: 1100px) {
+@media (max-width: 68.75em) {
   .meadow { grid-template-columns: minmax(0, 1fr) 24rem; }
 }
 
 /* The title, the tabs and the "?" still share one row here. */
-@media (860px < width <= 1024px) {
-  h1 { font-size: 1.15rem; }
+@media (53.75em < width <= 64em) {
   header :global([role="tab"]) { padding: 0 0.6rem; }
 }
 
-@media (max-width: 860px) {
+@media (max-width: 53.75em) {
   .app { padding-inline: 0.5rem; }
   .meadow { grid-template-columns: minmax(0, 1fr); gap: 0.6rem; min-height: 0; padding-bottom: 4rem; }
-  h1 { font-size: 1.1rem; }
   header :global([role="tablist"]) { order: 1; width: 100%; }
-  header :global([role="tab"]) { flex: auto; gap: 0.25rem; padding: 0 0.3rem; font-size: 0.9rem; }
-  .help { width: 2.3rem; min-height: 2.3rem; font-size: 1.1rem; }
+  header :global([role="tab"]) { flex: auto; gap: 0.25rem; padding: 0 0.3rem; }
+  .help { width: 2.3rem; min-height: 2.3rem; }
 }
 
-@media (max-width: 359px) {
+@media (width < 22.5em) {
+  header :global([role="tablist"]) { gap: 0; }
+  header :global([role="tab"]) { padding: 0 0.1rem; }
   header :global([role="tab"] svg) { display: none; }
+}
+
+@media (max-width: 1024px) {
+  h1 { font-size: 1.15rem; }
+}
+
+@media (max-width: 860px) {
+  h1, .help { font-size: 1.1rem; }
+  header :global([role="tab"]) { font-size: 0.9rem; }
 }

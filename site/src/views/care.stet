@@ -48,7 +48,7 @@ pub view Care(pet: Pet) {
 
 // In a narrow window this panel is below the meadow (see app.css), where it may be out of sight.
 pub fn show_dinners() {
-  if Window.matches_media("(max-width: 860px)") { Window.scroll_into_view("dinners") }
+  if Window.matches_media("(max-width: 53.75em)") { Window.scroll_into_view("dinners") }
 }
 
 // It can be pressed even when both hammocks are taken, so that the player is told why not.

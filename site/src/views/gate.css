@@ -64,6 +64,8 @@ h2 { font-size: 1.1rem; }
   gap: 0.45rem;
 }
 
+.buttons .go { max-width: 100%; line-height: 1.1; white-space: normal; }
+
 .gift {
   display: flex;
   align-items: center;
@@ -82,20 +84,25 @@ h2 { font-size: 1.1rem; }
 @keyframes arrive { from { translate: -8rem 0; } }
 @keyframes hop { to { translate: 0 -0.6rem; rotate: 3deg; } }
 
-@media (max-width: 1100px) {
+@media (max-width: 68.75em) {
   .portrait { width: 4.6rem; }
   .wanted { width: 5.4rem; }
 }
 
-/* The meadow is this narrow on a phone, and beside the dinners in a small window. */
-@media (max-width: 600px), (860px < width <= 1100px) {
+/* The meadow is this narrow on a phone, and beside the dinners in a small window. The sun is then
+   above the visitor. */
+@media (max-width: 37.5em), (53.75em < width <= 68.75em) {
   .gate { gap: 0.6rem; }
-  .portrait { width: 3rem; }
+  .portrait { width: 3rem; margin-inline: calc(var(--sun-size) / 2 - 1.5rem); }
   .bubble { display: flow-root; min-height: 0; padding: 0.5rem 0.6rem; }
   .wanted { float: right; width: 4.6rem; }
   .words { display: block; }
+  .words p { margin-top: 0.2rem; }
   .buttons { clear: both; padding-top: 0.4rem; }
+  .nobody { margin-left: calc(var(--sun-size) + 0.2rem); }
+}
+
+@media (max-width: 600px), (860px < width <= 1100px) {
   h2 { font-size: 0.95rem; }
-  .words p { margin-top: 0.2rem; font-size: 0.82rem; }
-  .nobody { margin-left: 3.2rem; }
+  .words p { font-size: 0.82rem; }
 }

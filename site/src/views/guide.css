@@ -69,7 +69,7 @@ button[aria-pressed="true"] {
   background: color-mix(in srgb, var(--tint) 45%, white);
 }
 
-@media (max-width: 860px) {
+@media (max-width: 53.75em) {
   .guide { grid-template-columns: minmax(0, 1fr); }
 
   /* The creature stays in sight while its parts are scrolled through. */
@@ -82,9 +82,17 @@ button[aria-pressed="true"] {
     padding: 0.5rem;
   }
 
-  .specimen p { font-size: 0.8rem; line-height: 1.25; }
+  .specimen p { line-height: 1.25; }
   .picture { grid-row: span 3; align-self: center; width: 8rem; }
-  .number { font-size: 1.6rem; }
   .choices { grid-template-columns: repeat(5, minmax(0, 1fr)); }
   h3 { grid-column: 1 / -1; }
+}
+
+@media (width < 20em) {
+  .picture { width: 4.5rem; }
+}
+
+@media (max-width: 860px) {
+  .specimen p { font-size: 0.8rem; }
+  .number { font-size: 1.6rem; }
 }

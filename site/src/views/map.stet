@@ -10,7 +10,7 @@ import ./hillside { Hillside, point_of }
 import ./tiles { Tiles }
 
 // In these windows, the whole map's numbers are too small to read (see map.css).
-const small_windows = "(width < 700px), (width <= 860px) and (orientation: landscape)"
+const small_windows = "(width < 700px), (width <= 53.75em) and (orientation: landscape)"
 
 pub view PathMap() {
   live found = atlas.stones.filter(stone => state.journal.met.has(stone))

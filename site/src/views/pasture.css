@@ -17,6 +17,7 @@
 }
 
 .sky {
+  --sun-size: 5.2rem;
   position: relative;
   display: flex;
   align-items: flex-start;
@@ -39,7 +40,7 @@
   display: grid;
   flex: none;
   place-content: center;
-  width: 5.2rem;
+  width: var(--sun-size);
   aspect-ratio: 1;
   margin-left: auto;
   border-radius: 50%;
@@ -223,58 +224,80 @@ footer {
 .next-day { margin-left: auto; padding-inline: 1.5rem; font-size: 1.2rem; }
 
 /* A laptop's window is too short for two rows of pets, but wide enough for one. */
-@media (width >= 1248px) and (height < 768px) {
+@media (width >= 78em) and (height < 48em) {
   .pets:not(.few) { --picture: clamp(7rem, var(--room) - 7rem, 13rem); }
   .pets:not(.few) li { flex: 1; width: 0; }
   .pets:not(.few) .tag { flex-direction: column; line-height: 1.25; }
   .last-night { gap: 0.15rem; }
 }
 
-@media (max-width: 1160px) {
+@media (max-width: 72.5em) {
   footer { gap: 0.4rem; padding-inline: 0.6rem; }
   footer .toy { padding-inline: 0.55rem; }
 }
 
-@media (max-width: 1100px) {
-  .sky { padding-right: 0.7rem; }
-  .sun { width: 4rem; font-size: 0.8rem; }
-  .sun b { font-size: 1.3rem; }
-  footer .toy { font-size: 0.85rem; }
+@media (max-width: 68.75em) {
+  .sky { --sun-size: 4rem; padding-right: 0.7rem; }
 }
 
 /* The dinners are below the meadow here, so the buttons stay at the foot of the window. */
-@media (max-width: 860px) {
+@media (max-width: 53.75em) {
   .field { min-height: 0; }
   .pets { --picture: 9rem; padding: 0.4rem 0.3rem; }
   footer { position: fixed; inset: auto 0 0; z-index: 1; }
 }
 
 /* The meadow is this narrow on a phone, and beside the dinners in a small window. */
-@media (max-width: 600px), (860px < width <= 1100px) {
+@media (max-width: 37.5em), (53.75em < width <= 68.75em) {
   .sky { min-height: 0; padding: 0.5rem 0.5rem 1rem; }
-  .sun { position: absolute; top: 0.4rem; left: 0.4rem; width: 3rem; box-shadow: none; font-size: 0.65rem; }
-  .sun b { font-size: 1rem; }
+  .sun { position: absolute; top: 0.4rem; left: 0.4rem; box-shadow: none; }
   .free-hammocks { margin: -0.6rem 0.5rem -0.4rem; }
-  .welcome { font-size: 0.85rem; }
-  .last-night { font-size: 0.74rem; }
-  .last-night span { padding: 0; }
-  footer .toy { flex: auto; padding-inline: 0.3rem; font-size: 0.78rem; line-height: 1.1; white-space: normal; }
+  .last-night span { padding-inline: 0.15rem; }
+  footer .toy { flex: auto; padding-inline: 0.3rem; line-height: 1.1; white-space: normal; }
   footer .toy :global(svg) { display: none; }
-  footer .next-day { margin: 0; font-size: 1rem; }
+  footer .next-day { margin: 0; }
 }
 
 /* Six pets fit above the buttons in a window that's 700 high, unless the visitor has a lot to say. */
-@media (860px < width <= 1100px) {
+@media (53.75em < width <= 68.75em) {
   .welcome { margin-top: 0.6rem; padding-block: 0.2rem; }
   .pets { --picture: clamp(5rem, 50dvh - 16.5rem, 9rem); padding: 0.4rem 0.3rem 0; }
   .few { --picture: 13vw; }
-  .tag { column-gap: 0.25rem; padding-inline: 0.25rem; font-size: 0.85rem; }
-  .last-night { font-size: min(1.27vw, 0.85rem); }
+  .tag { column-gap: 0.25rem; padding-inline: 0.25rem; }
   footer { padding-block: 0.35rem 0.6rem; }
 }
 
-@media (max-width: 600px) {
-  .tag { flex-direction: column; padding-inline: 0.4rem; font-size: 0.95rem; line-height: 1.25; }
+@media (max-width: 37.5em) {
+  .tag { flex-direction: column; padding-inline: 0.4rem; line-height: 1.25; }
   .last-night { gap: 0.3rem; }
   .last-night span { max-width: 7rem; }
+}
+
+@media (width < 20em) {
+  li { width: 50%; }
+}
+
+@media (max-width: 1100px) {
+  .sun { font-size: 0.8rem; }
+  .sun b { font-size: 1.3rem; }
+  footer .toy { font-size: 0.85rem; }
+}
+
+@media (max-width: 600px), (860px < width <= 1100px) {
+  .sky { --sun-size: 3rem; }
+  .sun { font-size: 0.65rem; }
+  .sun b, footer .next-day { font-size: 1rem; }
+  .welcome { font-size: 0.85rem; }
+  footer .toy:not(.next-day) { font-size: 0.78rem; }
+}
+
+/* At the usual font size, a sum just fits on one line. */
+@media (860px < width <= 1100px) {
+  .tag { font-size: 0.85rem; }
+  .last-night { font-size: min(1.27vw + 0.85 * (1rem - 16px), 0.85rem); }
+}
+
+@media (max-width: 600px) {
+  .tag { font-size: 0.95rem; }
+  .last-night { font-size: 0.74rem; }
 }
