@@ -12,12 +12,8 @@ The game is saved in the browser. It's written in Stet, whose pages are experime
 
     stet run --watch                   # serves it at http://127.0.0.1:8080
     stet prove --thorough
-    stet test --thorough --scripts     # the script in test/ needs Python and Chromium
+    stet test --thorough --scripts     # the scripts in test/ need Python and Chromium
     stet release                       # writes the site to site/dist
-
-## An open question
-
-What should Ask a visitor do for a sticker that has no short route, such as All sevens in a new game? The ticket has the visitor wish for it, but SPEC.md says that a visitor only requests a form after a short route has been found. That rule is kept: the child stays in the album, is told that the sticker is too far away just now, and keeps the present wish. A route is counted as for any new wish, so All eights is too far in a new game as well, though the visitor's advice would know a way of three steps.
 
 ## The rules that it keeps
 
@@ -32,7 +28,7 @@ A *form* is a pet's four digits. A *move* is one thing that the player does in t
 - Proved: the working starts from the pet's form and ends with its new one. Its sum is true, and is the one on the food's label. A second sum takes away 10000 just when the answer has five digits. Each shuffle of the digits, such as "largest first", is what its name says. The short working, as under a pet, leaves out only a birthday's two shuffles.
 - Proved: a form is written as all four of its digits. So is each number in a sum, with a fifth if it has one, apart from a remainder and the 2 that doubles or halves.
 - Only tested: that the screens show this working. For each food, sums that were worked by hand, with leading zeros, are read back from the blackboard, from under the pet and from its life story. No digit is cut off, or covered on the blackboard, in windows from 320 pixels wide.
-- Only tested, for six games in windows from 320 to 1920 wide: each pet's number and sum, and all of the wish, can be brought into view with nothing over them. At the usual font size, from 1280 by 650 up, the pets, their sums and the buttons all show without scrolling.
+- Only tested, for six games in windows from 320 to 1920 wide: each pet's number and sum, and all of the wish, can be brought into view with nothing over them, once any notices have gone. At the usual font size, from 1280 by 650 up, the pets, their sums and the buttons all show without scrolling.
 - Only tested, with the browser's font size at up to 24 pixels, in windows from 390 wide: those can still be brought into view, the sun is clear of the bubble, and no screen scrolls sideways. The screens' text grows with the setting, apart from what's on the map and the blackboard, which is fitted to them.
 
 **The same four digits always make the same creature.**
@@ -77,7 +73,7 @@ A *form* is a pet's four digits. A *move* is one thing that the player does in t
 **A saved game is never lost, or replaced by an older one.** All of this is only tested.
 - If the browser's storage is full, the player is told and can play on, but a reload goes back to the last move that was saved.
 - After the browser is killed, the game comes back with every move that was made more than two seconds before. A script kills Chromium three seconds after the last move. The page may show an earlier game for a moment as it opens, and a move that's made in that moment gives way to the latest game.
-- The game is kept in Stet's `:unsent` storage. One that an older version of the page saved, in `:local`, is shown until the first move is saved. After that it's ignored, even after Start again or more play in an older page. It's never changed or removed, so it goes on using its share of the browser's 5 MB.
+- The game is kept in Stet's `:unsent` storage. One that an older version of the page saved, in `:local`, is shown until the first move is saved. After that it's ignored, even after Start again, so any more play in a tab from before the saves moved is dropped, with no warning. It's never changed or removed, so it goes on using its share of the browser's 5 MB.
 - If a save can't be read, the player is warned before a move takes its place, and no older game is shown instead. Its text is kept under "menagerie.unread", or left where it is if an older version saved it.
 
 **Each move does what it says, and no more.**
@@ -102,6 +98,7 @@ A *form* is a pet's four digits. A *move* is one thing that the player does in t
 - Cake never runs out. Each night the garden grows one of the scarcest food, unless there are three of each already. The first four visitors each bring a new food.
 - A new wish's route follows one pet, or one baby that's born first. The visitor's advice may know a shorter way.
 - A wish that's out of reach stays until the player turns it down, since a child may have a longer plan.
+- A sticker with no short route isn't wished for, and routes are counted as for any new wish. So All sevens is too far away in a new game, and so is All eights, though the visitor's advice would know a way of three steps. The present wish stays.
 - Ask a visitor can be pressed for a sticker that's too far away, or while a gift is waiting, so that the player is told why not. The album then stays open.
 - A wish from the album has its gift chosen afresh, as after Another wish. It may be one that was just turned down, and it brings a visitor to an empty gate.
 - Nothing is rescued from an unreadable save. Changing a food's arithmetic would make every game unreadable that has a pet who ate it.
@@ -114,11 +111,12 @@ A *form* is a pet's four digits. A *move* is one thing that the player does in t
 - The meadow's buttons are in one row, on a strip of their own. If the window is too short for the meadow, the strip stays at its foot. In a laptop's wide, short window, four to six pets stand in one row.
 - In a window from 861 to 1100 pixels wide, the dinners stay beside the meadow, which has the phone's smaller bubble, sun and buttons.
 - These widths are for the usual font size. Larger text brings the layout of a window that's narrower in proportion, so at 24 pixels the dinners are below the meadow up to 1290 wide.
-- Undo goes back up to 100 moves, and also takes back Start again, but only until the page is reloaded. An egg that's undone and hatched again may differ.
+- In a narrow window, the keyboard's focus can be behind the meadow's buttons or the Guide's card.
+- Undo goes back up to 100 moves, and also takes back Start again, but only until the page is reloaded. After that, a game that was cleared is gone. An egg that's undone and hatched again may differ.
 - Tabs share one game, and one that was frozen catches up when it's looked at. If another tab changes the game after a move was chosen, as while a goodbye is being asked about, the move is refused. Undo doesn't go back past another tab's move, even one that was made while this tab was frozen.
 
 ## The code
 
-In site/src, rules/ has the game as plain functions, with its claims, and rules/proofs/ has the three long proofs. routes.stet is the search for new wishes, and ways.stet the one for advice. state.stet saves it and keeps the history for Undo. art/ has the drawings, and views/ has the screens. saved/ records the layout of a saved game.
+In site/src, rules/ has the game as plain functions, with its claims, and rules/proofs/ has the three long proofs. routes.stet is the search for new wishes, and ways.stet the one for advice. state.stet saves it and keeps the history for Undo. art/ has the drawings, and views/ has the screens. saved/ records the layout of a saved game. The scripts in test/ do what a page test can't: they kill the browser, change its font size, and measure what covers what.
 
 The page uses Stet's look, tabs, dialogs, toasts, icons, extra/undo and extra/zoomable. It leaves out extra/tree_view, since the map is a picture and not an outline; extra/data_table, since the grids here are of pictures, with nothing to sort or filter; and tooltips, since a child on a tablet can't hover, so each label is on the page.
