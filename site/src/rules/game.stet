@@ -129,8 +129,14 @@ pub fn Game.play(edit self, move: Move, luck: Size) {
   }
 
   // When a sticker is too far away, getting a pet up is suggested just if one is resting.
-  claim if fails Refusal.too_far { every pet in @meadow.pets { not pet.is_resting() } }
-  claim if fails Refusal.too_far_resting { any pet in @meadow.pets { pet.is_resting() } }
+  claim if fails Refusal.too_far {
+    every pet in @meadow.pets { not pet.is_resting() }
+  }
+
+  claim if fails Refusal.too_far_resting {
+    any pet in @meadow.pets { pet.is_resting() }
+  }
+
   claim if fails and move is :ask_for_sticker(_) and @visitor?.is_delighted != true {
     fails Refusal.too_far or fails Refusal.too_far_resting
   }
