@@ -30,11 +30,12 @@ test "no digit of any food's working is covered or cut off, however wide the win
 
   // This form has a fifth digit when it's doubled or grown, and a remainder when it's halved.
   tab = open_with_pets(List.filled(5, "9457"))
+  names = tab.texts(css(".pet strong"))
 
   // These are the narrowest that each layout gets.
   tab.resize(each(320, 360, 601, 701, 861, 1101), 700)
   for at, meal in Meal.all {
-    tab.click(css(".pet strong", text: "Pet{at % 5}"))
+    tab.click(css(".pet strong", text: names[at % 5]))
     tab.click(meal.title)
     wait(1s)
     (board, card) = (tab.bounding_box(css(".blackboard")), tab.bounding_box(css(".tomorrow")))
@@ -50,7 +51,7 @@ test "no digit of any food's working is covered or cut off, however wide the win
   expect not tab.overflows_horizontally(css(".pets > li, .last-night span"))
   tab.click("Life story")
   expect not tab.overflows_horizontally(css("dialog, .story .sum"))
-  for step in ["Close", "Make a baby", "Parent Pet0"] { tab.click(step) }
+  for step in ["Close", "Make a baby", "Parent Pip"] { tab.click(step) }
   wait(1s)
   expect not tab.overflows_horizontally(css("dialog, .cards button"))
 }

@@ -1,4 +1,15 @@
-import ./routes { short_routes }
+import ./journal { journal_with }
+import ./meadow { meadow_with }
+import ./routes { Route, short_routes }
+import ./visitor { Wish }
+
+// A game on its first day. Like a save, it's taken on trust: the journal has only `met`, and the
+// wish needn't be in reach. With no wish, the gate is empty.
+pub fn game_with(meadow: Meadow, met: [Form] = [], wish: Form? = none, helped: Size = 0) -> Game {
+  route = Route { start: :pet(0), meals: [] }
+  visitor = wish.map(form => Visitor { wish: Wish { form, route }, gift: :roll })
+  Game { day: 1, meadow, journal: journal_with(met), visitor, helped }
+}
 
 fn forms(game: Game) -> List<Text> { game.meadow.pets.map(pet => "{pet.form}") }
 
@@ -112,11 +123,15 @@ test "any moves leave a game that can be saved, and a refused move changes nothi
   expect json.try_decode<Game>(json.encode(game)) == game
 }
 
-// The only pet is 6174, and there's no food, so nothing new can be made.
-const stuck = `{"day":9,"has_egg":true,"journal":{"met":["6174"]},"meadow":{"next_id":1,"shelf":[["berry",0]],"pets":[{"id":0,"name":"Pip","origin":{"hatched":"6174"},"past":[],"form":"6174","dinner":"cake"}]}}`
+// The only pet is 6174, which cake can't change, and this is the only food.
+fn contented_game(food: Meal, portions: Size) -> Game {
+  var meadow = meadow_with([6174])
+  meadow.stock(food, portions)
+  game_with(meadow, met: [Form.of(6174)])
+}
 
 test "nobody comes while nothing new can be made, and somebody does once the garden has grown" {
-  var game = json.decode<Game>(stuck)
+  var game = contented_game(:berry, 0)
   game.play(:ask_for_another, 0)
   expect game.visitor is none
   game.play(:next_day, 0)
@@ -206,7 +221,7 @@ test "asking can't lose a gift that has been earned" {
 
 test "asking brings a visitor to an empty gate, even for the wish that was just turned down" {
   // A melon makes 4716, and cake then leads straight back to 6174.
-  var game = json.decode<Game>(stuck.replace(`"berry",0`, `"melon",1`))
+  var game = contented_game(:melon, 1)
   for _ in 0..2 { game.play(:ask_for_another, 0) }
   expect game.visitor is none
   expect ask(edit game, :disguise) == "4716"

@@ -1,3 +1,5 @@
+pub fn journal_with(met: [Form]) -> Journal { Journal { met: Set.of(met) } }
+
 test "a sticker keeps the first form that earned it" {
   var journal = Journal()
   for number in [3524, 2552, 7117] { journal.note(Pet(0, "Pip", :hatched(Form.of(number)))) }

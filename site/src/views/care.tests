@@ -35,11 +35,8 @@ test "a fifth digit is taken away in plain sight" {
 }
 
 test "halving an odd number shows its remainder" {
-  tab = open_tab("/")
-  tab.click("Next day")
-  saved = tab.stored(:unsent, "menagerie") else panic("a move is saved")
-  tab.store(:unsent, "menagerie", saved.replace(`["cherry",`, `["cookie",`))
-  for step in ["Momo, 5175", "Half cookie"] { tab.click(step) }
+  tab = open_with_pets(["5175"])
+  tab.click("Half cookie")
   expect tab.texts(css(".column > *")) == ["5175", "÷ 2", "2587", "remainder 1"]
 }
 
@@ -133,11 +130,11 @@ test "on a phone, tapping any of six pets brings its dinners and Rest into view"
   tab = open_with_pets(List.filled(6, "9457"))
   tab.resize(390, 800)
   if each(false, true) { tab.click("Next day") }
-  for id in 0..6 {
+  for name in ["Pip", "Momo", "Bean", "Ziggy", "Tofu", "Nori"] {
     // This is at the top of the page.
     tab.click("Meadow")
     expect tab.bounding_box("Rest").y > 800.0
-    tab.click(css(".pet strong", text: "Pet{id}"))
+    tab.click(css(".pet strong", text: name))
     wait(1s)
     toolbar = tab.bounding_box(css(".pasture footer"))
     boxes = tab.bounding_boxes(css(".care h2, .dish")) + [tab.bounding_box("Rest")]

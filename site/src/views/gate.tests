@@ -1,9 +1,8 @@
-import json
 import test_tabs { BrowserTab, css, open_tab, wait }
 import ../rules/form { Number }
 import ../rules/meadow { Meadow, meadow_with }
 import ../rules/meal { Meal }
-import ./helpers { ask_for, drawn_in, open_saved, open_with_pets }
+import ./helpers { ask_for, drawn_in, open_with_pets, open_with_wish }
 
 with test_tabs
 
@@ -167,15 +166,6 @@ fn first_meadow(pets: [Number] = [], foods: [Meal] = []) -> Meadow {
   meadow_with(
     [1233, 9457, 748] + pets,
     foods: [:berry, :berry, :berry, :melon, :melon, :cherry] + foods,
-  )
-}
-
-// Opens a game in which one wish has been granted, so that hints have to be asked for.
-fn open_with_wish(meadow: Meadow, form: Str) -> BrowserTab {
-  open_saved(
-    `{"day":1,"meadow":MEADOW,"journal":{},"helped":1,"visitor":{"wish":{"form":"FORM","route":{"start":{"pet":0},"meals":[]}},"gift":"roll"}}`
-      .replace("MEADOW", json.encode(meadow))
-      .replace("FORM", form)
   )
 }
 

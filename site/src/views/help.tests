@@ -39,7 +39,7 @@ test "How to play explains hammocks, with an example that works" {
 
   // A berry stands in for the lucky egg.
   for step in [
-    "Let's play", "Rest", "Pet1, 3576", "Plus-one berry", "Next day", "Make a baby", "Parent Pet0",
+    "Let's play", "Rest", "Momo, 3576", "Plus-one berry", "Next day", "Make a baby", "Parent Pip",
     "Baby 7777",
   ] {
     tab.click(step)

@@ -1,6 +1,9 @@
 import json
 import test_tabs { BrowserTab, TabStorageArea, css, open_tab }
-import ../rules/form { Part }
+import ../rules/form { Form, Part }
+import ../rules/game { Game, game_with }
+import ../rules/meadow { Meadow, meadow_with }
+import ../rules/meal { Meal }
 
 // Reads back the one creature inside an element, by counting the features of each part as a child
 // would. Its colors and its name for a screen reader have to agree.
@@ -23,37 +26,37 @@ pub fn drawn_in_each(tab: BrowserTab, selector: Str) -> List<Text> {
   List.filled_by(tab.count(css(selector)), at => drawn_in(tab, "{selector}:nth-child({at + 1})"))
 }
 
-// Opens a game on its first day, with these pets, and more of every food than a test can eat.
-pub fn open_with_pets(forms: [Text], also_met: [Text] = []) -> BrowserTab {
-  pets = List.filled_by(forms.size, id => {
-    form = forms[id]
-    `{"id":ID,"name":"PetID","origin":{"hatched":"FORM"},"past":[],"form":"FORM","dinner":"cake"}`
-      .replace("ID", "{id}")
-      .replace("FORM", form)
-  })
-
-  shelf = ["berry", "melon", "cherry", "roll", "cookie", "pepper", "peas"].map(
-    food => `["FOOD",99]`.replace("FOOD", food)
-  )
-  saved = `{"day":1,"meadow":{"pets":[PETS],"shelf":[SHELF],"next_id":6},"journal":{"met":MET}}`
-    .replace("PETS", pets.join(","))
-    .replace("SHELF", shelf.join(","))
-    .replace("MET", json.encode(Set.of(forms + also_met)))
-  tab = open_saved(saved)
-
-  // A save that can't be read would start a new game instead.
-  expect tab.texts(css(".pet .tiles")) == forms
-  tab
-}
-
-pub fn ask_for(tab: BrowserTab, sticker: Str) {
-  for step in ["Album", "Ask a visitor for {sticker}"] { tab.click(step) }
-}
-
 // Older versions of the page saved the game in `:local`.
 pub fn open_saved(saved: Str, area: TabStorageArea = :unsent) -> BrowserTab {
   tab = open_tab("/")
   tab.store(area, "menagerie", saved, is_heard: false)
   tab.reload()
   tab
+}
+
+pub fn open_game(game: Game) -> BrowserTab {
+  tab = open_saved(json.encode(game))
+
+  // A save that can't be read would start a new game instead.
+  expect tab.texts(css(".pet .tiles")) == game.meadow.pets.map(pet => "{pet.form}")
+  tab
+}
+
+// Opens a game on its first day, with these pets, and more of every food than a test can eat.
+// They're named as usual: Pip, Momo, Bean, Ziggy, Tofu and Nori.
+pub fn open_with_pets(forms: [Text], also_met: [Text] = []) -> BrowserTab {
+  var meadow = meadow_with(forms.map(text => form_of(text).number()))
+  for food in Meal.all[1..] { meadow.stock(food, 99) }
+  open_game(game_with(meadow, met: (forms + also_met).map(text => form_of(text))))
+}
+
+// Opens a game in which one wish has been granted, so that hints have to be asked for.
+pub fn open_with_wish(meadow: Meadow, form: Str) -> BrowserTab {
+  open_game(game_with(meadow, wish: form_of(form), helped: 1))
+}
+
+fn form_of(text: Str) -> Form { Form.read(text) else panic("{text} isn't four digits") }
+
+pub fn ask_for(tab: BrowserTab, sticker: Str) {
+  for step in ["Album", "Ask a visitor for {sticker}"] { tab.click(step) }
 }

@@ -1,7 +1,6 @@
-import json
 import test_tabs { css, open_tab }
 import ../rules/game { Game, Move }
-import ./helpers { drawn_in_each, open_saved }
+import ./helpers { drawn_in_each, open_game }
 
 with test_tabs
 
@@ -40,7 +39,7 @@ test "each run of rests is one entry, and isn't mixed up with birthdays that cha
     game.play(move, 0)
   }
 
-  tab = open_saved(json.encode(game))
+  tab = open_game(game)
   tab.click("Life story")
   expect tab.texts(css(".story strong"))[4..]
     == ["2 nights' rest", "2 Birthday cakes", "1 night's rest"]

@@ -74,7 +74,7 @@ test "the parents are the last two picked, of the pets that are still there" (vi
   tab = open_with_pets(["1111", "2222", "3333", "4444", "5555"])
   var game = json.decode<Game>(tab.stored(:unsent, "menagerie") else "")
   tab.click("Make a baby")
-  var parents: List<Text> = ["Pet0"]
+  var parents: List<Text> = ["Pip"]
   for happening in visit {
     pets = copy game.meadow.pets
     match happening {
@@ -95,7 +95,8 @@ test "the parents are the last two picked, of the pets that are still there" (vi
       }
     }
 
-    expect tab.texts(css(".parents [aria-pressed=true] strong")) == parents.sorted()
+    in_order = game.meadow.pets.map(pet => pet.name).filter(name => parents.has(name))
+    expect tab.texts(css(".parents [aria-pressed=true] strong")) == in_order
     expect tab.count(css(".babies button")) == if parents.size == 2 { 6 } else { 0 }
   }
 }
