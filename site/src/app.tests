@@ -1,6 +1,6 @@
 import test_tabs { BrowserTab, css, open_tab, wait }
 import ./rules/meal { Meal }
-import ./views/helpers { ask_for, drawn_in, open_with_pets }
+import ./views/helpers { ask_for, drawn_in, open_with_pets, pet_named }
 
 with test_tabs
 
@@ -35,7 +35,7 @@ test "no digit of any food's working is covered or cut off, however wide the win
   // These are the narrowest that each layout gets.
   tab.resize(each(320, 360, 601, 701, 861, 1101), 700)
   for at, meal in Meal.all {
-    tab.click(css(".pet strong", text: names[at % 5]))
+    tab.click(pet_named(names[at % 5]))
     tab.click(meal.title)
     wait(1s)
     (board, card) = (tab.bounding_box(css(".blackboard")), tab.bounding_box(css(".tomorrow")))

@@ -1,7 +1,8 @@
 import json
 import test_tabs { BrowserTab, TabStorageArea, css, open_blank_tab, open_tab, wait }
 import ./rules/form { Digit }
-import ./views/helpers { ask_for, open_saved }
+import ./rules/meadow { forms }
+import ./views/helpers { ask_for, open_saved, pet_named }
 
 with test_tabs
 
@@ -80,7 +81,7 @@ test "a tab that was left behind doesn't ask for a sticker, and stays in the alb
 test "a goodbye doesn't take a new pet that was given the same name while the question was open" {
   (asking, other) = (open_tab("/"), open_tab("/"))
   other.click("Hatch an egg")
-  for step in [css(".pet strong", text: "Ziggy"), "Say goodbye"] { asking.click(step) }
+  for step in [pet_named("Ziggy"), "Say goodbye"] { asking.click(step) }
   for step in ["Undo", "Pip, 1233", "Make a baby", "Parent Bean", "Baby 0238"] { other.click(step) }
   asking.click("Wave goodbye")
   expect asking.texts(css(".pet .tiles")) == ["1233", "9457", "0748", "0238"]
@@ -121,7 +122,7 @@ test "a move is only made on the game that was showing when it was chosen" {
     tab.store(:unsent, "menagerie", json.encode(latest), is_heard: is_heard)
     tab.click(mine[mine.size - 1])
     expect tab.stored(:unsent, "menagerie") == json.encode(latest)
-    expect tab.texts(css(".pet .tiles")) == latest.meadow.pets.map(pet => "{pet.form}")
+    expect tab.texts(css(".pet .tiles")) == forms(latest.meadow)
     expect tab.is_visible("The game has changed in another tab. Take a look, and try again.")
     wait(10s)
   }
@@ -231,7 +232,7 @@ test "the latest play is kept where a crash can't take it, and an older game nev
     expect tab.stored(:unsent, "menagerie") == latest.map(it => json.encode(it))
     expect tab.stored(:local, "menagerie") == older_text
     expect tab.texts(css(".sun")) == ["Day {shown.day}"]
-    expect tab.texts(css(".pet .tiles")) == shown.meadow.pets.map(pet => "{pet.form}")
+    expect tab.texts(css(".pet .tiles")) == forms(shown.meadow)
     expect tab.is_disabled("Undo") == undos.is_empty()
   }
 }

@@ -1,5 +1,6 @@
+import ./form { Number }
 import ./journal { journal_with }
-import ./meadow { meadow_with }
+import ./meadow { forms, meadow_with }
 import ./routes { Route, short_routes }
 import ./visitor { Wish }
 
@@ -11,7 +12,13 @@ pub fn game_with(meadow: Meadow, met: [Form] = [], wish: Form? = none, helped: S
   Game { day: 1, meadow, journal: journal_with(met), visitor, helped }
 }
 
-fn forms(game: Game) -> List<Text> { game.meadow.pets.map(pet => "{pet.form}") }
+// A new game's pets and food, with any others that are given.
+pub fn first_meadow(pets: [Number] = [], foods: [Meal] = []) -> Meadow {
+  var meadow = Game().meadow
+  for number in pets { meadow.hatch(Form.of(number)) }
+  for food in foods { meadow.stock(food, 1) }
+  meadow
+}
 
 fn grant_first_wish(edit game: Game) {
   game.play(:serve(0, :berry), 0)
@@ -23,7 +30,7 @@ test "the first wish takes one berry, and its gift is a new food" {
   expect game.visitor?.wish.form == Form.of(1234)
   expect game.play(:take_gift, 0) fails Refusal.no_gift
   grant_first_wish(edit game)
-  expect forms(game) == ["1234", "5175", "8262"]
+  expect forms(game.meadow) == ["1234", "5175", "8262"]
   game.play(:take_gift, 0)
   expect game.meadow.owned(:roll) == 3 and game.helped == 1
   expect game.play(:take_gift, 0) fails Refusal.no_gift
@@ -41,7 +48,7 @@ test "left alone, the pets settle down and the garden fills the shelf" {
   game.play(:next_day, 0)
   expect game.harvest == Meal.cherry
   for _ in 0..6 { game.play(:next_day, 0) }
-  expect forms(game) == ["6174", "6174", "6174"]
+  expect forms(game.meadow) == ["6174", "6174", "6174"]
   expect game.meadow.shelf.values() == [3, 3, 3] and game.harvest is none
 }
 
@@ -52,14 +59,14 @@ test "days pass as usual when every pet rests, but nobody has a birthday" {
   }
 
   expect game.day == 2 and game.has_egg and game.harvest == Meal.cherry
-  expect forms(game) == ["1233", "9457"] and game.meadow.pets.all(pet => pet.age() == 1)
+  expect forms(game.meadow) == ["1233", "9457"] and game.meadow.pets.all(pet => pet.age() == 1)
   expect game.journal.birthdays.is_empty()
 }
 
 test "there's one wild egg a day" {
   var game = Game()
   game.play(:hatch_egg, 120_042)
-  expect forms(game).last() == "0042"
+  expect forms(game.meadow).last() == "0042"
   expect game.play(:hatch_egg, 0) fails Refusal.no_egg
   game.play(:next_day, 0)
   game.play(:hatch_egg, 0)
@@ -157,7 +164,7 @@ test "when both pets rest, every new wish starts with their baby, and they stay 
     visitor = copy game.visitor else panic("nobody came")
     expect visitor.wish.route.start is :baby(0, 1, _)
     grant_wish(edit game, visitor, 0)
-    expect forms(game)[..2] == ["1233", "9457"] and game.meadow.free_hammocks() == 0
+    expect forms(game.meadow)[..2] == ["1233", "9457"] and game.meadow.free_hammocks() == 0
     game.play(:say_goodbye(game.meadow.pets[2].id), 0)
     game.play(:take_gift, round * 7919)
   }

@@ -86,39 +86,57 @@ test "a promise counts a baby as a step" {
     == "It can be done in 2 steps, starting with a baby."
 }
 
+// One thing that a hint tells a child to do. Pets go by their names.
+pub type Instruction =
+  | breed(first: Text, second: Text, baby: Text)
+  | serve(name: Text, meal: Meal)
+  | rest(name: Text)
+  | next_day
+
+pub fn Instruction.is_step(self) -> Bool { self is :breed(..) | :next_day }
+
+// Reads a hint as a child would, from its words alone.
+pub fn instructions_in(words: Str) -> List<Instruction> {
+  match words.replace(",", "").replace(".", "").split(' ').list() {
+    [first, "and", second, "can", "have", "a", "baby", "who", "is", baby] => [
+      :breed(first, second, baby),
+    ]
+    ["You'll", "need", .., name, "cake", "instead"] => [:serve(name, :cake)]
+    ["Rest", name, "in", "a", "hammock", ..] => [:rest(name)]
+    ["Give", name, "a", ..] => {
+      meal = Meal.all.first_where(it => words.starts_with("Give {name} a {it.title},"))
+        else panic("no food is named")
+      if not words.ends_with("and then press Next day.") { return [:serve(name, meal)] }
+      [:serve(name, meal), :next_day]
+    }
+    [.., "Now", "press", "Next", "day"] => [:next_day]
+    else => panic("this hint wasn't expected: {words}")
+  }
+}
+
 fn named(meadow: Meadow, name: Str) -> Pet {
   meadow.pets.first_where(pet => pet.name == name) else panic("there's no {name}")
 }
 
 // Does what a hint's words say, with the moves that a player has. Returns whether that was a step.
 fn obey(edit meadow: Meadow, words: Str) -> Bool {
-  match words.replace(",", "").replace(".", "").split(' ').list() {
-    [one, "and", other, "can", "have", "a", "baby", "who", "is", baby] => {
-      (first, second) = (named(meadow, one), named(meadow, other))
-      share = different_shares(first.form, second.form)
-          .first_where(it => "{baby_of(first.form, second.form, it)}" == baby)
-        else panic("the nursery doesn't offer {baby}")
-      meadow.breed(first.id, second.id, share)
+  instructions = instructions_in(words)
+  for instruction in instructions {
+    match instruction {
+      :breed(one, other, baby) => {
+        (first, second) = (named(meadow, one), named(meadow, other))
+        share = different_shares(first.form, second.form)
+            .first_where(it => "{baby_of(first.form, second.form, it)}" == baby)
+          else panic("the nursery doesn't offer {baby}")
+        meadow.breed(first.id, second.id, share)
+      }
+      :serve(name, meal) => meadow.serve(named(meadow, name).id, meal)
+      :rest(name) => meadow.rest(named(meadow, name).id)
+      :next_day => meadow.pass_night()
     }
-    ["You'll", "need", .., name, "cake", "instead"] => {
-      meadow.serve(named(meadow, name).id, :cake)
-      return false
-    }
-    ["Rest", name, "in", "a", "hammock", ..] => {
-      meadow.rest(named(meadow, name).id)
-      return false
-    }
-    ["Give", name, "a", ..] => {
-      meal = Meal.all.first_where(it => words.contains(it.title)) else panic("no food is named")
-      meadow.serve(named(meadow, name).id, meal)
-      if not words.ends_with("and then press Next day.") { return false }
-      meadow.pass_night()
-    }
-    [.., "Now", "press", "Next", "day"] => meadow.pass_night()
-    else => panic("this hint wasn't expected: {words}")
   }
 
-  true
+  instructions.any(it => it.is_step())
 }
 
 // Obeys hint after hint, which has to make the form in the steps that were promised.

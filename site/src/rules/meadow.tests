@@ -8,7 +8,7 @@ pub fn meadow_with(numbers: [Number], foods: [Meal] = []) -> Meadow {
   meadow
 }
 
-fn forms(meadow: Meadow) -> List<Text> { meadow.pets.map(pet => "{pet.form}") }
+pub fn forms(meadow: Meadow) -> List<Text> { meadow.pets.map(pet => "{pet.form}") }
 
 test "a food takes the place of one pet's birthday, for one day" {
   var meadow = meadow_with([3524, 3524], foods: [:melon, :melon])

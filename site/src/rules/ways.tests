@@ -1,9 +1,6 @@
 import ./form { Number, every_form }
+import ./game { first_meadow }
 import ./meadow { meadow_with }
-
-// A new game's pets and food.
-const first_pets: List<Number> = [1233, 9457, 748]
-const first_food: List<Meal> = [:berry, :berry, :berry, :melon, :melon, :cherry]
 
 // The order of the steps that were found, where N is a night and B is a birth.
 fn order_to(meadow: Meadow, number: Number) -> Text? {
@@ -12,27 +9,31 @@ fn order_to(meadow: Meadow, number: Number) -> Text? {
 }
 
 test "a baby may be born after a night, or two" {
-  meadow = meadow_with(first_pets, foods: first_food)
+  meadow = first_meadow()
   expect order_to(meadow, 2075) == "NB" and order_to(meadow, 2178) == "NB"
   expect order_to(meadow, 8888)?.size == 3
-  expect order_to(meadow_with([2088, 5175, 8262], foods: first_food + [:cherry]), 1234) == "NNB"
+
+  // After a night on cake the pets are 2088, 5175 and 8262, and the garden has grown a cherry.
+  var morning = first_meadow(foods: [:cherry])
+  morning.pass_night()
+  expect order_to(morning, 1234) == "NNB"
 }
 
 test "each birth needs room" {
-  expect order_to(meadow_with(first_pets, foods: first_food), 738) == "BB"
-  expect order_to(meadow_with(first_pets + [6174], foods: first_food), 738) == "BB"
-  expect order_to(meadow_with(first_pets + [6174, 6174], foods: first_food), 738) is none
+  expect order_to(first_meadow(), 738) == "BB"
+  expect order_to(first_meadow(pets: [6174]), 738) == "BB"
+  expect order_to(first_meadow(pets: [6174, 6174]), 738) is none
 }
 
 test "two parents can't both eat the last cherry" {
-  expect order_to(meadow_with(first_pets, foods: first_food), 1916) is none
-  expect order_to(meadow_with(first_pets, foods: first_food + [:cherry]), 1916) == "NB"
+  expect order_to(first_meadow(), 1916) is none
+  expect order_to(first_meadow(foods: [:cherry]), 1916) == "NB"
 }
 
 test "a form that a pet has takes no steps" { expect order_to(meadow_with([42]), 42) == "" }
 
 test "each pet that lies down needs a free hammock" {
-  var meadow = meadow_with(first_pets + [6174, 6174], foods: first_food)
+  var meadow = first_meadow(pets: [6174, 6174])
   meadow.rest(3)
   expect order_to(meadow, 7533) == "NB"
   meadow.rest(4)
@@ -85,7 +86,7 @@ test "in a small meadow, the search agrees with trying every move" {
   set_time_limit(120s)
   var meadow = each(
     meadow_with([1233, 9457], foods: [:berry, :melon]),
-    meadow_with(first_pets, foods: [:cherry]),
+    meadow_with(first_meadow().pets.map(pet => pet.form.number()), foods: [:cherry]),
   )
   resting = each(0, 1, 2)
   for id in 0..resting { meadow.rest(id) }

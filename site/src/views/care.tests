@@ -1,6 +1,6 @@
 import test_tabs { css, open_tab, wait }
 import ../rules/meal { Meal }
-import ./helpers { drawn_in, open_with_pets }
+import ./helpers { drawn_in, open_with_pets, pet_named }
 
 with test_tabs
 
@@ -134,7 +134,7 @@ test "on a phone, tapping any of six pets brings its dinners and Rest into view"
     // This is at the top of the page.
     tab.click("Meadow")
     expect tab.bounding_box("Rest").y > 800.0
-    tab.click(css(".pet strong", text: name))
+    tab.click(pet_named(name))
     wait(1s)
     toolbar = tab.bounding_box(css(".pasture footer"))
     boxes = tab.bounding_boxes(css(".care h2, .dish")) + [tab.bounding_box("Rest")]

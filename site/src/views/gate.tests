@@ -1,8 +1,10 @@
 import test_tabs { BrowserTab, css, open_tab, wait }
 import ../rules/form { Number }
-import ../rules/meadow { Meadow, meadow_with }
+import ../rules/game { first_meadow }
+import ../rules/hints { instructions_in }
+import ../rules/meadow { meadow_with }
 import ../rules/meal { Meal }
-import ./helpers { ask_for, drawn_in, open_with_pets, open_with_wish }
+import ./helpers { ask_for, drawn_in, open_with_pets, open_with_wish, pet_named }
 
 with test_tabs
 
@@ -69,7 +71,7 @@ test "whatever the visitor suggests can be pressed" (deeds: Deeds) {
       :reload => tab.reload()
       :another_wish => if tab.is_visible("Another wish") { tab.click("Another wish") }
       :feed_momo => {
-        tab.click(css(".pet strong", text: "Momo"))
+        tab.click(pet_named("Momo"))
         if tab.is_enabled("Double cherry") { tab.click("Double cherry") }
       }
     }
@@ -77,39 +79,34 @@ test "whatever the visitor suggests can be pressed" (deeds: Deeds) {
     advice = tab.texts(css(".advice")).first() else continue
     if advice.contains("short way") {
       expect advice.contains("undo") == tab.is_enabled("Undo") and tab.is_enabled("Another wish")
-    } else if advice.split(' ').list() is ["Give", name, "a", ..] {
-      tab.click(css(".pet strong", text: name))
-      expect tab.is_enabled(advice.cut_text(" a ").1?.cut(',').0 else panic("no food is named"))
+    } else if advice.starts_with("Give ") {
+      [:serve(name, meal), ..] = instructions_in(advice) else panic("no dinner is named")
+      tab.click(pet_named(name))
+      expect tab.is_enabled(meal.title)
     }
   }
 }
 
 // Does what a hint's words say, and nothing else. Returns whether that was a step.
 fn obey(tab: BrowserTab, words: Str) -> Bool {
-  match words.replace(",", "").replace(".", "").split(' ').list() {
-    [first, "and", second, "can", "have", "a", "baby", "who", "is", baby] => {
-      tab.click(css(".pet strong", text: first))
-      for step in ["Make a baby", "Parent {second}", "Baby {baby}"] { tab.click(step) }
+  instructions = instructions_in(words)
+  for instruction in instructions {
+    clicks: List<Text> = match instruction {
+      :breed(first, second, baby) => [
+        pet_named(first),
+        "Make a baby",
+        "Parent {second}",
+        "Baby {baby}",
+      ]
+      :serve(name, meal) => [pet_named(name), meal.title]
+      :rest(name) => [pet_named(name), "Rest"]
+      :next_day => ["Next day"]
     }
-    ["You'll", "need", .., name, "cake", "instead"] => {
-      for step in [css(".pet strong", text: name), "Birthday cake"] { tab.click(step) }
-      return false
-    }
-    ["Rest", name, "in", "a", "hammock", ..] => {
-      for step in [css(".pet strong", text: name), "Rest"] { tab.click(step) }
-      return false
-    }
-    ["Give", name, "a", ..] => {
-      tab.click(css(".pet strong", text: name))
-      tab.click(words.cut_text(" a ").1?.cut(',').0 else panic("no food is named"))
-      if not words.ends_with("and then press Next day.") { return false }
-      tab.click("Next day")
-    }
-    [.., "Now", "press", "Next", "day"] => tab.click("Next day")
-    else => panic("this hint wasn't expected: {words}")
+
+    for target in clicks { tab.click(target) }
   }
 
-  true
+  instructions.any(it => it.is_step())
 }
 
 // Obeys the hints that are showing until a step has been taken, and returns their words.
@@ -159,14 +156,6 @@ test "the first wish can still be granted after a night on cake, and the hints s
   }
 
   expect tab.texts(css(".gate h2")) == ["You made 1234!"]
-}
-
-// A new game's pets and food, with any others that are given.
-fn first_meadow(pets: [Number] = [], foods: [Meal] = []) -> Meadow {
-  meadow_with(
-    [1233, 9457, 748] + pets,
-    foods: [:berry, :berry, :berry, :melon, :melon, :cherry] + foods,
-  )
 }
 
 const no_short_way = "I can't see a short way there any more. You could ask for another wish."

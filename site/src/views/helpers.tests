@@ -2,7 +2,7 @@ import json
 import test_tabs { BrowserTab, TabStorageArea, css, open_tab }
 import ../rules/form { Form, Part }
 import ../rules/game { Game, game_with }
-import ../rules/meadow { Meadow, meadow_with }
+import ../rules/meadow { Meadow, forms, meadow_with }
 import ../rules/meal { Meal }
 
 // Reads back the one creature inside an element, by counting the features of each part as a child
@@ -38,16 +38,16 @@ pub fn open_game(game: Game) -> BrowserTab {
   tab = open_saved(json.encode(game))
 
   // A save that can't be read would start a new game instead.
-  expect tab.texts(css(".pet .tiles")) == game.meadow.pets.map(pet => "{pet.form}")
+  expect tab.texts(css(".pet .tiles")) == forms(game.meadow)
   tab
 }
 
 // Opens a game on its first day, with these pets, and more of every food than a test can eat.
 // They're named as usual: Pip, Momo, Bean, Ziggy, Tofu and Nori.
-pub fn open_with_pets(forms: [Text], also_met: [Text] = []) -> BrowserTab {
-  var meadow = meadow_with(forms.map(text => form_of(text).number()))
+pub fn open_with_pets(pets: [Text], also_met: [Text] = []) -> BrowserTab {
+  var meadow = meadow_with(pets.map(text => form_of(text).number()))
   for food in Meal.all[1..] { meadow.stock(food, 99) }
-  open_game(game_with(meadow, met: (forms + also_met).map(text => form_of(text))))
+  open_game(game_with(meadow, met: (pets + also_met).map(text => form_of(text))))
 }
 
 // Opens a game in which one wish has been granted, so that hints have to be asked for.
@@ -60,3 +60,6 @@ fn form_of(text: Str) -> Form { Form.read(text) else panic("{text} isn't four di
 pub fn ask_for(tab: BrowserTab, sticker: Str) {
   for step in ["Album", "Ask a visitor for {sticker}"] { tab.click(step) }
 }
+
+// A pet's button, whatever its form is by now.
+pub fn pet_named(name: Str) -> Text { css(".pet strong", text: name) }
