@@ -38,7 +38,7 @@ def twenty_days_outlast_a_kill(address, profile):
 
 
 def an_older_game_does_not_come_back(address, profile):
-    with open("site/src/day-21.json") as file:
+    with open("test/saves/day-21.json") as file:
         older = file.read()
 
     # Chromium writes out the first text within seconds, and then waits far longer.

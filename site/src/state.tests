@@ -2,7 +2,7 @@ import json
 import test_tabs { BrowserTab, TabStorageArea, css, open_blank_tab, open_tab, wait }
 import ./rules/form { Digit }
 import ./rules/meadow { forms }
-import ./views/helpers { ask_for, open_saved, pet_named }
+import ./views/helpers { ask_for, open_saved, pet_named, press_start_again }
 
 with test_tabs
 
@@ -58,7 +58,7 @@ test "looking away and back loses no move and no Undo, even while nothing can be
 
 test "undoing Start again brings back the latest game, even in a tab that was left behind" {
   tab = tab_left_behind()
-  for step in ["How to play", "Start again", "Clear it all"] { tab.click(step) }
+  press_start_again(tab)
   expect tab.texts(css(".sun")) == ["Day 1"]
   tab.click("Undo")
   expect tab.texts(css(".sun")) == ["Day 6"] and tab.is_disabled("Undo")
@@ -147,7 +147,7 @@ test "a game that an earlier version saved is read in full, and can be played on
 }
 
 // As the last version that used `:local` saved it.
-const day_21: Str = embed "day-21.json"
+const day_21: Str = embed "../../test/saves/day-21.json"
 
 test "a game from before the move to a safer area opens as it was, and gives way to newer play" {
   tab = open_saved(day_21, area: :local)
@@ -168,7 +168,7 @@ test "a game from before the move to a safer area opens as it was, and gives way
   tab.click("Next day")
   tab.reload()
   expect tab.texts(css(".sun")) == ["Day 22"]
-  for step in ["How to play", "Start again", "Clear it all"] { tab.click(step) }
+  press_start_again(tab)
   tab.reload()
   expect tab.texts(css(".sun")) == ["Day 1"]
 }
@@ -213,7 +213,7 @@ test "the latest play is kept where a crash can't take it, and an older game nev
         latest = before
       }
       :start_again => {
-        for step in ["How to play", "Start again", "Clear it all"] { tab.click(step) }
+        press_start_again(tab)
         undos.push(playing)
         latest = Game()
       }

@@ -1,5 +1,5 @@
 import test_tabs { BrowserTab, css, open_tab, wait }
-import ./helpers { ask_for, drawn_in, open_with_pets }
+import ./helpers { ask_for, drawn_in, grant_first_wish, open_with_pets, take_first_gift }
 
 with test_tabs
 
@@ -15,11 +15,12 @@ test "a new album is empty, and has clues" {
 
 test "a rare form earns its sticker, which stays when the pet changes or leaves" {
   tab = open_tab("/")
-  for step in ["Plus-one berry", "Next day"] { tab.click(step) }
+  grant_first_wish(tab)
 
   // Pip is 1234, Momo is 5175 and Bean is 8262.
   expect tab.is_visible("New stickers: Upstairs, Odd squad, Even Stevens!")
-  for step in ["Take 3 Roly-polies", "Mirror melon", "Next day"] { tab.click(step) }
+  take_first_gift(tab)
+  for step in ["Mirror melon", "Next day"] { tab.click(step) }
   expect tab.is_visible("New sticker: Downstairs!")
   for step in ["Say goodbye", "Wave goodbye", "Album"] { tab.click(step) }
   expect tab.texts(css(".earned h3")) == ["Upstairs", "Downstairs", "Odd squad", "Even Stevens"]
@@ -70,7 +71,9 @@ test "just the empty spaces have a button, and each says which sticker it's for"
       == "Ask a visitor for {sticker.title}"
   }
 
-  for step in ["Meadow", "Plus-one berry", "Next day", "Album"] { tab.click(step) }
+  tab.click("Meadow")
+  grant_first_wish(tab)
+  tab.click("Album")
   expect tab.texts(css(".leaf li:not(:has(button)) h3"))
     == ["Upstairs", "Odd squad", "Even Stevens"]
 }
@@ -143,12 +146,13 @@ test "while a pet is resting, that refusal says that getting one up might help" 
 
 test "a child is told to take a waiting gift before asking" {
   tab = open_tab("/")
-  for step in ["Plus-one berry", "Next day"] { tab.click(step) }
+  grant_first_wish(tab)
   ask_for(tab, "Triangle")
   expect tab.is_visible(
     "Your visitor has a gift for you in the meadow. Take it, and then ask again."
   )
-  for step in ["Meadow", "Take 3 Roly-polies"] { tab.click(step) }
+  tab.click("Meadow")
+  take_first_gift(tab)
   ask_for(tab, "Triangle")
   expect wish_in(tab) == "1275"
 }

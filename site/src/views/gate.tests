@@ -4,7 +4,9 @@ import ../rules/game { first_meadow }
 import ../rules/hints { instructions_in }
 import ../rules/meadow { meadow_with }
 import ../rules/meal { Meal }
-import ./helpers { ask_for, drawn_in, open_with_pets, open_with_wish, pet_named }
+import ./helpers {
+  ask_for, drawn_in, grant_first_wish, open_with_pets, open_with_wish, pet_named, take_first_gift,
+}
 
 with test_tabs
 
@@ -29,7 +31,8 @@ test "the first visitor says how to grant their wish, and pays with a new food" 
 
 test "later hints have to be asked for" {
   tab = open_tab("/")
-  for step in ["Plus-one berry", "Next day", "Take 3 Roly-polies"] { tab.click(step) }
+  grant_first_wish(tab)
+  take_first_gift(tab)
   expect tab.texts(css(".advice")) == ["It can be done in 1 step."]
   tab.click("Hint")
   expect tab.has_text(css(".advice"), "and then press Next day.")
@@ -136,7 +139,8 @@ fn grant_in(tab: BrowserTab, promised: Int) -> List<Text> {
 test "a child who asks for each hint and obeys it grants wish after wish" {
   set_time_limit(120s)
   tab = open_tab("/")
-  for step in ["Plus-one berry", "Next day", "Take 3 Roly-polies"] { tab.click(step) }
+  grant_first_wish(tab)
+  take_first_gift(tab)
   for promised in [1, 1, 2, 2, 2] {
     _ = grant_in(tab, promised)
     expect tab.has_text(css(".gate"), "It's a new food") == (tab.count(css(".mystery")) > 0)
@@ -287,7 +291,8 @@ test "a child asks for Downstairs, and the hints earn it in two steps" {
 
 test "a later visitor can be asked too, and the hint waits for Hint" {
   tab = open_tab("/")
-  for step in ["Plus-one berry", "Next day", "Take 3 Roly-polies"] { tab.click(step) }
+  grant_first_wish(tab)
+  take_first_gift(tab)
   expect tab.texts(css(".pet .tiles")) == ["1234", "5175", "8262"]
   ask_for(tab, "Triangle")
   expect tab.texts(css(".gate h2")) == ["Srinivasa would love to meet 1275"]

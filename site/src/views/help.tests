@@ -1,16 +1,14 @@
 import test_tabs { css, open_tab }
-import ./helpers { open_with_pets }
+import ./helpers { grant_first_wish, open_with_pets, press_start_again }
 
 with test_tabs
 
 test "starting again is asked about first, and clears everything" {
   tab = open_tab("/")
-  for step in ["Plus-one berry", "Next day", "How to play", "Start again", "Cancel", "Let's play"] {
-    tab.click(step)
-  }
-
+  grant_first_wish(tab)
+  for step in ["How to play", "Start again", "Cancel", "Let's play"] { tab.click(step) }
   expect tab.texts(css(".sun")) == ["Day 2"]
-  for step in ["How to play", "Start again", "Clear it all"] { tab.click(step) }
+  press_start_again(tab)
   expect tab.count(css("dialog")) == 0
   tab.reload()
   expect tab.texts(css(".pet .tiles")) == ["1233", "9457", "0748"]

@@ -57,6 +57,17 @@ pub fn open_with_wish(meadow: Meadow, form: Str) -> BrowserTab {
 
 fn form_of(text: Str) -> Form { Form.read(text) else panic("{text} isn't four digits") }
 
+// In a new game, a berry makes Pip the 1234 that Ada wishes for. Her gift is then waiting.
+pub fn grant_first_wish(tab: BrowserTab) {
+  for step in ["Plus-one berry", "Next day"] { tab.click(step) }
+}
+
+pub fn take_first_gift(tab: BrowserTab) { tab.click("Take 3 Roly-polies") }
+
+pub fn press_start_again(tab: BrowserTab) {
+  for step in ["How to play", "Start again", "Clear it all"] { tab.click(step) }
+}
+
 pub fn ask_for(tab: BrowserTab, sticker: Str) {
   for step in ["Album", "Ask a visitor for {sticker}"] { tab.click(step) }
 }
