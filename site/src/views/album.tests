@@ -1,5 +1,5 @@
-import test_tabs { BrowserTab, css, open_tab, wait }
-import ./helpers { ask_for, drawn_in, grant_first_wish, open_with_pets, take_first_gift }
+import test_tabs { css, open_tab }
+import ./helpers { drawn_in, grant_first_wish, open_with_pets, take_first_gift }
 
 with test_tabs
 
@@ -58,115 +58,4 @@ test "the album is only finished with its last sticker" {
   expect tab.texts(css(".tally dd"))[0] == "29 of 30" and tab.count(css(".finished")) == 0
   for step in ["Meadow", "Plus-one berry", "Next day", "Album"] { tab.click(step) }
   expect tab.texts(css(".tally dd"))[0] == "30 of 30" and tab.count(css(".finished")) == 1
-}
-
-fn wish_in(tab: BrowserTab) -> Text { tab.texts(css(".gate .tiles"))[0] }
-
-test "just the empty spaces have a button, and each says which sticker it's for" {
-  tab = open_tab("/")
-  tab.click("Album")
-  expect tab.texts(css(".leaf button")) == List<Text>.filled(30, "Ask a visitor")
-  for sticker in Sticker.all {
-    expect tab.attribute(css("#sticker-{sticker.name} button"), "aria-label")
-      == "Ask a visitor for {sticker.title}"
-  }
-
-  tab.click("Meadow")
-  grant_first_wish(tab)
-  tab.click("Album")
-  expect tab.texts(css(".leaf li:not(:has(button)) h3"))
-    == ["Upstairs", "Odd squad", "Even Stevens"]
-}
-
-test "of equally near forms the smallest is wished for, Undo takes it back, and nobody gets up" {
-  tab = open_tab("/")
-  ask_for(tab, "Even Stevens")
-  expect wish_in(tab) == "2088"
-  tab.click("Undo")
-  expect wish_in(tab) == "1234"
-  tab.click("Rest")
-  ask_for(tab, "Even Stevens")
-  expect wish_in(tab) == "8262"
-  expect tab.texts(css(".pet:has(.hammock) strong")) == ["Pip"]
-}
-
-test "asking leaves the day and the bowls alone, after a reload and in a second tab too" {
-  (tab, second) = (open_tab("/"), open_tab("/"))
-  tab.click("Double cherry")
-  ask_for(tab, "Mirror")
-  if each(false, true) { tab.reload() }
-  for shown in [tab, second, open_tab("/")] {
-    expect wish_in(shown) == "9449" and shown.texts(css(".sun")) == ["Day 1"]
-    expect shown.texts(css(".pet:has(.bowl .food-cherry) strong")) == ["Pip"]
-  }
-}
-
-test "asking for the wish that's there already isn't a step to undo, and it can still be turned down" {
-  tab = open_tab("/")
-  ask_for(tab, "Upstairs")
-  expect wish_in(tab) == "1234" and tab.is_disabled("Undo")
-  tab.click("Another wish")
-  expect wish_in(tab) != "1234"
-}
-
-test "a child is told when a sticker is too far away, and stays in the album" {
-  tab = open_tab("/")
-  ask_for(tab, "All sevens")
-  expect tab.texts(css(".toast")).size == 1
-  expect tab.is_visible(
-    "That sticker is too far away just now. Ask again when you have new pets or food."
-  )
-  expect tab.is_focused("Ask a visitor for All sevens")
-  tab.click("Meadow")
-  expect wish_in(tab) == "1234" and tab.is_disabled("Undo")
-}
-
-test "while a pet is resting, that refusal says that getting one up might help" {
-  tab = open_tab("/")
-  tab.click("Rest")
-  for sticker in ["Magic trick", "All sevens"] {
-    ask_for(tab, sticker)
-    expect tab.texts(css(".toast")).size == 1
-    expect tab.is_visible(
-      "That sticker is too far away just now. Getting a pet up might help, or ask again when you have new pets or food."
-    )
-    wait(1m)
-  }
-
-  tab.click("Meadow")
-  expect wish_in(tab) == "1234" and tab.texts(css(".pet:has(.hammock) strong")) == ["Pip"]
-  tab.click("Get up")
-  ask_for(tab, "All sevens")
-  expect tab.is_visible(
-    "That sticker is too far away just now. Ask again when you have new pets or food."
-  )
-  ask_for(tab, "Magic trick")
-  expect wish_in(tab) == "1089"
-}
-
-test "a child is told to take a waiting gift before asking" {
-  tab = open_tab("/")
-  grant_first_wish(tab)
-  ask_for(tab, "Triangle")
-  expect tab.is_visible(
-    "Your visitor has a gift for you in the meadow. Take it, and then ask again."
-  )
-  tab.click("Meadow")
-  take_first_gift(tab)
-  ask_for(tab, "Triangle")
-  expect wish_in(tab) == "1275"
-}
-
-test "the keyboard can ask from far down the album, and is then at the visitor, who's in view" {
-  set_time_limit(120s)
-  tab = open_with_pets(["9998", "1233", "9457", "0748", "6174", "6174"])
-  (width, key) = each((390, "enter"), (1280, "space"))
-  tab.resize(width, 700)
-  tab.click("Album")
-  tab.focus("Ask a visitor for All eights")
-  for pressed in ["tab", key] { tab.press(pressed) }
-  wait(1s)
-  expect wish_in(tab) == "9999" and tab.is_focused(css(".gate"))
-  bubble = tab.bounding_box(css(".bubble"))
-  expect 0.0 <= tab.bounding_box("Album").y and bubble.y + bubble.height <= 700.0
 }

@@ -141,3 +141,22 @@ test "on a phone, tapping any of six pets brings its dinners and Rest into view"
     expect boxes.count(box => box.y >= 0.0 and box.y + box.height <= toolbar.y) == 10
   }
 }
+
+test "a goodbye is asked about first, returns the pet's dinner, and can be undone" {
+  tab = open_tab("/")
+  for step in ["Momo, 9457", "Double cherry", "Say goodbye", "Stay here"] { tab.click(step) }
+  expect tab.texts(css(".pet strong")) == ["Pip", "Momo", "Bean"]
+  for step in ["Say goodbye", "Wave goodbye"] { tab.click(step) }
+  expect tab.texts(css(".pet strong")) == ["Pip", "Bean"]
+  expect tab.texts(css(".left")) == ["3", "2", "1"]
+  tab.click("Undo")
+  expect tab.texts(css(".pet strong")) == ["Pip", "Momo", "Bean"]
+}
+
+test "the last pet stays" {
+  tab = open_tab("/")
+  for step in ["Say goodbye", "Wave goodbye", "Say goodbye", "Wave goodbye"] { tab.click(step) }
+  expect tab.is_disabled("Say goodbye")
+  tab.click("Make a baby")
+  expect tab.is_visible("A baby needs two parents. Hatch an egg to find another.")
+}

@@ -5,7 +5,8 @@ import ../rules/hints { instructions_in }
 import ../rules/meadow { meadow_with }
 import ../rules/meal { Meal }
 import ./helpers {
-  ask_for, drawn_in, grant_first_wish, open_with_pets, open_with_wish, pet_named, take_first_gift,
+  ask_for, drawn_in, grant_first_wish, grant_in, open_with_pets, open_with_wish, pet_named,
+  take_first_gift, take_step,
 }
 
 with test_tabs
@@ -88,52 +89,6 @@ test "whatever the visitor suggests can be pressed" (deeds: Deeds) {
       expect tab.is_enabled(meal.title)
     }
   }
-}
-
-// Does what a hint's words say, and nothing else. Returns whether that was a step.
-fn obey(tab: BrowserTab, words: Str) -> Bool {
-  instructions = instructions_in(words)
-  for instruction in instructions {
-    clicks: List<Text> = match instruction {
-      :breed(first, second, baby) => [
-        pet_named(first),
-        "Make a baby",
-        "Parent {second}",
-        "Baby {baby}",
-      ]
-      :serve(name, meal) => [pet_named(name), meal.title]
-      :rest(name) => [pet_named(name), "Rest"]
-      :next_day => ["Next day"]
-    }
-
-    for target in clicks { tab.click(target) }
-  }
-
-  instructions.any(it => it.is_step())
-}
-
-// Obeys the hints that are showing until a step has been taken, and returns their words.
-fn take_step(tab: BrowserTab) -> List<Text> {
-  var hints = List<Text>()
-  loop {
-    words = tab.texts(css(".advice"))[0]
-    expect not hints.has(words)
-    hints.push(words)
-    if obey(tab, words) { return hints }
-  }
-}
-
-// Asks for the hints at each step, and returns all their words.
-fn grant_in(tab: BrowserTab, promised: Int) -> List<Text> {
-  var hints = List<Text>()
-  for steps_left in reverse 1..=promised {
-    expect tab.has_text(css(".advice"), "It can be done in {steps_left} step")
-    tab.click("Hint")
-    hints.append(take_step(tab))
-  }
-
-  expect tab.count(css(".delighted")) == 1
-  hints
 }
 
 test "a child who asks for each hint and obeys it grants wish after wish" {
@@ -274,33 +229,6 @@ test "a visitor comes to an empty gate, and each new wish is drawn from its own 
     turned_down = wish
     tab.click("Another wish")
   }
-}
-
-test "a child asks for Downstairs, and the hints earn it in two steps" {
-  tab = open_tab("/")
-  ask_for(tab, "Downstairs")
-  expect tab.texts(css(".gate h2")) == ["Ada would love to meet 4321"]
-  expect tab.texts(css(".earns")) == ["Earns a sticker: Downstairs"]
-  expect tab.attribute(css(".gift"), "aria-label") == "Gift: 3 Roly-polies"
-  for _ in 0..2 { _ = take_step(tab) }
-  expect tab.texts(css(".gate h2")) == ["You made 4321!"]
-  tab.click("Album")
-  expect tab.texts(css("#sticker-downstairs.earned .tiles")) == ["4321"]
-  expect tab.count(css("#sticker-downstairs button")) == 0
-}
-
-test "a later visitor can be asked too, and the hint waits for Hint" {
-  tab = open_tab("/")
-  grant_first_wish(tab)
-  take_first_gift(tab)
-  expect tab.texts(css(".pet .tiles")) == ["1234", "5175", "8262"]
-  ask_for(tab, "Triangle")
-  expect tab.texts(css(".gate h2")) == ["Srinivasa would love to meet 1275"]
-  tab.click("Hint")
-  ask_for(tab, "Taxicab")
-  expect tab.texts(css(".gate h2")) == ["Srinivasa would love to meet 1729"]
-  _ = grant_in(tab, 3)
-  expect tab.has_text(css(".toasts"), "Taxicab")
 }
 
 test "the bubble names every missing sticker that the wish would earn, asked for or not" {

@@ -16,13 +16,6 @@ test "starting again is asked about first, and clears everything" {
   expect tab.texts(css(".tally dd")) == ["0 of 30", "3 of 10,000", "0"]
 }
 
-test "the welcome is only there on the first day" {
-  tab = open_tab("/")
-  expect tab.count(css(".welcome")) == 1
-  tab.click("Next day")
-  expect tab.count(css(".welcome")) == 0
-}
-
 test "How to play explains hammocks, with an example that works" {
   tab = open_with_pets(["7712", "3576"])
   tab.click("How to play")

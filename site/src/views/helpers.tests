@@ -2,6 +2,7 @@ import json
 import test_tabs { BrowserTab, TabStorageArea, css, open_tab }
 import ../rules/form { Form, Part }
 import ../rules/game { Game, game_with }
+import ../rules/hints { instructions_in }
 import ../rules/meadow { Meadow, forms, meadow_with }
 import ../rules/meal { Meal }
 
@@ -74,3 +75,51 @@ pub fn ask_for(tab: BrowserTab, sticker: Str) {
 
 // A pet's button, whatever its form is by now.
 pub fn pet_named(name: Str) -> Text { css(".pet strong", text: name) }
+
+pub fn in_hammocks(tab: BrowserTab) -> List<Text> { tab.texts(css(".pet:has(.hammock) strong")) }
+
+// Does what a hint's words say, and nothing else. Returns whether that was a step.
+fn obey(tab: BrowserTab, words: Str) -> Bool {
+  instructions = instructions_in(words)
+  for instruction in instructions {
+    clicks: List<Text> = match instruction {
+      :breed(first, second, baby) => [
+        pet_named(first),
+        "Make a baby",
+        "Parent {second}",
+        "Baby {baby}",
+      ]
+      :serve(name, meal) => [pet_named(name), meal.title]
+      :rest(name) => [pet_named(name), "Rest"]
+      :next_day => ["Next day"]
+    }
+
+    for target in clicks { tab.click(target) }
+  }
+
+  instructions.any(it => it.is_step())
+}
+
+// Obeys the hints that are showing until a step has been taken, and returns their words.
+pub fn take_step(tab: BrowserTab) -> List<Text> {
+  var hints = List<Text>()
+  loop {
+    words = tab.texts(css(".advice"))[0]
+    expect not hints.has(words)
+    hints.push(words)
+    if obey(tab, words) { return hints }
+  }
+}
+
+// Asks for the hints at each step, and returns all their words.
+pub fn grant_in(tab: BrowserTab, promised: Int) -> List<Text> {
+  var hints = List<Text>()
+  for steps_left in reverse 1..=promised {
+    expect tab.has_text(css(".advice"), "It can be done in {steps_left} step")
+    tab.click("Hint")
+    hints.append(take_step(tab))
+  }
+
+  expect tab.count(css(".delighted")) == 1
+  hints
+}

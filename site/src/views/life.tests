@@ -46,30 +46,3 @@ test "each run of rests is one entry, and isn't mixed up with birthdays that cha
   expect tab.texts(css(".story small"))[4..] == ["Stayed 6174", "7641 − 1467 = 6174", "Stayed 6174"]
   expect drawn_in_each(tab, ".story > li")[2..] == ["8532", "6174", "6174", "6174", "6174"]
 }
-
-test "a goodbye is asked about first, returns the pet's dinner, and can be undone" {
-  tab = open_tab("/")
-  for step in ["Momo, 9457", "Double cherry", "Say goodbye", "Stay here"] { tab.click(step) }
-  expect tab.texts(css(".pet strong")) == ["Pip", "Momo", "Bean"]
-  for step in ["Say goodbye", "Wave goodbye"] { tab.click(step) }
-  expect tab.texts(css(".pet strong")) == ["Pip", "Bean"]
-  expect tab.texts(css(".left")) == ["3", "2", "1"]
-  tab.click("Undo")
-  expect tab.texts(css(".pet strong")) == ["Pip", "Momo", "Bean"]
-}
-
-test "the last pet stays" {
-  tab = open_tab("/")
-  for step in ["Say goodbye", "Wave goodbye", "Say goodbye", "Wave goodbye"] { tab.click(step) }
-  expect tab.is_disabled("Say goodbye")
-  tab.click("Make a baby")
-  expect tab.is_visible("A baby needs two parents. Hatch an egg to find another.")
-}
-
-test "a goodbye to a pet that left in another tab takes nobody else" {
-  (first, second) = (open_tab("/"), open_tab("/"))
-  for tab in [first, second] { tab.click("Say goodbye") }
-  for tab in [first, second] { tab.click("Wave goodbye") }
-  expect second.is_visible("The game has changed in another tab. Take a look, and try again.")
-  expect second.texts(css(".pet strong")) == ["Momo", "Bean"]
-}

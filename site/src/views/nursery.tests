@@ -41,22 +41,6 @@ test "two contented parents are told how to get a different baby" {
   expect tab.has_text(css(".cradle"), "Feed one of them something different first!")
 }
 
-test "there's one egg a day, and no more pets once the meadow is full" {
-  tab = open_tab("/")
-  tab.double_click("Hatch an egg")
-  expect tab.count(css(".pet")) == 4
-  expect tab.is_visible("Today's egg has hatched. There will be another tomorrow.")
-  for _ in 0..3 {
-    tab.click("Next day")
-    tab.click("Hatch an egg")
-  }
-
-  expect tab.count(css(".pet")) == 6
-  expect tab.has_text(css(".toasts"), "The meadow is full.")
-  for step in ["Make a baby", "Parent Bean"] { tab.click(step) }
-  expect tab.texts(css(".cradle")) == ["The meadow is full. Say goodbye to a pet to make room."]
-}
-
 test "a parent who left in another tab doesn't take up one of the two places" {
   (tab, other) = (open_tab("/"), open_tab("/"))
   for step in ["Make a baby", "Parent Momo"] { tab.click(step) }

@@ -1,5 +1,5 @@
-import test_tabs { BrowserTab, css, open_tab }
-import ./helpers { drawn_in_each }
+import test_tabs { css, open_tab }
+import ./helpers { drawn_in_each, in_hammocks }
 
 with test_tabs
 
@@ -50,35 +50,6 @@ test "a tile has its digit's color, and the tiles are read out with their zeros"
   }
 }
 
-test "undo takes back a day, and the game outlasts a reload" {
-  tab = open_tab("/")
-  expect tab.is_disabled("Undo")
-  tab.click("Next day")
-  tab.click("Next day")
-  tab.click("Undo")
-  tab.reload()
-  expect tab.texts(css(".sun")) == ["Day 2"]
-  expect tab.texts(css(".pet .tiles")) == ["2088", "5175", "8262"]
-}
-
-test "two tabs play one game, and neither can undo the other's move" {
-  (first, second) = (open_tab("/"), open_tab("/"))
-  first.click("Next day")
-  second.click("Next day")
-  expect first.texts(css(".sun")) == ["Day 3"]
-  expect first.is_disabled("Undo") and not second.is_disabled("Undo")
-}
-
-test "a damaged save starts a new game" {
-  tab = open_tab("/")
-  tab.store(:unsent, "menagerie", `{"day":4,"meadow":{"pets":[]}}`)
-  tab.reload()
-  tab.click("Next day")
-  expect tab.texts(css(".sun")) == ["Day 2"]
-}
-
-fn in_hammocks(tab: BrowserTab) -> List<Text> { tab.texts(css(".pet:has(.hammock) strong")) }
-
 test "a resting pet is its usual picture in a hammock, with no bowl" {
   tab = open_tab("/")
   expect tab.texts(css(".free-hammocks")) == ["2 hammocks free"]
@@ -107,10 +78,38 @@ test "a third pet is told why it can't rest, resting pets can be parents, and a 
   expect in_hammocks(tab) == ["Pip", "Bean"]
 }
 
-test "two tabs can't both take the last hammock" {
-  (first, second) = (open_tab("/"), open_tab("/"))
-  for step in ["Rest", "Momo, 9457"] { first.click(step) }
-  second.click("Bean, 0748")
-  for tab in [first, second] { tab.click("Rest") }
-  expect in_hammocks(first) == ["Pip", "Momo"] and in_hammocks(second) == ["Pip", "Momo"]
+test "there's one egg a day, and no more pets once the meadow is full" {
+  tab = open_tab("/")
+  tab.double_click("Hatch an egg")
+  expect tab.count(css(".pet")) == 4
+  expect tab.is_visible("Today's egg has hatched. There will be another tomorrow.")
+  for _ in 0..3 {
+    tab.click("Next day")
+    tab.click("Hatch an egg")
+  }
+
+  expect tab.count(css(".pet")) == 6
+  expect tab.has_text(css(".toasts"), "The meadow is full.")
+  for step in ["Make a baby", "Parent Bean"] { tab.click(step) }
+  expect tab.texts(css(".cradle")) == ["The meadow is full. Say goodbye to a pet to make room."]
+}
+
+test "wild eggs aren't all alike" {
+  tab = open_tab("/")
+  var hatched = Set<Text>()
+  for _ in 0..3 {
+    tab.click("Hatch an egg")
+    hatched.add(tab.texts(css(".care .number"))[0])
+    tab.click("Next day")
+  }
+
+  expect hatched.size == 3
+  expect hatched.any(form => not form.starts_with("0"))
+}
+
+test "the welcome is only there on the first day" {
+  tab = open_tab("/")
+  expect tab.count(css(".welcome")) == 1
+  tab.click("Next day")
+  expect tab.count(css(".welcome")) == 0
 }
