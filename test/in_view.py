@@ -1,7 +1,8 @@
 #!/usr/bin/env python3
 """Looks for anything that hides a pet's number, its sum or the wish, in many games and windows.
 
-A page test can't ask what's on top at a point, or change the browser's font size.
+A page test can't ask what's on top at a point, or change the browser's font size. A check that
+needs neither belongs in site/src/views/layouts.tests.
 """
 import functools
 import json

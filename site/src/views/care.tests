@@ -1,6 +1,6 @@
-import test_tabs { css, open_tab, wait }
+import test_tabs { css, open_tab }
 import ../rules/meal { Meal }
-import ./helpers { drawn_in, open_with_pets, pet_named }
+import ./helpers { drawn_in, open_with_pets }
 
 with test_tabs
 
@@ -81,13 +81,6 @@ test "only 6174 is contented, and only 0000 is asleep" {
   expect open_with_pets([form]).texts(css(".care hgroup p")) == [words]
 }
 
-test "on a small phone, tomorrow's card covers none of a birthday's digits" {
-  tab = open_tab("/")
-  tab.resize(320, 640)
-  card = tab.bounding_box(css(".tomorrow"))
-  expect not tab.bounding_boxes(css(".shuffle .tiles")).any(tiles => tiles.overlaps(card))
-}
-
 test "a resting pet gives back its cherry, can't be served, and stays as it is until it gets up" {
   tab = open_tab("/")
   for step in ["Double cherry", "Rest"] { tab.click(step) }
@@ -106,40 +99,6 @@ test "a resting pet gives back its cherry, can't be served, and stays as it is u
   tab.click("Life story")
   expect tab.texts(css(".story strong")) == ["Hatched", "3 nights' rest", "Birthday cake"]
   expect tab.texts(css(".story .sum")) == ["3321 − 1233 = 2088"]
-}
-
-test "a birthday's shuffles are large, and tomorrow's card keeps clear of the frame" {
-  set_time_limit(120s)
-  tab = open_tab("/")
-  tab.resize(each(390, 1280), 800)
-  tab.click("Next day")
-  wait(1s)
-  expect tab.bounding_boxes(css(".shuffle .tiles")).count(tiles => tiles.height >= 26.0) == 4
-  for step in ["Birthday cake", "Mirror melon", "Double cherry", "Rest"] {
-    tab.click(step)
-    (board, card) = (tab.bounding_box(css(".blackboard")), tab.bounding_box(css(".tomorrow")))
-
-    // The frame is 5 pixels of these 15.
-    expect card.x + card.width + 15.0 <= board.x + board.width
-    expect board.y + 15.0 <= card.y and card.y + card.height + 15.0 <= board.y + board.height
-  }
-}
-
-test "on a phone, tapping any of six pets brings its dinners and Rest into view" {
-  set_time_limit(120s)
-  tab = open_with_pets(List.filled(6, "9457"))
-  tab.resize(390, 800)
-  if each(false, true) { tab.click("Next day") }
-  for name in ["Pip", "Momo", "Bean", "Ziggy", "Tofu", "Nori"] {
-    // This is at the top of the page.
-    tab.click("Meadow")
-    expect tab.bounding_box("Rest").y > 800.0
-    tab.click(pet_named(name))
-    wait(1s)
-    toolbar = tab.bounding_box(css(".pasture footer"))
-    boxes = tab.bounding_boxes(css(".care h2, .dish")) + [tab.bounding_box("Rest")]
-    expect boxes.count(box => box.y >= 0.0 and box.y + box.height <= toolbar.y) == 10
-  }
 }
 
 test "a goodbye is asked about first, returns the pet's dinner, and can be undone" {

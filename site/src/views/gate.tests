@@ -1,4 +1,4 @@
-import test_tabs { BrowserTab, css, open_tab, wait }
+import test_tabs { BrowserTab, css, open_tab }
 import ../rules/form { Number }
 import ../rules/game { first_meadow }
 import ../rules/hints { instructions_in }
@@ -253,17 +253,4 @@ test "the bubble names no sticker if the wish earns none, or none that's missing
   tab.click("Next day")
   expect tab.texts(css(".gate h2")) == ["Srinivasa would love to meet 2466"]
   expect tab.count(css(".earns")) == 0
-}
-
-test "the seven stickers that 0001 earns all fit in the bubble, clear of the sun" {
-  set_time_limit(120s)
-  tab = open_with_wish(first_meadow(), "0001")
-  expect tab.texts(css(".earns"))
-    == ["Earns 7 stickers: Triplets, Teeny tiny, Square, Cube, Triangle, Doubler, Fibonacci"]
-  for width in [320, 601, 861, 1101] {
-    tab.resize(width, 700)
-    wait(1s)
-    expect not tab.overflows_horizontally(css("html, .words, .earns"))
-    expect not tab.bounding_box(css(".bubble")).overlaps(tab.bounding_box(css(".sun")))
-  }
 }
