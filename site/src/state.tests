@@ -36,6 +36,17 @@ test "each kind of move is saved where a crash can't take it, and undo takes bac
   expect tab.is_disabled("Undo")
 }
 
+test "Undo goes back 100 moves, and no further" {
+  set_time_limit(120s)
+  tab = open_tab("/")
+  for _ in 0..101 { tab.click("Next day") }
+  for _ in 0..99 { tab.click("Undo") }
+  expect tab.texts(css(".sun")) == ["Day 3"] and tab.is_enabled("Undo")
+  tab.click("Undo")
+  expect tab.texts(css(".sun")) == ["Day 2"] and tab.is_disabled("Undo")
+  expect tab.texts(css(".pet .tiles")) == ["2088", "5175", "8262"]
+}
+
 test "a move that's refused, or that changes nothing, isn't a step to undo" {
   tab = open_tab("/")
   for step in ["Birthday cake", "Hatch an egg", "Hatch an egg", "Undo"] { tab.click(step) }

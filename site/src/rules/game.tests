@@ -201,6 +201,13 @@ test "asking for any sticker changes only the visitor, or is refused and changes
   expect game.journal.stickers().has(sticker)
 }
 
+test "asking leaves alone a journal that a save left incomplete, though other moves fill it in" {
+  var game = game_with(first_meadow())
+  expect ask(edit game, :upstairs) == "1234" and game.journal == Journal()
+  game.play(:ask_for_another, 0)
+  expect game.journal == Game().journal
+}
+
 test "a sticker with no short route is refused, even if the advice would know a way" {
   var game = Game()
   expect game.play(:ask_for_sticker(each(Sticker.sevens, :eights)), 0) fails Refusal.too_far

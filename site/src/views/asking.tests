@@ -1,7 +1,12 @@
 // Ask a visitor, from the button in the album to the wish at the gate.
 import test_tabs { BrowserTab, css, open_tab, wait }
+import ../rules/game { game_with }
+import ../rules/meadow { meadow_with }
+import ../rules/meal { Meal }
 import ../rules/stickers { Sticker }
-import ./helpers { ask_for, grant_first_wish, grant_in, open_with_pets, take_first_gift, take_step }
+import ./helpers {
+  ask_for, grant_first_wish, grant_in, open_game, open_with_pets, take_first_gift, take_step,
+}
 
 with test_tabs
 
@@ -48,6 +53,19 @@ test "a later visitor can be asked too, and the hint waits for Hint" {
   expect tab.texts(css(".gate h2")) == ["Srinivasa would love to meet 1729"]
   _ = grant_in(tab, 3)
   expect tab.has_text(css(".toasts"), "Taxicab")
+}
+
+test "the sixth visitor is Ada again, and once every food is known she brings the scarcest" {
+  var meadow = meadow_with([1233])
+  for food in Meal.all[1..] {
+    meadow.stock(food, if food == :cookie { 1 } else { 3 })
+  }
+
+  tab = open_game(game_with(meadow, helped: 5))
+  expect tab.has_text(css(".gate"), "No visitor just now.")
+  ask_for(tab, "Upstairs")
+  expect tab.texts(css(".gate h2")) == ["Ada would love to meet 1234"]
+  expect tab.attribute(css(".gift"), "aria-label") == "Gift: 3 Half cookies"
 }
 
 test "of equally near forms the smallest is wished for, Undo takes it back, and nobody gets up" {

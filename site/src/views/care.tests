@@ -56,6 +56,17 @@ test "food is counted as it's served, taken back, eaten and grown" {
   expect tab.count(css(".harvest .food-melon")) == 1
 }
 
+test "the garden grows the scarcest food each night, until there are three of each" {
+  tab = open_tab("/")
+  for food in ["Double cherry", "Mirror melon", "Double cherry"] {
+    tab.click("Next day")
+    expect tab.texts(css(".harvest")) == ["The garden grew a {food} last night."]
+  }
+
+  tab.click("Next day")
+  expect tab.count(css(".harvest")) == 0 and tab.texts(css(".left")) == ["3", "3", "3"]
+}
+
 test "tomorrow's creature is only a shadow until it has been met" {
   tab = open_tab("/")
   tab.click("Mirror melon")

@@ -41,6 +41,24 @@ test "later hints have to be asked for" {
   expect tab.has_text(css(".advice"), "It can be done in 1 step")
 }
 
+test "a hint stays when a dinner changes, and is put away when a pet leaves" {
+  tab = open_tab("/")
+  grant_first_wish(tab)
+  take_first_gift(tab)
+  ask_for(tab, "Triangle")
+  for step in ["Hint", "Mirror melon"] {
+    tab.click(step)
+    expect tab.texts(css(".advice")) == ["Pip and Momo can have a baby who is 1275."]
+    expect tab.is_disabled("Hint")
+  }
+
+  expect tab.texts(css(".pet:has(.food-melon) strong")) == ["Pip"]
+  for step in ["Bean, 8262", "Say goodbye", "Wave goodbye"] { tab.click(step) }
+  expect tab.texts(css(".advice")) == ["It can be done in 1 step, starting with a baby."]
+  expect tab.is_enabled("Hint")
+  expect tab.texts(css(".pet[aria-pressed=true] strong, .care h2")) == ["Pip", "Pip"]
+}
+
 test "a visitor says so when the player has wandered too far" {
   tab = open_tab("/")
   for _ in 0..7 { tab.click("Next day") }

@@ -18,6 +18,25 @@ test "the guide draws any four digits, and shows their birthdays" {
   expect drawn_in_each(tab, ".story > li") == ["0378", "8352", "6174"]
 }
 
+test "the guide opens on 2026, remembers what was tried, and changes nothing in the game" {
+  tab = open_tab("/")
+  tab.click("Guide")
+  expect tab.texts(css(".specimen .tiles, .future h2"))
+    == ["2026", "On cake alone, it's 6174 after 6 birthdays"]
+  for part in Part.all {
+    tab.click(css(".choices[aria-label={part.name}] button.digit-{contented.digit(part)}"))
+  }
+
+  expect tab.texts(css(".future h2")) == ["No birthday will ever change 6174"]
+  expect tab.texts(css(".earns li")) == ["Contented"]
+  tab.click("Album")
+  expect tab.texts(css(".tally dd")) == ["0 of 30", "3 of 10,000", "0"]
+  tab.click("Meadow")
+  expect tab.is_disabled("Undo")
+  tab.click("Guide")
+  expect tab.texts(css(".specimen .tiles")) == ["6174"]
+}
+
 test "each part has as many things to count as its digit" {
   tab = open_tab("/")
   tab.click("Guide")

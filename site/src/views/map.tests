@@ -36,6 +36,17 @@ test "the map has the stones that pets have stood on, and the paths that they to
   expect tab.is_visible("No pet has had a birthday here yet.")
 }
 
+test "the map opens on the chosen pet's stone, or else on the farthest that's been found" {
+  tab = open_tab("/")
+  for step in ["Next day", "Plus-one berry", "Next day"] { tab.click(step) }
+  expect tab.texts(css(".pet[aria-pressed=true] .tiles")) == ["2089"]
+  tab.click("Map")
+  chosen = css(".stone[aria-pressed=true] b, .chosen .tiles, .chosen p")
+  expect tab.texts(chosen) == ["5175", "5175", "6 birthdays from 6174"]
+  for step in ["Meadow", "Bean, 6354", "Map"] { tab.click(step) }
+  expect tab.texts(chosen) == ["6354", "6354", "3 birthdays from 6174"]
+}
+
 test "a night with another food draws no path" {
   tab = open_tab("/")
   for step in ["Next day", "Plus-one berry", "Next day", "Map"] { tab.click(step) }

@@ -94,6 +94,24 @@ test "there's one egg a day, and no more pets once the meadow is full" {
   expect tab.texts(css(".cradle")) == ["The meadow is full. Say goodbye to a pet to make room."]
 }
 
+test "an egg that's refused for lack of room can still hatch that day, after a goodbye" {
+  tab = open_tab("/")
+  for baby in ["1257", "9433", "1437"] {
+    for step in ["Pip, 1233", "Make a baby", "Parent Momo", "Baby {baby}"] { tab.click(step) }
+  }
+
+  tab.click("Hatch an egg")
+  expect tab.is_visible("The meadow is full. Say goodbye to a pet to make room.")
+  expect tab.texts(css(".pet .tiles")) == ["1233", "9457", "0748", "1257", "9433", "1437"]
+  for step in ["Bean, 0748", "Say goodbye", "Wave goodbye", "Hatch an egg"] { tab.click(step) }
+  expect tab.texts(css(".sun")) == ["Day 1"]
+  expect tab.texts(css(".pet strong")) == ["Pip", "Momo", "Ziggy", "Tofu", "Nori", "Fig"]
+  expect tab.texts(css(".pet[aria-pressed=true] strong, .care h2")) == ["Fig", "Fig"]
+  tab.click("Life story")
+  expect tab.texts(css(".story strong, .story small, dialog p"))
+    == ["Hatched", "From a wild egg", "That's all so far. Press Next day to see what happens."]
+}
+
 test "wild eggs aren't all alike" {
   tab = open_tab("/")
   var hatched = Set<Text>()
