@@ -1,7 +1,6 @@
 @import "stet/look";
-
-/* Queries that arrange the page are in em, so that larger text gets a narrower window's layout.
-   Those that size text are in px, so that it always grows with the browser's setting. */
+@import "tailwindcss/theme";
+@import "./layouts.css";
 
 @palette { color: #6b46d9; gray: warm }
 

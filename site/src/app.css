@@ -56,16 +56,15 @@ main :global([role="tabpanel"]) { margin: 0; padding: 0; }
   min-height: min(100dvh - 5.3rem, 58rem);
 }
 
-@media (max-width: 68.75em) {
+@variant compact {
   .meadow { grid-template-columns: minmax(0, 1fr) 24rem; }
 }
 
-/* The title, the tabs and the "?" still share one row here. */
-@media (53.75em < width <= 64em) {
+@variant tight-header {
   header :global([role="tab"]) { padding: 0 0.6rem; }
 }
 
-@media (max-width: 53.75em) {
+@variant stacked {
   .app { padding-inline: 0.5rem; }
   .meadow { grid-template-columns: minmax(0, 1fr); gap: 0.6rem; min-height: 0; padding-bottom: 4rem; }
   header :global([role="tablist"]) { order: 1; width: 100%; }
@@ -73,17 +72,17 @@ main :global([role="tabpanel"]) { margin: 0; padding: 0; }
   .help { width: 2.3rem; min-height: 2.3rem; }
 }
 
-@media (width < 22.5em) {
+@variant small-phone {
   header :global([role="tablist"]) { gap: 0; }
   header :global([role="tab"]) { padding: 0 0.1rem; }
   header :global([role="tab"] svg) { display: none; }
 }
 
-@media (max-width: 1024px) {
+@variant tight-header-text {
   h1 { font-size: 1.15rem; }
 }
 
-@media (max-width: 860px) {
+@variant stacked-text {
   h1, .help { font-size: 1.1rem; }
   header :global([role="tab"]) { font-size: 0.9rem; }
 }

@@ -2,7 +2,7 @@
 import ../rules/meal { Meal }
 
 pub view Food(meal: Meal, ...svg) {
-  <svg class="food-{meal.name}" viewBox="0 0 48 48" aria-hidden="true" ...>
+  <svg class={class_for(meal)} viewBox="0 0 48 48" aria-hidden="true" ...>
     match meal {
       :cake => {
         <path class="digit-2" d="M7 25h34v14q0 4-4 4H11q-4 0-4-4z"/>
@@ -54,4 +54,17 @@ pub view Food(meal: Meal, ...svg) {
       }
     }
   </svg>
+}
+
+// Tests tell the pictures apart by these. The build warns of an unstyled class that isn't written
+// out.
+table class_for(meal: Meal) -> Literal {
+  :cake   => "food-cake"
+  :berry  => "food-berry"
+  :melon  => "food-melon"
+  :cherry => "food-cherry"
+  :roll   => "food-roll"
+  :cookie => "food-cookie"
+  :pepper => "food-pepper"
+  :peas   => "food-peas"
 }

@@ -87,6 +87,6 @@ small { margin-bottom: 0.2rem; font-size: 0.75rem; }
 /* The buttons in a row line up, however long the clues are. */
 li .toy { margin-top: auto; }
 
-@media (max-width: 53.75em) {
+@variant stacked {
   ul { grid-template-columns: repeat(auto-fill, minmax(8.8rem, 1fr)); }
 }

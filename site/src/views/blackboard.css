@@ -75,6 +75,6 @@
 .note { width: 100%; margin-top: 0.3rem; font-size: 0.8rem; text-align: center; }
 
 /* There's no room for anything beside two sums here. */
-@media (width < 22.5em) {
+@variant small-phone {
   .blackboard:not(.birthday) { grid-template-columns: minmax(0, 1fr); justify-items: center; max-height: none; }
 }

@@ -90,17 +90,17 @@ figcaption { margin: 0; color: inherit; font-size: 0.76rem; font-weight: 700; te
   font-size: 0.8rem;
 }
 
-@media (max-width: 68.75em) {
+@variant compact {
   .care { padding: 0.7rem; }
   .tomorrow { width: 6.7rem; }
 }
 
-@media (width < 20em) {
+@variant tiny-phone {
   header { flex-wrap: wrap; }
   .menu { grid-template-columns: minmax(0, 1fr); }
 }
 
-@media (max-width: 1100px) {
+@variant compact-text {
   .tomorrow { font-size: 0.9rem; }
   figcaption { font-size: 0.66rem; }
 }

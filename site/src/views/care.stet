@@ -9,6 +9,7 @@ import ../rules/meal { Meal, after_night }
 import ../rules/pet { Pet }
 import ../state
 import ./blackboard { Blackboard }
+import ./layouts { is_stacked }
 import ./life { LifeStory }
 import ./tiles { Tiles }
 
@@ -46,9 +47,9 @@ pub view Care(pet: Pet) {
   </section>
 }
 
-// In a narrow window this panel is below the meadow (see app.css), where it may be out of sight.
+// When this panel is below the meadow, it may be out of sight.
 pub fn show_dinners() {
-  if Window.matches_media("(max-width: 53.75em)") { Window.scroll_into_view("dinners") }
+  if is_stacked() { Window.scroll_into_view("dinners") }
 }
 
 // It can be pressed even when both hammocks are taken, so that the player is told why not.

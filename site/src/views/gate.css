@@ -84,14 +84,13 @@ h2 { font-size: 1.1rem; }
 @keyframes arrive { from { translate: -8rem 0; } }
 @keyframes hop { to { translate: 0 -0.6rem; rotate: 3deg; } }
 
-@media (max-width: 68.75em) {
+@variant compact {
   .portrait { width: 4.6rem; }
   .wanted { width: 5.4rem; }
 }
 
-/* The meadow is this narrow on a phone, and beside the dinners in a small window. The sun is then
-   above the visitor. */
-@media (max-width: 37.5em), (53.75em < width <= 68.75em) {
+/* The sun is above the visitor here. */
+@variant narrow-meadow {
   .gate { gap: 0.6rem; }
   .portrait { width: 3rem; margin-inline: calc(var(--sun-size) / 2 - 1.5rem); }
   .bubble { display: flow-root; min-height: 0; padding: 0.5rem 0.6rem; }
@@ -102,7 +101,7 @@ h2 { font-size: 1.1rem; }
   .nobody { margin-left: calc(var(--sun-size) + 0.2rem); }
 }
 
-@media (max-width: 600px), (860px < width <= 1100px) {
+@variant narrow-meadow-text {
   h2 { font-size: 0.95rem; }
   .words p { font-size: 0.82rem; }
 }

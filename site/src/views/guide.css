@@ -69,7 +69,7 @@ button[aria-pressed="true"] {
   background: color-mix(in srgb, var(--tint) 45%, white);
 }
 
-@media (max-width: 53.75em) {
+@variant stacked {
   .guide { grid-template-columns: minmax(0, 1fr); }
 
   /* The creature stays in sight while its parts are scrolled through. */
@@ -88,11 +88,11 @@ button[aria-pressed="true"] {
   h3 { grid-column: 1 / -1; }
 }
 
-@media (width < 20em) {
+@variant tiny-phone {
   .picture { width: 4.5rem; }
 }
 
-@media (max-width: 860px) {
+@variant stacked-text {
   .specimen p { font-size: 0.8rem; }
   .number { font-size: 1.6rem; }
 }

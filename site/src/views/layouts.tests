@@ -8,6 +8,12 @@ import ./helpers { ask_for, open_with_pets, open_with_wish, pet_named }
 
 with test_tabs
 
+const sheet: Str = embed "../../layouts.css"
+
+test "the code and the stylesheets agree on when the dinners are below the meadow" {
+  expect sheet.contains("@custom-variant stacked (@media {stacked});")
+}
+
 test "every screen fits across a phone and a tablet, with Next day in reach" {
   set_time_limit(120s)
   tab = open_tab("/")

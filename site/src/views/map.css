@@ -46,12 +46,12 @@ li { display: flex; align-items: center; gap: 0.7rem; margin: 0; }
 li > :global(svg) { flex: none; width: 4rem; }
 
 /* A zoomed map takes every swipe that starts on it, so it must never be able to fill the window. */
-@media (max-width: 53.75em) {
+@variant stacked {
   .map { grid-template-columns: minmax(0, 1fr); }
   .frame { justify-self: center; width: min(100%, 70dvh * 1120 / 930); }
 }
 
-@media (30em <= width <= 53.75em) and (orientation: landscape) {
+@variant sideways {
   .map { grid-template-columns: minmax(0, 4fr) minmax(14rem, 3fr); gap: 0.6rem; }
   .frame { width: 100%; }
 }

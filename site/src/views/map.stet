@@ -7,10 +7,8 @@ import ../rules/pet { days_until_settled }
 import ../rules/working { short_working }
 import ../state
 import ./hillside { Hillside, point_of }
+import ./layouts { is_map_small }
 import ./tiles { Tiles }
-
-// In these windows, the whole map's numbers are too small to read (see map.css).
-const small_windows = "(width < 700px), (width <= 53.75em) and (orientation: landscape)"
 
 pub view PathMap() {
   live found = atlas.stones.filter(stone => state.journal.met.has(stone))
@@ -19,11 +17,7 @@ pub view PathMap() {
   var picked = state.chosen_pet.form
   live chosen = if @found.has(@picked) { some(@picked) } else { @found.last() }
 
-  var zoom = if Window.matches_media(small_windows) {
-    centered_on(@chosen else contented, 2.0)
-  } else {
-    Zoom()
-  }
+  var zoom = if is_map_small() { centered_on(@chosen else contented, 2.0) } else { Zoom() }
 
   // The browser can't scroll a zoomed picture, so this moves the stone toward the frame's middle.
   fn bring_into_view(stone: Form) {

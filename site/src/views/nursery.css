@@ -40,15 +40,15 @@ small { color: inherit; font-size: 0.76rem; line-height: 1.25; }
 
 .babies button { background: white; animation: pop 0.3s ease-out; }
 
-@media (max-width: 43.75em) {
+@variant narrow-nursery {
   .cards { grid-template-columns: repeat(3, minmax(0, 1fr)); gap: 0.4rem; }
   button > :global(svg) { max-width: 4.6rem; }
 }
 
-@media (width < 22.5em) {
+@variant small-phone {
   .cards { grid-template-columns: repeat(2, minmax(0, 1fr)); }
 }
 
-@media (max-width: 700px) {
+@variant narrow-nursery-text {
   button { font-size: 0.95rem; }
 }

@@ -223,32 +223,30 @@ footer {
 
 .next-day { margin-left: auto; padding-inline: 1.5rem; font-size: 1.2rem; }
 
-/* A laptop's window is too short for two rows of pets, but wide enough for one. */
-@media (width >= 78em) and (height < 48em) {
+@variant short-laptop {
   .pets:not(.few) { --picture: clamp(7rem, var(--room) - 7rem, 13rem); }
   .pets:not(.few) li { flex: 1; width: 0; }
   .pets:not(.few) .tag { flex-direction: column; line-height: 1.25; }
   .last-night { gap: 0.15rem; }
 }
 
-@media (max-width: 72.5em) {
+@variant tight-strip {
   footer { gap: 0.4rem; padding-inline: 0.6rem; }
   footer .toy { padding-inline: 0.55rem; }
 }
 
-@media (max-width: 68.75em) {
+@variant compact {
   .sky { --sun-size: 4rem; padding-right: 0.7rem; }
 }
 
 /* The dinners are below the meadow here, so the buttons stay at the foot of the window. */
-@media (max-width: 53.75em) {
+@variant stacked {
   .field { min-height: 0; }
   .pets { --picture: 9rem; padding: 0.4rem 0.3rem; }
   footer { position: fixed; inset: auto 0 0; z-index: 1; }
 }
 
-/* The meadow is this narrow on a phone, and beside the dinners in a small window. */
-@media (max-width: 37.5em), (53.75em < width <= 68.75em) {
+@variant narrow-meadow {
   .sky { min-height: 0; padding: 0.5rem 0.5rem 1rem; }
   .sun { position: absolute; top: 0.4rem; left: 0.4rem; box-shadow: none; }
   .free-hammocks { margin: -0.6rem 0.5rem -0.4rem; }
@@ -259,7 +257,7 @@ footer {
 }
 
 /* Six pets fit above the buttons in a window that's 700 high, unless the visitor has a lot to say. */
-@media (53.75em < width <= 68.75em) {
+@variant snug {
   .welcome { margin-top: 0.6rem; padding-block: 0.2rem; }
   .pets { --picture: clamp(5rem, 50dvh - 16.5rem, 9rem); padding: 0.4rem 0.3rem 0; }
   .few { --picture: 13vw; }
@@ -267,23 +265,23 @@ footer {
   footer { padding-block: 0.35rem 0.6rem; }
 }
 
-@media (max-width: 37.5em) {
+@variant phone {
   .tag { flex-direction: column; padding-inline: 0.4rem; line-height: 1.25; }
   .last-night { gap: 0.3rem; }
   .last-night span { max-width: 7rem; }
 }
 
-@media (width < 20em) {
+@variant tiny-phone {
   li { width: 50%; }
 }
 
-@media (max-width: 1100px) {
+@variant compact-text {
   .sun { font-size: 0.8rem; }
   .sun b { font-size: 1.3rem; }
   footer .toy { font-size: 0.85rem; }
 }
 
-@media (max-width: 600px), (860px < width <= 1100px) {
+@variant narrow-meadow-text {
   .sky { --sun-size: 3rem; }
   .sun { font-size: 0.65rem; }
   .sun b, footer .next-day { font-size: 1rem; }
@@ -292,12 +290,12 @@ footer {
 }
 
 /* At the usual font size, a sum just fits on one line. */
-@media (860px < width <= 1100px) {
+@variant snug-text {
   .tag { font-size: 0.85rem; }
   .last-night { font-size: min(1.27vw + 0.85 * (1rem - 16px), 0.85rem); }
 }
 
-@media (max-width: 600px) {
+@variant phone-text {
   .tag { font-size: 0.95rem; }
   .last-night { font-size: 0.74rem; }
 }
