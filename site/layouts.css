@@ -59,3 +59,20 @@
 @custom-variant phone-text (@media (width <= 600px));
 @custom-variant tight-header-text (@media (width <= 1024px));
 @custom-variant narrow-nursery-text (@media (width <= 700px));
+
+/* The heights that more than one sheet depends on. They're those of the wide layout. */
+:root {
+  --header-height: 4.2rem;
+  --page-foot: 1rem;
+  --sky-height: 12.5rem;
+
+  /* The window's height that's left for a screen. The 0.1rem is spare, to keep a scrollbar away. */
+  --screen-height: calc(100dvh - var(--header-height) - var(--page-foot) - 0.1rem);
+
+  /* The meadow fills that, but stops growing in a very tall window. */
+  --meadow-height: min(var(--screen-height), 58rem);
+
+  /* This one is measured, so change it along with toolbar.css. It's a button (2.75rem), the strip's
+     padding (1.2rem), and the outlines of the strip and the meadow (about 0.45rem). */
+  --strip-height: 4.4rem;
+}

@@ -1,7 +1,7 @@
 .app {
   max-width: 90rem;
   margin-inline: auto;
-  padding: 0 1rem 1rem;
+  padding: 0 1rem var(--page-foot);
 }
 
 header {
@@ -9,7 +9,7 @@ header {
   flex-wrap: wrap;
   align-items: center;
   gap: 0.4rem 0.6rem;
-  min-height: 4.2rem;
+  min-height: var(--header-height);
   padding-block: 0.4rem;
 }
 
@@ -53,7 +53,7 @@ main :global([role="tabpanel"]) { margin: 0; padding: 0; }
   display: grid;
   grid-template-columns: minmax(0, 1fr) 25rem;
   gap: 1rem;
-  min-height: min(100dvh - 5.3rem, 58rem);
+  min-height: var(--meadow-height);
 }
 
 @variant compact {
@@ -64,6 +64,7 @@ main :global([role="tabpanel"]) { margin: 0; padding: 0; }
   header :global([role="tab"]) { padding: 0 0.6rem; }
 }
 
+/* The meadow's padding is room for its strip of buttons, which is fixed here. */
 @variant stacked {
   .app { padding-inline: 0.5rem; }
   .meadow { grid-template-columns: minmax(0, 1fr); gap: 0.6rem; min-height: 0; padding-bottom: 4rem; }

@@ -1,6 +1,6 @@
-/* The room is the height that's left for pets, below the sky and above the buttons. */
+/* A picture gets its row's share of the room (see pasture.css), less about 5rem for the name and the
+   sum beneath it. Four to six pets stand in two rows, and fewer in one. */
 .pets {
-  --room: calc(100dvh - 24rem);
   --picture: clamp(5rem, var(--room) / 2 - 5rem, 13rem);
   display: flex;
   flex: 1;
@@ -12,7 +12,6 @@
   list-style: none;
 }
 
-:global(.welcome) + .pets { --room: calc(100dvh - 27.5rem); }
 .few { --picture: clamp(7rem, var(--room) - 4.5rem, 14rem); }
 
 li {
@@ -115,6 +114,7 @@ li {
 
 .last-night span { justify-self: center; padding-inline: 0.3rem; background: var(--grass); }
 
+/* In one row of six, the name is above the number and sums may wrap, so they get 7rem. */
 @variant short-laptop {
   .pets:not(.few) { --picture: clamp(7rem, var(--room) - 7rem, 13rem); }
   .pets:not(.few) li { flex: 1; width: 0; }
@@ -124,7 +124,7 @@ li {
 
 /* Six pets fit above the buttons in a window that's 700 high, unless the visitor has a lot to say. */
 @variant snug {
-  .pets { --picture: clamp(5rem, 50dvh - 16.5rem, 9rem); padding: 0.4rem 0.3rem 0; }
+  .pets { --picture: clamp(5rem, var(--usual-room) / 2 - 4.5rem, 9rem); padding: 0.4rem 0.3rem 0; }
   .few { --picture: 13vw; }
   .tag { column-gap: 0.25rem; padding-inline: 0.25rem; }
   .last-night span { padding-inline: 0.15rem; }

@@ -1,7 +1,7 @@
 /* The picture is 1120 by 930, and is no wider than lets its foot show, unless that would be tiny. */
 .map {
   display: grid;
-  grid-template-columns: minmax(0, max(40rem, (100dvh - 5.4rem) * 1120 / 930)) minmax(19rem, 1fr);
+  grid-template-columns: minmax(0, max(40rem, (var(--screen-height) - 0.1rem) * 1120 / 930)) minmax(19rem, 1fr);
   align-items: start;
   gap: 1rem;
 }

@@ -9,12 +9,20 @@
   background: var(--grass) url(./tufts.svg) 0 0 / 15rem;
 }
 
-/* This fills the window down to the buttons. If the dinners are taller, the spare grass is below it. */
+/* This fills the window down to the buttons. If the dinners are taller, the spare grass is below it.
+
+   The room is the height that herd.css fits the pets to. It leaves out the sky, the strip, and a
+   spare 1.8rem for the hammocks' count and for a bubble that makes the sky taller. */
 .field {
+  --usual-room: calc(var(--screen-height) - var(--sky-height) - var(--strip-height) - 1.8rem);
+  --room: var(--usual-room);
   display: flex;
   flex-direction: column;
-  min-height: calc(min(100dvh - 5.3rem, 58rem) - 4.4rem);
+  min-height: calc(var(--meadow-height) - var(--strip-height));
 }
+
+/* The welcome's two lines measure 4.4rem. That's these 3.5rem, and half of the spare. */
+.field:has(.welcome) { --room: calc(var(--usual-room) - 3.5rem); }
 
 .free-hammocks {
   position: relative;

@@ -5,7 +5,7 @@
   align-items: flex-start;
   justify-content: space-between;
   gap: 1rem;
-  min-height: 12.5rem;
+  min-height: var(--sky-height);
   padding: 0.8rem 1rem 1.2rem;
   background: linear-gradient(#a9defc, #e6f7ff);
 }
