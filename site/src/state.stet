@@ -3,7 +3,6 @@ import storage
 import extra/undo
 import widgets/toasts
 import ./rules/game { Game, Move }
-import ./rules/meadow { Refusal }
 import ./rules/stickers { Sticker }
 
 const most_undos = 100
@@ -53,10 +52,12 @@ pub fn play(move: Move) -> ignorable Bool { play_on(copy @game, move) }
 pub fn play_on(seen: Game, move: Move) -> ignorable Bool {
   read_again()
   var latest = copy @game
-  {
-    if latest != seen { fail Refusal.out_of_date }
-    latest.play(move, Random.below(1_000_000_000))
-  } catch refusal {
+  if latest != seen {
+    toasts.show("The game has changed in another tab. Take a look, and try again.")
+    return false
+  }
+
+  latest.play(move, Random.below(1_000_000_000)) catch refusal {
     toasts.show(refusal.message)
     return false
   }

@@ -40,12 +40,12 @@ pub fn arrivals(journal: Journal, stone: Form) -> List<Form> {
 }
 
 // The stones whose paths lead on from this one, as far as the player has followed them.
-pub fn known_way_on(journal: Journal, stone: Form) -> List<Form> {
-  var way = List<Form>(), form = stone
+pub fn known_path_from(journal: Journal, stone: Form) -> List<Form> {
+  var path = List<Form>(), form = stone
   while journal.birthdays.has(form) and not form.is_settled() {
-    way.push(form)
+    path.push(form)
     form = form.after_birthday()
   }
 
-  way
+  path
 }

@@ -3,9 +3,10 @@ import json { Json }
 import ./breeding { Share }
 import ./form { Form }
 import ./journal { Journal, had_birthday_as }
-import ./meadow { Meadow, Refusal, has_one_new_dinner }
+import ./meadow { Meadow, has_one_new_dinner }
 import ./meal { Meal, after_night }
 import ./pet { Origin, Parent, Pet, has_grown }
+import ./refusal { Refusal }
 import ./routes { Start, after_meals, begins_as }
 import ./stickers { Sticker }
 import ./visitor {

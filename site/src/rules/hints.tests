@@ -18,7 +18,7 @@ test "a hint gives just the next thing to do" {
   expect hint_for(meadow, 8766) == "Momo has the right dinner. Now press Next day."
 }
 
-test "a hint stops another pet from eating what the route needs, but not what's spare" {
+test "a hint stops another pet from eating what the way needs, but not what's spare" {
   var meadow = meadow_with([1234, 5678], foods: [:berry, :berry])
   meadow.serve(1, :berry)
   expect hint_for(meadow, 1236) == "You'll need Momo's Plus-one berry, so give Momo cake instead."

@@ -4,6 +4,7 @@ import ./breeding { Share, baby_of }
 import ./form { Form }
 import ./meal { Meal, after_night }
 import ./pet { Origin, Pet, has_grown, has_only_new_dinner }
+import ./refusal { Refusal }
 
 pub const max_pets = 6
 pub const hammocks = 2
@@ -12,23 +13,6 @@ const names: List<Text> = [
   "Pip", "Momo", "Bean", "Ziggy", "Tofu", "Nori", "Fig", "Otto", "Kiki", "Bobo", "Juno", "Mango",
   "Dot", "Wren", "Pickle", "Suki", "Gus", "Lulu", "Taro", "Fizz", "Olive", "Remy", "Bix", "Noodle",
 ]
-
-pub table Refusal | message: Str {
-  no_such_pet     | "That pet has left the meadow."
-  none_left       | "There's none of that food left."
-  full            | "The meadow is full. Say goodbye to a pet to make room."
-  resting         | "That pet is resting in a hammock."
-  not_resting     | "That pet is already up."
-  no_hammock      | "Both hammocks are taken. Get a pet up to make room."
-  one_parent      | "A baby needs two different parents."
-  last_pet        | "Your last pet wants to stay with you."
-  no_egg          | "Today's egg has hatched. There will be another tomorrow."
-  no_gift         | "There's no gift to take just now."
-  gift_waiting    | "Your visitor has a gift for you in the meadow. Take it, and then ask again."
-  too_far         | "That sticker is too far away just now. Ask again when you have new pets or food."
-  too_far_resting | "That sticker is too far away just now. Getting a pet up might help, or ask again when you have new pets or food."
-  out_of_date     | "The game has changed in another tab. Take a look, and try again."
-}
 
 // `shelf` has the food that isn't in a bowl. It has a place for each food that the player knows,
 // even one that has run out.

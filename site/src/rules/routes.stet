@@ -1,5 +1,6 @@
 // The search for short routes, which new wishes are chosen from: what a player could make of one
-// creature in a few steps, with the pets and the food that they have now.
+// creature in a few steps, with the pets and the food that they have now. The visitor's advice has
+// a freer search of its own, in ways.stet.
 import json { Json }
 import ./breeding { Share, baby_of, the_rest }
 import ./form { Form }
@@ -53,11 +54,12 @@ pub spec fn after_meals(form: Form, meals: [Meal]) -> Form {
   last.change(after_meals(form, meals[..meals.size - 1]))
 }
 
-data Lead { route: Route, form: Form }
+// A route, and the form that it ends with.
+data Outcome { route: Route, form: Form }
 
-spec fn are_sound(meadow: Meadow, leads: [Lead], steps: Int) -> Bool {
-  every lead in leads {
-    leads_to(meadow, lead.route, lead.form) and lead.route.steps() == steps
+spec fn are_sound(meadow: Meadow, outcomes: [Outcome], steps: Int) -> Bool {
+  every outcome in outcomes {
+    leads_to(meadow, outcome.route, outcome.form) and outcome.route.steps() == steps
   }
 }
 
@@ -83,109 +85,109 @@ pub fn short_routes(meadow: Meadow) -> Map<Form, Route> {
   claim misses_nothing(meadow, result, 3)
 
   var found = Map<Form, Route>()
-  var leads = pet_leads(meadow)
-  keep_new(edit found, leads)
+  var outcomes = pet_outcomes(meadow)
+  keep_new(edit found, outcomes)
   for steps in 0..max_steps {
     // The search goes a step at a time, so the first route to a form is one of its shortest.
-    invariant are_sound(meadow, leads, steps) and are_short_routes(meadow, found)
-    invariant are_complete(meadow, leads, steps) and misses_nothing(meadow, found, steps)
+    invariant are_sound(meadow, outcomes, steps) and are_short_routes(meadow, found)
+    invariant are_complete(meadow, outcomes, steps) and misses_nothing(meadow, found, steps)
     invariant every _, route in found { route.steps() <= steps }
 
-    // A lead is followed even if its form has been found, since it may have spared some food.
-    spec shorter = leads
-    leads = one_night_on(meadow, leads, steps)
-    if steps == 0 { leads.append(baby_leads(meadow)) }
-    prove every lead in shorter { has_nights(meadow, leads, lead, Meal.all) }
+    // An outcome is followed even if its form has been found, since it may have spared some food.
+    spec shorter = outcomes
+    outcomes = one_night_on(meadow, outcomes, steps)
+    if steps == 0 { outcomes.append(baby_outcomes(meadow)) }
+    prove every outcome in shorter { has_nights(meadow, outcomes, outcome, Meal.all) }
     prove if steps == 0 and meadow.has_room() {
-      every first in meadow.pets { has_babies(leads, first, meadow.pets) }
+      every first in meadow.pets { has_babies(outcomes, first, meadow.pets) }
     }
 
     prove every route: Route {
       every form: Form {
         if leads_to(meadow, route, form) and route.steps() == steps + 1 {
-          has_lead(leads, route.meals, form)
+          has_outcome(outcomes, route.meals, form)
         }
       }
     } by {
-      next_step_is_covered(meadow, shorter, leads, route, form)
+      next_step_is_covered(meadow, shorter, outcomes, route, form)
     }
 
-    keep_new(edit found, leads)
+    keep_new(edit found, outcomes)
   }
 
   found
 }
 
-fn keep_new(edit found: Map<Form, Route>, leads: [Lead]) {
+fn keep_new(edit found: Map<Form, Route>, outcomes: [Outcome]) {
   claim every form, route in found {
-    (old found).get(form) == route or leads.has(Lead { route, form })
+    (old found).get(form) == route or outcomes.has(Outcome { route, form })
   }
 
   claim every form, route in old found { found.get(form) == route }
-  claim every lead in leads { found.has(lead.form) }
+  claim every outcome in outcomes { found.has(outcome.form) }
 
-  for lead in leads {
-    if not found.has(lead.form) { found[lead.form] = lead.route }
+  for outcome in outcomes {
+    if not found.has(outcome.form) { found[outcome.form] = outcome.route }
   }
 }
 
-fn pet_leads(meadow: Meadow) -> List<Lead> {
+fn pet_outcomes(meadow: Meadow) -> List<Outcome> {
   claim are_sound(meadow, result, 0)
   claim are_complete(meadow, result, 0)
 
   up = meadow.pets.filter(pet => not pet.is_resting())
-  up.map(pet => Lead { route: Route { start: :pet(pet.id), meals: [] }, form: pet.form })
+  up.map(pet => Outcome { route: Route { start: :pet(pet.id), meals: [] }, form: pet.form })
 }
 
-fn baby_leads(meadow: Meadow) -> List<Lead> {
+fn baby_outcomes(meadow: Meadow) -> List<Outcome> {
   claim are_sound(meadow, result, 1)
   claim if meadow.has_room() {
     every first in meadow.pets { has_babies(result, first, meadow.pets) }
   }
 
-  var leads = List<Lead>()
-  if not meadow.has_room() { return leads }
+  var outcomes = List<Outcome>()
+  if not meadow.has_room() { return outcomes }
   for firsts, first in meadow.pets {
-    invariant every pet in meadow.pets[..firsts] { has_babies(leads, pet, meadow.pets) }
+    invariant every pet in meadow.pets[..firsts] { has_babies(outcomes, pet, meadow.pets) }
 
     for seconds, second in meadow.pets {
-      invariant every pet in meadow.pets[..firsts] { has_babies(leads, pet, meadow.pets) }
-      invariant has_babies(leads, first, meadow.pets[..seconds])
+      invariant every pet in meadow.pets[..firsts] { has_babies(outcomes, pet, meadow.pets) }
+      invariant has_babies(outcomes, first, meadow.pets[..seconds])
 
       if second.id <= first.id { continue }
       for shares, share in Share.all {
-        invariant every pet in meadow.pets[..firsts] { has_babies(leads, pet, meadow.pets) }
-        invariant has_babies(leads, first, meadow.pets[..seconds])
-        invariant has_shares(leads, first, second, Share.all[..shares])
+        invariant every pet in meadow.pets[..firsts] { has_babies(outcomes, pet, meadow.pets) }
+        invariant has_babies(outcomes, first, meadow.pets[..seconds])
+        invariant has_shares(outcomes, first, second, Share.all[..shares])
 
         route = Route { start: :baby(first.id, second.id, share), meals: [] }
-        leads.push(Lead { route, form: baby_of(first.form, second.form, share) })
+        outcomes.push(Outcome { route, form: baby_of(first.form, second.form, share) })
       }
     }
   }
 
-  leads
+  outcomes
 }
 
-// Every way to add one more meal to one of the leads.
-fn one_night_on(meadow: Meadow, leads: [Lead], steps: Size) -> List<Lead> {
-  proved require are_sound(meadow, leads, steps)
+// Each of the outcomes after one more night, with each meal that there's still a portion of.
+fn one_night_on(meadow: Meadow, outcomes: [Outcome], steps: Size) -> List<Outcome> {
+  proved require are_sound(meadow, outcomes, steps)
   claim are_sound(meadow, result, steps + 1)
-  claim every lead in leads { has_nights(meadow, result, lead, Meal.all) }
+  claim every outcome in outcomes { has_nights(meadow, result, outcome, Meal.all) }
 
-  var longer = List<Lead>()
-  for done, lead in leads {
-    invariant every other in leads[..done] { has_nights(meadow, longer, other, Meal.all) }
+  var longer = List<Outcome>()
+  for done, outcome in outcomes {
+    invariant every other in outcomes[..done] { has_nights(meadow, longer, other, Meal.all) }
 
     for tried, meal in Meal.all {
-      invariant every other in leads[..done] { has_nights(meadow, longer, other, Meal.all) }
-      invariant has_nights(meadow, longer, lead, Meal.all[..tried])
+      invariant every other in outcomes[..done] { has_nights(meadow, longer, other, Meal.all) }
+      invariant has_nights(meadow, longer, outcome, Meal.all[..tried])
 
-      eaten = lead.route.meals.count(it => it == meal)
+      eaten = outcome.route.meals.count(it => it == meal)
       if meal != :cake and eaten >= meadow.owned(meal) { continue }
-      route = Route { ..lead.route, meals: lead.route.meals + [meal] }
-      prove leads_to(meadow, route, meal.change(lead.form)) and route.steps() == steps + 1
-      longer.push(Lead { route, form: meal.change(lead.form) })
+      route = Route { ..outcome.route, meals: outcome.route.meals + [meal] }
+      prove leads_to(meadow, route, meal.change(outcome.form)) and route.steps() == steps + 1
+      longer.push(Outcome { route, form: meal.change(outcome.form) })
     }
   }
 

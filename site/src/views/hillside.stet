@@ -15,7 +15,7 @@ const margin = 64
 pub view Hillside(chosen: Form, on.choose: Form, on.reach: Form) {
   live walked =
     atlas.stones.filter(stone => state.journal.birthdays.has(stone) and not stone.is_settled())
-  live way_on = atlas.known_way_on(state.journal, chosen)
+  live lit_path = atlas.known_path_from(state.journal, chosen)
 
   <div class="hillside">
     <svg viewBox="0 0 {width} {height}" aria-hidden="true">
@@ -29,7 +29,7 @@ pub view Hillside(chosen: Form, on.choose: Form, on.reach: Form) {
       for stone in @walked key stone {
         <path
           class="trail"
-          class.lit={@way_on.has(stone)}
+          class.lit={@lit_path.has(stone)}
           id="trail-{stone}"
           d={trail_from(stone)}
         />

@@ -1,8 +1,8 @@
 // Choosing two parents, and then one of the babies that they can have.
 import ../art/creature { Creature }
 import ../rules/breeding { Share, baby_of, different_shares }
-import ../rules/meadow { Refusal }
 import ../rules/pet { Pet }
+import ../rules/refusal { Refusal }
 import ../state
 import ./popup { Popup }
 import ./tiles { Tiles }

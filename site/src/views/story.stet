@@ -10,14 +10,14 @@ import ./tiles { Tiles }
 pub view Story(first: Form, first_title: Str, first_detail: Str, days: [Day]) {
   <ol class="story">
     <li>
-      <Portrait form={first}/>
+      <NumberedCreature form={first}/>
       <strong>{first_title}</strong>
       <small>{first_detail}</small>
     </li>
     for index, chapter in chapters(days) key index {
       form = chapter.day.form
       <li>
-        <Portrait form={after_night(form, chapter.day.meal)}/>
+        <NumberedCreature form={after_night(form, chapter.day.meal)}/>
         if chapter.day.meal is some(meal) {
           <strong>
             <Food meal={meal} width="22"/>
@@ -33,7 +33,7 @@ pub view Story(first: Form, first_title: Str, first_detail: Str, days: [Day]) {
   </ol>
 }
 
-view Portrait(form: Form) {
+view NumberedCreature(form: Form) {
   <Creature form={form} class="picture"/>
   <Tiles form={form}/>
 }
