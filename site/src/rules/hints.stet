@@ -2,7 +2,7 @@
 import ./breeding { baby_of }
 import ./meadow { Meadow }
 import ./meal { Meal }
-import ./ways { Plan, Step, Treat }
+import ./ways { Role, Step, Treat }
 
 // Says how long a way is, without giving it away.
 pub fn promise(way: [Step]) -> Text {
@@ -18,7 +18,7 @@ pub fn hint(meadow: Meadow, way: [Step]) -> Text {
       (first, second) = (meadow.pets[first_at], meadow.pets[second_at])
       "{first.name} and {second.name} can have a baby who is {baby_of(first.form, second.form, share)}."
     }
-    :night(plans) => night_hint(meadow, way, plans)
+    :night(roles) => night_hint(meadow, way, roles)
   }
 }
 
@@ -26,25 +26,26 @@ pub fn hint(meadow: Meadow, way: [Step]) -> Text {
 data Diner { name: Str, dinner: Meal }
 
 // Pets lie down first. That may change the way, so the dinners wait until nobody else has to.
-fn night_hint(meadow: Meadow, way: [Step], plans: [Plan?]) -> Text {
-  at = plans.find(Plan.lie_down) else return dinner_hint(meadow, way, plans)
+fn night_hint(meadow: Meadow, way: [Step], roles: [Role]) -> Text {
+  at = roles.find(:follows(:lie_down)) else return dinner_hint(meadow, way, roles)
   "Rest {meadow.pets[at].name} in a hammock, and then I'll tell you what's next."
 }
 
 // Food that the way can't spare is taken back first, and then each dinner is served once.
-fn dinner_hint(meadow: Meadow, way: [Step], plans: [Plan?]) -> Text {
-  var others = List<Diner>(), served = List<Diner>(), waiting = List<(Diner, Meal)>()
+fn dinner_hint(meadow: Meadow, way: [Step], roles: [Role]) -> Text {
+  var bystanders = List<Diner>(), served = List<Diner>(), waiting = List<(Diner, Meal)>()
   for at, pet in meadow.pets {
-    dinner = pet.dinner else continue
+    dinner = pet.dinner else continue  // A resting pet has no bowl.
     diner = Diner { name: pet.name, dinner }
-    match plans[at]?.meal() {
-      none => others.push(diner)
-      some(meal) => if dinner == meal { served.push(diner) } else { waiting.push((diner, meal)) }
+    match roles[at] {
+      :bystander => bystanders.push(diner)
+      :follows(plan) if dinner == plan.meal() => served.push(diner)
+      :follows(plan) => waiting.push((diner, plan.meal()))
     }
   }
 
-  if others.first_where(pet => is_needed(meadow, way, others, pet.dinner)) is some(other) {
-    return take_back(other)
+  if bystanders.first_where(pet => is_needed(meadow, way, bystanders, pet.dinner)) is some(pet) {
+    return take_back(pet)
   }
 
   if waiting.is_empty() { return ready_for_night(served.map(pet => Text(pet.name))) }
@@ -58,11 +59,11 @@ fn dinner_hint(meadow: Meadow, way: [Step], plans: [Plan?]) -> Text {
   take_back(waiting[0].0)
 }
 
-// Whether the way would run short of a food, if the other pets ate what's in their bowls.
-fn is_needed(meadow: Meadow, way: [Step], others: [Diner], food: Meal) -> Bool {
+// Whether the way would run short of a food, if the bystanders ate what's in their bowls.
+fn is_needed(meadow: Meadow, way: [Step], bystanders: [Diner], food: Meal) -> Bool {
   treat = Treat.of(food) else return false
   spare = meadow.owned(food) - way.sum(step => step.uses(:eat(treat)))
-  others.count(pet => pet.dinner == food) > spare
+  bystanders.count(pet => pet.dinner == food) > spare
 }
 
 fn take_back(pet: Diner) -> Text {

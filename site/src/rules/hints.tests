@@ -48,7 +48,7 @@ test "a night may need three dinners, when a grandchild is wished for" {
 
   // Melons make them 4321, 8765 and 2109, whose baby 4725 has 4709.
   way: List<Step> = [
-    :night(List<Plan?>.filled(3, Plan.eat(:melon))),
+    :night(List<Role>.filled(3, :follows(:eat(:melon)))),
     :birth(0, 1, :head_and_legs),
     :birth(3, 2, :head_and_body),
   ]

@@ -19,12 +19,16 @@ const every_plan: List<Plan> = [
   :eat(:peas), :lie_down,
 ]
 
-// A pet is named by its position in the meadow, where a baby comes last. A night has a plan for
-// each pet, which is none if the way doesn't depend on that pet.
-pub type Step = night(plans: List<Plan?>) | birth(first: Size, second: Size, share: Share)
+// A pet's part in one night of a way. The way doesn't depend on a bystander, so it may eat whatever
+// can be spared, though the search takes it to do the usual.
+pub type Role = follows(Plan) | bystander
+
+// A pet is named by its position in the meadow, where a baby comes last. A night has a role for
+// each pet.
+pub type Step = night(roles: List<Role>) | birth(first: Size, second: Size, share: Share)
 
 pub fn Step.uses(self, plan: Plan) -> Int {
-  if self is :night(plans) { plans.count(it => it == plan) } else { 0 }
+  if self is :night(roles) { roles.count(it => it == :follows(plan)) } else { 0 }
 }
 
 // All that a way needs to know about a pet.
@@ -97,8 +101,8 @@ spec fn has_form(pets: [Standing], wanted: Form) -> Bool {
 // Every pet follows its plan each night, and each birth needs two parents and room.
 spec fn pets_after(pets: [Standing], step: Step) -> [Standing]? {
   match step {
-    :night(plans) => {
-      if plans.size != pets.size { return none }
+    :night(roles) => {
+      if roles.size != pets.size { return none }
       if any pet in 0..pets.size { not pets[pet].can_follow(plan_of(step, pet)) } { return none }
       range_list(0, pets.size).map(pet => pets[pet].after(plan_of(step, pet)))
     }
@@ -110,7 +114,7 @@ spec fn pets_after(pets: [Standing], step: Step) -> [Standing]? {
 }
 
 spec fn plan_of(step: Step, pet: Int) -> Plan {
-  if step is :night(plans) and plans.get(pet) is some(some(plan)) { plan } else { :usual }
+  if step is :night(roles) and roles.get(pet) is some(:follows(plan)) { plan } else { :usual }
 }
 
 // One of the shortest ways, if there's one within `max_steps`, and of those, one that needs the
@@ -305,7 +309,7 @@ fn night_then_two_births(budget: Budget, pets: [Standing], wanted: Form) -> List
   none
 }
 
-// A pet as it would be after some nights.
+// One pet's plans for some nights, and how it would wake up after them.
 data Lead { pet: Size, plans: List<Plan>, morning: Standing }
 
 // Each pet after every choice of plans, whether or not there's the food or a hammock for it.
@@ -448,14 +452,14 @@ fn nights_for(family: [Lead], pet_count: Size, nights: Size) -> List<Step> {
 fn night_for(family: [Lead], pet_count: Size, night: Size) -> Step {
   proved require every lead in family { lead.pet < pet_count and night < lead.plans.size }
   proved require are_different_pets(family)
-  claim result is :night(plans) and plans.size == pet_count
+  claim result is :night(roles) and roles.size == pet_count
   claim every lead in family { plan_of(result, lead.pet) == lead.plans[night] }
   claim leaves_others_be(result, family)
   claim every plan: Plan {
     result.uses(plan) <= family.count(lead => lead.plans[night] == plan)
   }
 
-  var plans = List<Plan?>.filled(pet_count, none)
-  for lead in family { plans[lead.pet] = lead.plans[night] }
-  :night(plans)
+  var roles = List<Role>.filled(pet_count, :bystander)
+  for lead in family { roles[lead.pet] = :follows(lead.plans[night]) }
+  :night(roles)
 }

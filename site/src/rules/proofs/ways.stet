@@ -127,7 +127,7 @@ spec fn can_join(budget: Budget, baby: Baby, mate: Lead) -> Bool {
 }
 
 spec fn are_nights(way: [Step], pet_count: Int) -> Bool {
-  every step in way { step is :night(plans) and plans.size == pet_count }
+  every step in way { step is :night(roles) and roles.size == pet_count }
 }
 
 spec fn leaves_others_be(step: Step, family: [Lead]) -> Bool {
@@ -223,12 +223,12 @@ proof fn baby_mates(
 }
 
 // Different pets use different portions and hammocks.
-proof fn three_plans(plans: [Plan?], plan: Plan, a: Int, b: Int, c: Int) {
-  require 0 <= a < plans.size and 0 <= b < plans.size and 0 <= c < plans.size
-  claim plans.count(it => it == plan)
-    >= Int(plans[a] == plan)
-      + Int(b != a and plans[b] == plan)
-      + Int(c != a and c != b and plans[c] == plan)
+proof fn three_roles(roles: [Role], role: Role, a: Int, b: Int, c: Int) {
+  require 0 <= a < roles.size and 0 <= b < roles.size and 0 <= c < roles.size
+  claim roles.count(it => it == role)
+    >= Int(roles[a] == role)
+      + Int(b != a and roles[b] == role)
+      + Int(c != a and c != b and roles[c] == role)
 }
 
 spec fn used_by(nights: [Step], pet: Int, plan: Plan) -> Int {
@@ -246,10 +246,10 @@ proof fn three_pets(nights: [Step], size: Int, plan: Plan, a: Int, b: Int, c: In
       + (if b == a { 0 } else { used_by(nights, b, plan) })
       + (if c == a or c == b { 0 } else { used_by(nights, c, plan) })
 
-  if nights.last() is some(:night(plans)) {
+  if nights.last() is some(:night(roles)) {
     earlier = nights[..nights.size - 1]
     three_pets(earlier, size, plan, a, b, c)
-    three_plans(plans, plan, a, b, c)
+    three_roles(roles, :follows(plan), a, b, c)
   }
 }
 
@@ -449,8 +449,8 @@ proof fn no_kind_is_missed(
     if rest.get(1) is some(last) {
       prove rest[1..] == [last]
       match last {
-        :night(plans) => {
-          no_last_night(budget, pets, wanted, nights, first, second, share, plans)
+        :night(roles) => {
+          no_last_night(budget, pets, wanted, nights, first, second, share, roles)
         }
         :birth(third, fourth, next_share) => no_last_birth(
           budget, pets, wanted, nights, first, second, share, third, fourth, next_share,
@@ -478,12 +478,12 @@ proof fn no_last_night(
   first: Size,
   second: Size,
   share: Share,
-  plans: List<Plan?>,
+  roles: List<Role>,
 ) {
   require can_pass(pets, nights) and nights.size == 1
   require every plan: Plan {
     plan == :usual
-      or nights.sum(step => step.uses(plan)) + Step.night(plans).uses(plan) <= budget.allows(plan)
+      or nights.sum(step => step.uses(plan)) + Step.night(roles).uses(plan) <= budget.allows(plan)
   }
 
   require first < pets.size and second < pets.size and first != second
@@ -491,10 +491,10 @@ proof fn no_last_night(
 
   spec morning = after_nights(pets, nights)
   spec family = morning + [newborn(baby_of(morning[first].form, morning[second].form, share))]
-  claim not makes(family, [:night(plans)], wanted)
+  claim not makes(family, [:night(roles)], wanted)
 
-  if plans.size != pets.size + 1 { return }
-  last = Step.night(plans)
+  if roles.size != pets.size + 1 { return }
+  last = Step.night(roles)
   if any pet in 0..family.size { not family[pet].can_follow(plan_of(last, pet)) } { return }
   prove every pet in 0..family.size { family[pet].after(plan_of(last, pet)).form != wanted } by {
     own = plan_of(last, pet)
