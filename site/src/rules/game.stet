@@ -4,7 +4,7 @@ import ./breeding { Share }
 import ./form { Form }
 import ./journal { Journal, had_birthday_as }
 import ./meadow { Meadow, has_one_new_dinner }
-import ./meal { Meal, after_night }
+import ./meal { Meal }
 import ./pet { Origin, Parent, Pet, has_grown }
 import ./refusal { Refusal }
 import ./routes { Start, after_meals, begins_as }
@@ -67,21 +67,25 @@ pub fn Game.new() -> Game {
 
 // `luck` is a random number, which decides what hatches and what's wished for.
 pub fn Game.play(edit self, move: Move, luck: Size) {
-  // A move is refused just when the rules forbid it, and then nothing changes.
+  // Refusals. A move is refused just when the rules forbid it, and then nothing changes.
   claim succeeds == is_allowed(old self, move)
   claim if fails { identical(self, old self) }
 
+  // The pets. They do what the move says. Whatever that is, those who rest are left in peace, and
+  // there are never more than two of them.
   claim if succeeds { pets_follow(old @meadow, @meadow.pets, move, luck) }
+  claim resters_stay(old @meadow.pets, @meadow.pets, move)
+  claim @meadow.pets.count(pet => pet.is_resting()) <= 2
 
-  // Food only comes from the garden or a gift, and only goes by being eaten. The garden doesn't
-  // grow a food that the player has never had.
+  // The day. Only a night moves it on, and each day has one egg.
+  claim @day == old @day + if move == :next_day { 1 } else { 0 }
   claim if succeeds {
-    every food: Meal {
-      food == :cake
-        or @meadow.owned(food) == old @meadow.owned(food) + food_gained(old self, self, move, food)
-    }
+    @has_egg == (move == :next_day or (old @has_egg and move != :hatch_egg))
   }
 
+  // The food. All of it is accounted for, none is forgotten, and the garden doesn't grow a food
+  // that the player has never had.
+  claim if succeeds { food_adds_up(old self, self, move) }
   claim if move == :next_day {
     is_right_harvest(@meadow, @harvest)
   } else {
@@ -93,107 +97,38 @@ pub fn Game.play(edit self, move: Move, luck: Size) {
     @meadow.shelf.size == old @meadow.shelf.size
   }
 
+  // The journal. Nothing that has been discovered is lost. Asking for a sticker changes nothing but
+  // the visitor, and any other move notes just what the pets have done.
+  claim every form in old @journal.met { @journal.met.has(form) }
+  claim if move is :ask_for_sticker(_) {
+    identical(self, Game { ..old self, visitor: @visitor })
+  } else if succeeds {
+    has_noted(old @journal, @journal, @meadow.pets)
+  }
+
+  // The visitor. Somebody is there whenever there's a fair wish to make. Whatever the move, a gift
+  // that has been earned is never lost, and each that's taken is counted.
+  claim if succeeds { visitor_follows(old @visitor, self, move) }
+  claim if succeeds { is_rightly_delighted(old @visitor, self) }
+  claim if succeeds and @visitor is none {
+    has_nothing_to_wish(@meadow, turned_down(old @visitor, move))
+  }
+
+  claim if old @visitor?.is_delighted == true and move != :take_gift { @visitor == old @visitor }
   claim @helped == old @helped + if succeeds and move == :take_gift { 1 } else { 0 }
 
-  // Only a night moves the day on, and each day has one egg.
-  claim @day == old @day + if move == :next_day { 1 } else { 0 }
-  claim if succeeds {
-    @has_egg == (move == :next_day or (old @has_egg and move != :hatch_egg))
-  }
-
-  // A visitor stays, with the same wish and gift, until the gift is taken, or the wish is turned
-  // down or gives way to one from the album. Whoever is there after that is new, so their route
-  // starts from the meadow as it is now.
-  claim if succeeds {
-    if old @visitor is some(waiting) and not sends_away(move, waiting, @visitor) {
-      @visitor == Visitor {
-        ..waiting,
-        is_delighted: waiting.is_delighted or @meadow.has_form(waiting.wish.form),
-      }
-    } else if @visitor is some(newcomer) {
-      is_fair(@meadow, newcomer.wish)
-        and not newcomer.is_delighted
-        and brings_new_food(@meadow, newcomer)
-        and (move != :ask_for_another or newcomer.wish.form != old @visitor?.wish.form)
-    }
-  }
-
-  // Asking for a sticker leaves a wish that earns it. That's for the nearest form that does, or if
-  // they're all too far, it's the wish that was there already.
+  // Asking for a sticker. Unless a gift is waiting, a refusal says that it's too far away, and
+  // suggests getting a pet up just if one is resting.
   claim if succeeds and move is :ask_for_sticker(sticker) {
-    wish_earns(self, sticker)
-      and if is_too_far(@meadow, sticker) {
-        @visitor?.wish == old @visitor?.wish
-      } else {
-        @visitor is some(visitor) and is_nearest(@meadow, sticker, visitor.wish.form)
-      }
-  }
-
-  // When a sticker is too far away, getting a pet up is suggested just if one is resting.
-  claim if fails Refusal.too_far {
-    every pet in @meadow.pets { not pet.is_resting() }
-  }
-
-  claim if fails Refusal.too_far_resting {
-    any pet in @meadow.pets { pet.is_resting() }
+    wishes_for(old @visitor, self, sticker)
   }
 
   claim if fails and move is :ask_for_sticker(_) and @visitor?.is_delighted != true {
     fails Refusal.too_far or fails Refusal.too_far_resting
   }
 
-  // Asking changes nothing but the visitor.
-  claim if move is :ask_for_sticker(_) { identical(self, Game { ..old self, visitor: @visitor }) }
-
-  // Whatever the move, a gift that has been earned is never lost.
-  claim if old @visitor?.is_delighted == true and move != :take_gift { @visitor == old @visitor }
-
-  // Somebody comes whenever there's a fair wish to make.
-  claim if succeeds and @visitor is none {
-    has_nothing_to_wish(
-      @meadow,
-      if move == :ask_for_another { old @visitor?.wish.form } else { none },
-    )
-  }
-
-  // A wish that has come true is never missed, and a visitor isn't delighted for nothing.
-  claim if succeeds and @visitor is some(visitor) {
-    if @meadow.has_form(visitor.wish.form) {
-      visitor.is_delighted
-    } else {
-      not visitor.is_delighted or old @visitor == visitor
-    }
-  }
-
-  // Next day changes every pet by its own dinner, if it has one.
-  claim if move == :next_day {
-    @meadow.pets.map(pet => pet.form)
-      == (old @meadow).pets.map(pet => after_night(pet.form, pet.dinner))
-  }
-
-  // Whatever the move, a resting pet stays in its hammock with the same form, unless the player
-  // gets it up or says goodbye to it. And there are never more than two.
-  claim every pet in old @meadow.pets {
-    if pet.is_resting() and move != :get_up(pet.id) and move != :say_goodbye(pet.id) {
-      any later in @meadow.pets {
-        later.id == pet.id and later.form == pet.form and later.is_resting()
-      }
-    }
-  }
-
-  claim @meadow.pets.count(pet => pet.is_resting()) <= 2
-
-  // Nothing that has been discovered is lost, and every pet's form is in the journal. Asking for a
-  // sticker leaves both the pets and the journal as they were.
-  claim every form in old @journal.met { @journal.met.has(form) }
-  claim if succeeds and move is not :ask_for_sticker(_) {
-    every pet in @meadow.pets { @journal.met.has(pet.form) }
-  }
-
-  // The journal gains just what the pets have done, so the album and the map show nothing else.
-  claim if succeeds and move is not :ask_for_sticker(_) {
-    has_noted(old @journal, @journal, @meadow.pets)
-  }
+  claim if fails Refusal.too_far { not @meadow.pets.any(pet => pet.is_resting()) }
+  claim if fails Refusal.too_far_resting { @meadow.pets.any(pet => pet.is_resting()) }
 
   declined = if move == :ask_for_another { @visitor?.wish.form } else { none }
   match move {
@@ -209,7 +144,10 @@ pub fn Game.play(edit self, move: Move, luck: Size) {
     :ask_for_sticker(sticker) => @ask_for_sticker(sticker)
   }
 
+  // Asking must leave the album and the map alone. A saved journal is taken on trust and may lack
+  // some pet's form, so even noting pets that haven't changed could add to them.
   if move is not :ask_for_sticker(_) { @note_pets() }
+
   if edit @visitor is some(visitor) {
     if @meadow.has_form(visitor.wish.form) { visitor.is_delighted = true }
   } else {
@@ -291,8 +229,8 @@ fn Game.scarcest_food(self) -> Meal {
   @meadow.shelf.keys().min_by(food => @meadow.owned(food)) else Meal.berry
 }
 
-// The rest of this file says what each move has to do. Its numbers are written out, so that they
-// don't follow a slip in the code's constants.
+// The rest of this file says what each move has to do, in the order of the claims on `Game.play`.
+// Its numbers are written out, so that they don't follow a slip in the code's constants.
 spec fn is_allowed(game: Game, move: Move) -> Bool {
   meadow = game.meadow
   match move {
@@ -314,10 +252,6 @@ spec fn is_allowed(game: Game, move: Move) -> Bool {
       and (not is_too_far(meadow, sticker) or wish_earns(game, sticker))
     :next_day | :ask_for_another => true
   }
-}
-
-spec fn wish_earns(game: Game, sticker: Sticker) -> Bool {
-  game.visitor is some(visitor) and sticker.fits(visitor.wish.form)
 }
 
 spec fn pets_follow(meadow: Meadow, pets: [Pet], move: Move, luck: Size) -> Bool {
@@ -353,12 +287,36 @@ spec fn has_one_more(before: [Pet], after: [Pet], origin: Origin) -> Bool {
     and newcomer.dinner == :cake
 }
 
+// A resting pet stays in its hammock with the same form, unless it's got up or said goodbye to.
+spec fn resters_stay(before: [Pet], after: [Pet], move: Move) -> Bool {
+  every pet in before {
+    if pet.is_resting() and move != :get_up(pet.id) and move != :say_goodbye(pet.id) {
+      any later in after {
+        later.id == pet.id and later.form == pet.form and later.is_resting()
+      }
+    }
+  }
+}
+
+// Food only comes from the garden or a gift, and only goes by being eaten.
+spec fn food_adds_up(before: Game, after: Game, move: Move) -> Bool {
+  every food: Meal {
+    food == :cake
+      or after.meadow.owned(food)
+        == before.meadow.owned(food) + food_gained(before, after, move, food)
+  }
+}
+
 spec fn food_gained(before: Game, after: Game, move: Move, food: Meal) -> Int {
   match move {
     :next_day => grown(after.harvest, food) - before.meadow.pets.count(pet => pet.dinner == food)
     :take_gift => if before.visitor?.gift == food { 3 } else { 0 }
     else => 0
   }
+}
+
+spec fn grown(harvest: Meal?, food: Meal) -> Int {
+  if harvest == food { 1 } else { 0 }
 }
 
 // The garden grew the food that was scarcest after dinner, unless there were three of each.
@@ -368,8 +326,30 @@ spec fn is_right_harvest(morning: Meadow, harvest: Meal?) -> Bool {
   had < 3 and every other, _ in morning.shelf { had <= morning.owned(other) }
 }
 
-spec fn grown(harvest: Meal?, food: Meal) -> Int {
-  if harvest == food { 1 } else { 0 }
+// The journal has each pet's form and last night's birthdays, what it had before, and nothing else.
+spec fn has_noted(before: Journal, after: Journal, pets: [Pet]) -> Bool {
+  every form: Form {
+    after.met.has(form) == (before.met.has(form) or any pet in pets { pet.form == form })
+      and after.birthdays.has(form)
+        == (before.birthdays.has(form) or any pet in pets { had_birthday_as(pet, form) })
+  }
+}
+
+// A visitor stays, with the same wish and gift, until they're sent away. Whoever is there after
+// that is new, so their route starts from the meadow as it is now.
+spec fn visitor_follows(earlier: Visitor?, game: Game, move: Move) -> Bool {
+  if earlier is some(waiting) and not sends_away(move, waiting, game.visitor) {
+    return game.visitor == Visitor {
+      ..waiting,
+      is_delighted: waiting.is_delighted or game.meadow.has_form(waiting.wish.form),
+    }
+  }
+
+  newcomer = game.visitor else return true
+  is_fair(game.meadow, newcomer.wish)
+    and not newcomer.is_delighted
+    and brings_new_food(game.meadow, newcomer)
+    and newcomer.wish.form != turned_down(earlier, move)
 }
 
 // A gift that has been earned can't be lost by asking for another wish. Asking for a sticker only
@@ -388,10 +368,28 @@ spec fn brings_new_food(meadow: Meadow, visitor: Visitor) -> Bool {
   }
 }
 
-spec fn has_noted(before: Journal, after: Journal, pets: [Pet]) -> Bool {
-  every form: Form {
-    after.met.has(form) == (before.met.has(form) or any pet in pets { pet.form == form })
-      and after.birthdays.has(form)
-        == (before.birthdays.has(form) or any pet in pets { had_birthday_as(pet, form) })
-  }
+spec fn turned_down(earlier: Visitor?, move: Move) -> Form? {
+  if move == :ask_for_another { earlier?.wish.form } else { none }
+}
+
+// A wish that has come true is never missed, and a visitor isn't delighted for nothing.
+spec fn is_rightly_delighted(earlier: Visitor?, game: Game) -> Bool {
+  visitor = game.visitor else return true
+  if game.meadow.has_form(visitor.wish.form) { return visitor.is_delighted }
+  not visitor.is_delighted or earlier == visitor
+}
+
+// The wish earns the sticker. It's for the nearest form that does, or if they're all too far, it's
+// the wish that was there already.
+spec fn wishes_for(earlier: Visitor?, game: Game, sticker: Sticker) -> Bool {
+  wish_earns(game, sticker)
+    and if is_too_far(game.meadow, sticker) {
+      game.visitor?.wish == earlier?.wish
+    } else {
+      game.visitor is some(visitor) and is_nearest(game.meadow, sticker, visitor.wish.form)
+    }
+}
+
+spec fn wish_earns(game: Game, sticker: Sticker) -> Bool {
+  game.visitor is some(visitor) and sticker.fits(visitor.wish.form)
 }

@@ -2,7 +2,7 @@
 import json { Json }
 import ./breeding { Share, baby_of }
 import ./form { Form }
-import ./meal { Meal, after_night }
+import ./meal { Meal }
 import ./pet { Origin, Pet, has_grown, has_only_new_dinner }
 import ./refusal { Refusal }
 
@@ -75,11 +75,9 @@ pub fn Meadow.stock(edit self, food: Meal, portions: Size) {
 
 // Puts a meal in a pet's bowl, and puts what was there back on the shelf.
 pub fn Meadow.serve(edit self, id: Int, meal: Meal) {
-  // Changing your mind never makes or loses food, and never changes a pet.
+  // Changing your mind never makes or loses food.
   claim every food: Meal { food == :cake or @owned(food) == old @owned(food) }
   claim every known, _ in old @shelf { @shelf.has(known) }
-  claim @pets.size == old @pets.size
-  claim every at in 0..@pets.size { @pets[at].form == old @pets[at].form }
   claim if fails { identical(self, old self) }
 
   // The meal does get served if there's any to be had, and only to that pet, if it's up.
@@ -144,11 +142,6 @@ pub spec fn has_one_new_dinner(before: [Pet], after: [Pet], id: Int, dinner: Mea
 // Every pet that's up eats what's in its bowl, and changes.
 pub fn Meadow.pass_night(edit self) {
   claim @pets.size == old @pets.size and @shelf == old @shelf
-  claim every at in 0..@pets.size {
-    @pets[at].form == after_night(old @pets[at].form, old @pets[at].dinner)
-      and @pets[at].dinner == if old @pets[at].is_resting() { none } else { some(Meal.cake) }
-  }
-
   claim every at, pet in old @pets { has_grown(pet, @pets[at]) }
 
   for edit pet in @pets { pet.grow() }

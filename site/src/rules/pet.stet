@@ -57,13 +57,6 @@ pub fn Pet.as_parent(self) -> Parent { Parent { name: @name, form: @form } }
 // The pet eats its dinner and changes. A food only lasts a day, so tomorrow it's cake again.
 // A resting pet only gets a day older.
 pub fn Pet.grow(edit self) {
-  claim if old @dinner is some(meal) {
-    @form == meal.change(old @form) and @dinner == :cake
-  } else {
-    @form == old @form and @dinner is none
-  }
-
-  claim @id == old @id
   claim has_grown(old self, self)
 
   @past.push(Day { form: @form, meal: @dinner })
