@@ -9,6 +9,7 @@ import subprocess
 import tempfile
 import threading
 import time
+from concurrent.futures import ThreadPoolExecutor
 
 CHROMIUM = os.environ.get("CHROME") or os.environ.get("CHROME_PATH") or shutil.which("chromium")
 
@@ -102,7 +103,7 @@ class Browser:
             time.sleep(0.1)
 
 
-def run_checks(*checks):
+def run_checks(*checks, at_once=1):
     """Calls each check with the site's address and an empty profile."""
     if not CHROMIUM:
         with open(os.environ["SKIP_FILE"], "w") as reason:
@@ -112,6 +113,10 @@ def run_checks(*checks):
     site = functools.partial(Site, directory=os.environ["SITE"])
     server = http.server.ThreadingHTTPServer(("127.0.0.1", 0), site)
     threading.Thread(target=server.serve_forever, daemon=True).start()
-    for check in checks:
+
+    def run(check):
         with tempfile.TemporaryDirectory(ignore_cleanup_errors=True) as profile:
             check(f"http://127.0.0.1:{server.server_port}/", profile)
+
+    with ThreadPoolExecutor(at_once) as pool:
+        list(pool.map(run, checks))  # This raises the first failure.
