@@ -16,6 +16,9 @@ CHROMIUM = os.environ.get("CHROME") or os.environ.get("CHROME_PATH") or shutil.w
 # With this media feature, nothing on the page moves while it's being measured.
 STILL = {"name": "prefers-reduced-motion", "value": "reduce"}
 
+# A callback runs before its frame is drawn, so it takes a second one to know that the first was.
+FRAME_DRAWN = "new Promise(done => requestAnimationFrame(() => requestAnimationFrame(done)))"
+
 
 class Site(http.server.SimpleHTTPRequestHandler):
     def log_message(self, *_):
@@ -69,7 +72,9 @@ class Browser:
                 return reply["result"]
 
     def run(self, script):
-        answer = self.call("Runtime.evaluate", expression=script, returnByValue=True)
+        answer = self.call(
+            "Runtime.evaluate", expression=script, returnByValue=True, awaitPromise=True
+        )
         assert "exceptionDetails" not in answer, answer
         return answer["result"].get("value")
 
@@ -84,10 +89,12 @@ class Browser:
         time.sleep(0.2)
 
     def resize(self, width, height):
+        """This waits for the new size to be drawn, since a tab that's resized faster can freeze."""
         self.call(
             "Emulation.setDeviceMetricsOverride",
             width=width, height=height, deviceScaleFactor=1, mobile=False,
         )
+        self.run(FRAME_DRAWN)
 
     def set_font_size(self, pixels):
         """This is the browser's own setting, which media queries follow too."""

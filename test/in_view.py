@@ -200,5 +200,5 @@ run_checks(
     larger_text_leaves_the_first_wish_clear,
     every_screen_grows_with_the_text_and_fits_across,
     *(functools.partial(nothing_is_hidden, name) for name in GAMES),
-    at_once=2,
+    at_once=4,
 )
