@@ -3,6 +3,7 @@ import functools
 import http.server
 import json
 import os
+import select
 import shutil
 import signal
 import subprocess
@@ -62,6 +63,8 @@ class Browser:
         os.write(self.commands, json.dumps(command).encode() + b"\0")
         while True:
             while b"\0" not in self.unread:
+                is_ready, _, _ = select.select([self.replies], [], [], 60)
+                assert is_ready, f"Chromium hasn't answered {method} in a minute"
                 more = os.read(self.replies, 1 << 16)
                 assert more, "Chromium has gone"
                 self.unread += more
